@@ -1,0 +1,27 @@
+// Places on a grid of hexagons that stand on their points.
+
+// Axial coordinates, in which `q` counts to the east and `r` to the southeast.
+pub data Hex { q: Int, r: Int }
+
+pub const middle = Hex { q: 0, r: 0 }
+
+// How many steps apart two places are, if nothing is in the way.
+pub fn Hex.steps_to(self, other: Hex) -> Int {
+  (across, down) = (other.q - @q, other.r - @r)
+  max(max(across.abs(), down.abs()), (across + down).abs())
+}
+
+// Every place within `radius` steps of the middle, in reading order.
+pub fn within(radius: Int) -> List<Hex> {
+  var places = List<Hex>()
+  for r in -radius..=radius {
+    for q in max(-radius, -radius - r)..=min(radius, radius - r) { places.push(Hex { q, r }) }
+  }
+
+  places
+}
+
+expect [0, 1, 2, 6].map(radius => within(radius).size) == [1, 7, 19, 127]
+expect within(4).all(place => middle.steps_to(place) <= 4)
+expect Hex { q: -1, r: -1 }.steps_to(Hex { q: 1, r: 1 }) == 4
+expect Hex { q: 1, r: -1 }.steps_to(Hex { q: -1, r: 1 }) == 2

@@ -1,0 +1,36 @@
+// Small lawns for the tests of the rules.
+import ./growth { Soil, Spores, Year }
+import ./hex { Hex }
+import ./lawn { Lawn }
+
+// Reads rows such as ". 1 #", in which a digit is a spore's year and # is a stone.
+pub fn sketch(rows: [Str]) -> (Lawn, Spores) {
+  radius = rows.size / 2
+  marks = rows.flat_map(row => row.words().map(word => "{word}"))
+  var stones = List<Hex>(), spores = List<Year?>()
+  for at, place in hex.within(radius) {
+    if marks[at] == "#" {
+      stones.push(place)
+    } else {
+      spores.push(Year.of(marks[at].to_int() else 0))
+    }
+  }
+
+  (Lawn(radius, stones: stones), spores)
+}
+
+// Each cell's year, after a letter for its fungus or an x if it's barren.
+pub fn picture(lawn: Lawn, history: [Soil]) -> List<Text> {
+  fungi = growth.starts(history).map(start => start.cell)
+  var rows = List.filled(2 * lawn.radius + 1, List<Text>())
+  for place in hex.within(lawn.radius) {
+    rows[place.r + lawn.radius].push(match lawn.cell_at(place).map(cell => history[cell]) {
+      none => "##"
+      some(:untouched) => ".."
+      some(:barren(year)) => "x{year}"
+      some(:used(year, fungus)) => "{Char("abcdefgh"[fungi.find(fungus) else 7])}{year}"
+    })
+  }
+
+  rows.map(row => row.join(" "))
+}

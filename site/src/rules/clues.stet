@@ -1,0 +1,36 @@
+// What can be seen on the lawn today, and whether a history explains it.
+import ./growth { Soil, Year }
+
+// A dated cell has had its age measured, which gives the year that it was reached.
+pub type Clue = mushrooms | spent | untouched | dated(year: Year)
+
+// For each cell of a lawn, its clue if it has one.
+pub type Clues = List<Clue?>
+
+// How this soil looks to the eye in the year `now`.
+pub fn appearance(soil: Soil, now: Year) -> Clue {
+  // Mushrooms appear only on the newest ground, and never on barren ground.
+  claim (result is :mushrooms) == (soil is :used(year, _) and year == now)
+  claim (result is :untouched) == (soil is :untouched)
+  claim result.fits(soil, now)
+
+  match soil {
+    :untouched => :untouched
+    :used(year, _) if year == now => :mushrooms
+    else => :spent
+  }
+}
+
+pub fn Clue.fits(self, soil: Soil, now: Year) -> Bool {
+  match self {
+    :mushrooms => soil.fruiting_in(now) is not none
+    :spent => soil is not :untouched and soil.fruiting_in(now) is none
+    :untouched => soil is :untouched
+    :dated(year) => soil.year() == year
+  }
+}
+
+pub fn all_fit(clues: [Clue?], history: [Soil], now: Year) -> Bool {
+  clues.size == history.size
+    and every cell, clue in clues { clue is not some(seen) or seen.fits(history[cell], now) }
+}

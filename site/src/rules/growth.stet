@@ -152,3 +152,5 @@ pub fn starts(history: [Soil]) -> List<Start> {
 }
 
 pub fn no_spores(lawn: Lawn) -> Spores { List.filled_by(lawn.size(), _ => none) }
+
+pub fn spore_count(spores: [Year?]) -> Size { spores.count(spore => spore is not none) }

@@ -1,4 +1,5 @@
 // Small lawns for the tests of the rules.
+import ./clues { Clue }
 import ./growth { Soil, Spores, Year }
 import ./hex { Hex }
 import ./lawn { Lawn }
@@ -33,4 +34,27 @@ pub fn picture(lawn: Lawn, history: [Soil]) -> List<Text> {
   }
 
   rows.map(row => row.join(" "))
+}
+
+// Every way to add up to `spare` spores in the cells from `first` on, and explain the clues.
+pub fn explanations(
+  lawn: Lawn,
+  now: Year,
+  seen: [Clue?],
+  planted: [Year?],
+  spare: Int,
+  first: Int = 0,
+) -> List<Spores> {
+  var found = List<Spores>()
+  if clues.all_fit(seen, growth.grow(lawn, planted, now), now) { found.push(planted) }
+  if spare == 0 { return found }
+  for cell in first..lawn.size() {
+    for year in 1..=now {
+      var more: Spores = planted
+      more[cell] = Year(year)
+      found.append(explanations(lawn, now, seen, more, spare - 1, first: cell + 1))
+    }
+  }
+
+  found
 }

@@ -48,3 +48,28 @@ pub fn Lawn.size(self) -> Size { @places.size }
 
 // None for a stone, or for a place beyond the edge.
 pub fn Lawn.cell_at(self, place: Hex) -> Cell? { @places.find(place) }
+
+// How many steps it takes to walk from one cell to each of the others, around the stones. A cell
+// that's walled off counts as further than any walk.
+pub fn Lawn.steps_from(self, origin: Cell) -> List<Size> {
+  require origin < @size()
+  claim result.size == @size() and result[origin] == 0
+  claim every cell in 0..@size() {
+    every other in @neighbors[cell] { result[other] <= result[cell] + 1 }
+  }
+
+  var steps: List<Size> = List.filled(@size(), @size())
+  steps[origin] = 0
+  loop {
+    var has_changed = false
+    for cell in 0..@size() {
+      for other in @neighbors[cell] {
+        if steps[other] <= steps[cell] + 1 { continue }
+        steps[other] = steps[cell] + 1
+        has_changed = true
+      }
+    }
+
+    if not has_changed { return steps }
+  }
+}

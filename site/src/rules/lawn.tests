@@ -9,3 +9,7 @@ test "a stone is nobody's neighbor" {
   expect lawn.cell_at(hex.middle) is none
   expect lawn.neighbors == [[1, 2], [0, 3], [0, 4], [1, 5], [2, 5], [3, 4]]
 }
+
+test "a walk goes around a stone" {
+  expect Lawn(1, stones: [hex.middle]).steps_from(2) == [1, 2, 0, 3, 1, 2]
+}

@@ -5,6 +5,16 @@ pub data Hex { q: Int, r: Int }
 
 pub const middle = Hex { q: 0, r: 0 }
 
+// One step in each direction, clockwise from the east.
+pub const directions: List<Hex> = [
+  Hex { q: 1, r: 0 },
+  Hex { q: 0, r: 1 },
+  Hex { q: -1, r: 1 },
+  Hex { q: -1, r: 0 },
+  Hex { q: 0, r: -1 },
+  Hex { q: 1, r: -1 },
+]
+
 // How many steps apart two places are, if nothing is in the way.
 pub fn Hex.steps_to(self, other: Hex) -> Int {
   (across, down) = (other.q - @q, other.r - @r)

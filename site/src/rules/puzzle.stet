@@ -1,0 +1,96 @@
+// Makes a puzzle, by adding clues to a lawn until they have only one explanation.
+import random { Rng }
+import ./clues { Clue, Clues }
+import ./gardener
+import ./growth { History, Soil, Spores, Year }
+import ./lawn { Cell, Lawn }
+import ./level { LawnName, Level }
+import ./rivals
+
+// A lawn that takes the search more tries than this is dug up and sown again, to keep the wait
+// short.
+const search_budget = 4000
+
+// The share of this year's mushrooms that are marked from the outset.
+const mushrooms_marked = 0.7
+
+pub type Puzzle {
+  pub readonly name: LawnName,
+  pub readonly lawn: Lawn,
+  pub readonly now: Year,
+  pub readonly clues: Clues,
+  // Where and when each fungus began.
+  pub readonly answer: Spores,
+  pub readonly history: History,
+}
+
+// The same name always gives the same puzzle.
+pub fn Puzzle.new(name: LawnName) -> Puzzle {
+  var rng = random.stream(name.number, Int(name.level))
+  loop {
+    if attempt(name, edit rng) is some(puzzle) { return puzzle }
+  }
+}
+
+// Sows one lawn and adds clues to it. It's none if the search gives up on that lawn.
+fn attempt(name: LawnName, edit rng: Rng) -> Puzzle? {
+  (lawn, answer) = gardener.sown_lawn(name.level, edit rng)
+  now = name.level.now
+  history = growth.grow(lawn, answer, now)
+  var seen = first_clues(name.level, history, edit rng)
+  loop {
+    match rivals.search(lawn, now, seen, answer, search_budget) {
+      :no_rival => return Puzzle { name, lawn, now, clues: seen, answer, history }
+      :gave_up => return none
+      :rival(spores) => {
+        (cell, clue) = clue_against(growth.grow(lawn, spores, now), history, now, edit rng)
+        seen[cell] = clue
+      }
+    }
+  }
+}
+
+pub fn Puzzle.fungus_count(self) -> Size { growth.spore_count(@answer) }
+
+// Most of the mushrooms, a scattering of the other cells, and an age for every second fungus.
+fn first_clues(level: Level, history: [Soil], edit rng: Rng) -> Clues {
+  var seen = List<Clue?>(), datable = List<Cell>()
+  for cell, soil in history {
+    look = clues.appearance(soil, level.now)
+    share = if look is :mushrooms { mushrooms_marked } else { level.marked }
+    seen.push(if rng.chance(share) { look } else { none })
+    if soil is :used(year, fungus) and year < level.now and fungus != cell { datable.push(cell) }
+  }
+
+  for cell in rng.sample(datable, Size(level.fungi.ceil_div(2))) {
+    seen[cell] = exact_clue(history[cell], level.now)
+  }
+
+  seen
+}
+
+// A clue that's true of the history and false of its rival.
+fn clue_against(rival: [Soil], history: [Soil], now: Year, edit rng: Rng) -> (Cell, Clue) {
+  var choices = List<(Cell, Clue)>()
+  for cell, soil in history {
+    for clue in [clues.appearance(soil, now), exact_clue(soil, now)] {
+      if not clue.fits(rival[cell], now) { choices.push((cell, clue)) }
+    }
+  }
+
+  rng.shuffle(edit choices)
+  choices.min_by(((cell, clue)) => giveaway(clue, cell, history[cell]))
+    else panic("histories with different starts differ in some cell's year")
+}
+
+// Only spent soil needs its age measured. The look of any other soil gives its year.
+fn exact_clue(soil: Soil, now: Year) -> Clue {
+  look = clues.appearance(soil, now)
+  if look is :spent and soil.year() is some(year) { :dated(year) } else { look }
+}
+
+// An age tells more than a mark does, and the age of a start gives that start away.
+fn giveaway(clue: Clue, cell: Cell, soil: Soil) -> Int {
+  if clue is not :dated(_) { return 0 }
+  if soil is :used(_, fungus) and fungus == cell { 2 } else { 1 }
+}

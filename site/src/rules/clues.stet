@@ -1,5 +1,6 @@
 // What can be seen on the lawn today, and whether a history explains it.
-import ./growth { Soil, Year }
+import ./growth { Soil, Story, Year }
+import ./lawn { Lawn }
 
 // A dated cell has had its age measured, which gives the year that it was reached.
 pub type Clue = mushrooms | spent | untouched | dated(year: Year)
@@ -33,4 +34,18 @@ pub fn Clue.fits(self, soil: Soil, now: Year) -> Bool {
 pub fn all_fit(clues: [Clue?], history: [Soil], now: Year) -> Bool {
   clues.size == history.size
     and every cell, clue in clues { clue is not some(seen) or seen.fits(history[cell], now) }
+}
+
+pub spec fn explains(story: Story, lawn: Lawn, now: Year, clues: [Clue?]) -> Bool {
+  story.is_possible(lawn, now) and all_fit(clues, story.history, now)
+}
+
+// Every story that explains the clues, with no more fungi than the answer, has the answer's starts.
+pub spec fn is_deducible(answer: [Year?], lawn: Lawn, now: Year, clues: [Clue?]) -> Bool {
+  every story: Story {
+    if explains(story, lawn, now, clues)
+        and growth.spore_count(story.starts) <= growth.spore_count(answer) {
+      story.starts == answer
+    }
+  }
 }

@@ -141,11 +141,37 @@ fn reached_from(neighbors: [Cell], history: [Soil], year: Year) -> Soil {
   soil
 }
 
+// How a lawn came to be: where and when each fungus began, and what followed.
+pub data Story { starts: Spores, history: History }
+
+// The story keeps the rules, and each of its starts really began a fungus.
+pub spec fn Story.is_possible(self, lawn: Lawn, now: Year) -> Bool {
+  is_lawful(lawn, @starts, now, @history) and every cell, start in @starts {
+    if start is some(year) { @history[cell] == :used(year, cell) }
+  }
+}
+
+// What comes of these spores, leaving out those that start nothing.
+pub fn tell(lawn: Lawn, spores: [Year?], now: Year) -> Story {
+  require spores.size == lawn.size()
+  claim result.is_possible(lawn, now)
+  claim is_lawful(lawn, spores, now, result.history)
+
+  history = grow(lawn, spores, now)
+  begun = List.filled_by(history.size, cell => history[cell].start_year(cell))
+  Story { starts: begun, history }
+}
+
+// The year in which a fungus began in this soil, which is that of `cell`.
+pub fn Soil.start_year(self, cell: Cell) -> Year? {
+  if self is :used(year, fungus) and fungus == cell { year } else { none }
+}
+
 // Where and when each fungus began, in the order of the cells.
 pub fn starts(history: [Soil]) -> List<Start> {
   var found = List<Start>()
   for cell, soil in history {
-    if soil is :used(year, fungus) and fungus == cell { found.push(Start { cell, year }) }
+    if soil.start_year(cell) is some(year) { found.push(Start { cell, year }) }
   }
 
   found

@@ -14,7 +14,7 @@ pub type Lawn {
 }
   claim @neighbors.size == @places.size
   claim every cell in 0..@places.size {
-    every other in @neighbors[cell] { other < @places.size }
+    every other in @neighbors[cell] { other < @places.size and @neighbors[other].has(cell) }
   }
 
 pub fn Lawn.new(radius: Int, stones: [Hex] = []) -> Lawn {
@@ -53,10 +53,7 @@ pub fn Lawn.cell_at(self, place: Hex) -> Cell? { @places.find(place) }
 // that's walled off counts as further than any walk.
 pub fn Lawn.steps_from(self, origin: Cell) -> List<Size> {
   require origin < @size()
-  claim result.size == @size() and result[origin] == 0
-  claim every cell in 0..@size() {
-    every other in @neighbors[cell] { result[other] <= result[cell] + 1 }
-  }
+  claim @are_steps_from(origin, result)
 
   var steps: List<Size> = List.filled(@size(), @size())
   steps[origin] = 0
@@ -71,5 +68,12 @@ pub fn Lawn.steps_from(self, origin: Cell) -> List<Size> {
     }
 
     if not has_changed { return steps }
+  }
+}
+
+// No walk from the origin is shorter than these say.
+pub spec fn Lawn.are_steps_from(self, origin: Cell, steps: [Size]) -> Bool {
+  steps.size == @size() and origin < @size() and steps[origin] == 0 and every cell in 0..@size() {
+    every other in @neighbors[cell] { steps[other] <= steps[cell] + 1 }
   }
 }

@@ -2,7 +2,7 @@
 import random { Rng }
 import ./clues { Clue, Clues }
 import ./gardener
-import ./growth { History, Soil, Spores, Year }
+import ./growth { Soil, Story, Year }
 import ./lawn { Cell, Lawn }
 import ./level { LawnName, Level }
 import ./rivals
@@ -19,10 +19,12 @@ pub type Puzzle {
   pub readonly lawn: Lawn,
   pub readonly now: Year,
   pub readonly clues: Clues,
-  // Where and when each fungus began.
-  pub readonly answer: Spores,
-  pub readonly history: History,
+  pub readonly truth: Story,
 }
+  // The true story keeps the rules of growth, and no clue lies about it.
+  claim clues.explains(@truth, @lawn, @now, @clues)
+  // Every start is deducible.
+  claim clues.is_deducible(@truth.starts, @lawn, @now, @clues)
 
 // The same name always gives the same puzzle.
 pub fn Puzzle.new(name: LawnName) -> Puzzle {
@@ -34,26 +36,30 @@ pub fn Puzzle.new(name: LawnName) -> Puzzle {
 
 // Sows one lawn and adds clues to it. It's none if the search gives up on that lawn.
 fn attempt(name: LawnName, edit rng: Rng) -> Puzzle? {
-  (lawn, answer) = gardener.sown_lawn(name.level, edit rng)
+  (lawn, sown) = gardener.sown_lawn(name.level, edit rng)
   now = name.level.now
-  history = growth.grow(lawn, answer, now)
-  var seen = first_clues(name.level, history, edit rng)
+  truth = growth.tell(lawn, sown, now)
+  var seen = first_clues(name.level, truth.history, edit rng)
   loop {
-    match rivals.search(lawn, now, seen, answer, search_budget) {
-      :no_rival => return Puzzle { name, lawn, now, clues: seen, answer, history }
+    invariant clues.all_fit(seen, truth.history, now)
+
+    match rivals.search(lawn, now, seen, truth.starts, search_budget) {
+      :no_rival => return Puzzle { name, lawn, now, clues: seen, truth }
       :gave_up => return none
       :rival(spores) => {
-        (cell, clue) = clue_against(growth.grow(lawn, spores, now), history, now, edit rng)
+        (cell, clue) = clue_against(growth.grow(lawn, spores, now), truth.history, now, edit rng)
         seen[cell] = clue
       }
     }
   }
 }
 
-pub fn Puzzle.fungus_count(self) -> Size { growth.spore_count(@answer) }
+pub fn Puzzle.fungus_count(self) -> Size { growth.spore_count(@truth.starts) }
 
 // Most of the mushrooms, a scattering of the other cells, and an age for every second fungus.
 fn first_clues(level: Level, history: [Soil], edit rng: Rng) -> Clues {
+  claim clues.all_fit(result, history, level.now)
+
   var seen = List<Clue?>(), datable = List<Cell>()
   for cell, soil in history {
     look = clues.appearance(soil, level.now)
@@ -71,16 +77,22 @@ fn first_clues(level: Level, history: [Soil], edit rng: Rng) -> Clues {
 
 // A clue that's true of the history and false of its rival.
 fn clue_against(rival: [Soil], history: [Soil], now: Year, edit rng: Rng) -> (Cell, Clue) {
+  require rival.size == history.size
+  claim result.0 < history.size and result.1.fits(history[result.0], now)
+
   var choices = List<(Cell, Clue)>()
   for cell, soil in history {
-    for clue in [clues.appearance(soil, now), exact_clue(soil, now)] {
-      if not clue.fits(rival[cell], now) { choices.push((cell, clue)) }
-    }
+    invariant every (at, clue) in choices { at < history.size and clue.fits(history[at], now) }
+
+    look = clues.appearance(soil, now)
+    clue = if look.fits(rival[cell], now) { exact_clue(soil, now) } else { look }
+    if not clue.fits(rival[cell], now) { choices.push((cell, clue)) }
   }
 
-  rng.shuffle(edit choices)
-  choices.min_by(((cell, clue)) => giveaway(clue, cell, history[cell]))
+  least = choices.map(((cell, clue)) => giveaway(clue, cell, history[cell])).min()
     else panic("histories with different starts differ in some cell's year")
+  choices.retain(((cell, clue)) => giveaway(clue, cell, history[cell]) == least)
+  choices[rng.below(choices.size)]
 }
 
 // Only spent soil needs its age measured. The look of any other soil gives its year.
@@ -92,5 +104,5 @@ fn exact_clue(soil: Soil, now: Year) -> Clue {
 // An age tells more than a mark does, and the age of a start gives that start away.
 fn giveaway(clue: Clue, cell: Cell, soil: Soil) -> Int {
   if clue is not :dated(_) { return 0 }
-  if soil is :used(_, fungus) and fungus == cell { 2 } else { 1 }
+  if soil.start_year(cell) is none { 1 } else { 2 }
 }

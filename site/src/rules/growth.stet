@@ -87,11 +87,7 @@ pub fn grow(lawn: Lawn, spores: [Year?], now: Year) -> History {
   claim is_lawful(lawn, spores, now, result)
 
   var history = List.filled(lawn.size(), Soil.untouched)
-  for past in 0..now {
-    invariant is_lawful(lawn, spores, past, history)
-
-    history = after_a_year(lawn, spores, history, past + 1)
-  }
+  for past in 0..now { history = after_a_year(lawn, spores, history, past + 1) }
 
   history
 }

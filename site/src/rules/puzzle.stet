@@ -41,8 +41,6 @@ fn attempt(name: LawnName, edit rng: Rng) -> Puzzle? {
   truth = growth.tell(lawn, sown, now)
   var seen = first_clues(name.level, truth.history, edit rng)
   loop {
-    invariant clues.all_fit(seen, truth.history, now)
-
     match rivals.search(lawn, now, seen, truth.starts, search_budget) {
       :no_rival => return Puzzle { name, lawn, now, clues: seen, truth }
       :gave_up => return none

@@ -77,17 +77,10 @@ fn explore(
   // A spore that has been tried is left out of the later branches.
   var untried: List<Int> = earliest
   for cell in 0..planted.size {
-    invariant untried.size == planted.size and every year in untried { year >= 1 }
-    invariant every done in 0..cell { planted[done] is not none or untried[done] > latest[done] }
-    invariant every story: Story {
-      if is_rival(inquiry, story) and is_within(story.starts, planted, earliest) {
-        is_within(story.starts, planted, untried)
-      }
-    }
-
     while planted[cell] is none and untried[cell] <= latest[cell] {
-      invariant untried.size == planted.size and every year in untried { year >= 1 }
       invariant every done in 0..cell { planted[done] is not none or untried[done] > latest[done] }
+
+      // No rival was in a branch that's done.
       invariant every story: Story {
         if is_rival(inquiry, story) and is_within(story.starts, planted, earliest) {
           is_within(story.starts, planted, untried)
@@ -123,7 +116,7 @@ fn deadlines(
   var best = List.filled(history.size, Int(inquiry.now))
   proof a_clue_needs_a_spore(inquiry, planted, history, best)
   for cell, clue in inquiry.clues {
-    invariant best.size == planted.size and every year in best { year <= inquiry.now }
+    // Each clue that doesn't fit gives deadlines that every rival meets, so any of them will do.
     invariant rivals_meet(inquiry, planted, best)
 
     seen = clue else continue

@@ -67,9 +67,6 @@ proof fn a_misfit_needs_a_spore(
         cell,
         due,
       )
-      prove growth.follows_the_rules(inquiry.lawn, planted, inquiry.now, history, cell)
-      prove growth.follows_the_rules(inquiry.lawn, story.starts, inquiry.now, story.history, cell)
-      prove seen.fits(story.history[cell], inquiry.now)
     }
   }
 }
@@ -77,7 +74,8 @@ proof fn a_misfit_needs_a_spore(
 proof fn a_clue_needs_a_spore(inquiry: Inquiry, planted: [Year?], history: [Soil], latest: [Int]) {
   require growth.is_lawful(inquiry.lawn, planted, inquiry.now, history)
   require not clues.all_fit(inquiry.clues, history, inquiry.now)
-  require latest.size == planted.size and every year in latest { year >= inquiry.now }
+  require latest.size == planted.size
+  require every cell in 0..planted.size { latest[cell] >= inquiry.now }
   claim rivals_meet(inquiry, planted, latest)
 
   prove every cell, clue in inquiry.clues {
@@ -160,13 +158,5 @@ proof fn no_start_is_too_early(inquiry: Inquiry, story: Story, earliest: [Int]) 
 
   claim every cell, start in story.starts {
     if start is some(year) { year >= earliest[cell] }
-  } by {
-    prove growth.follows_the_rules(inquiry.lawn, story.starts, inquiry.now, story.history, cell)
-    prove every other in inquiry.lawn.neighbors[cell] {
-      if start is some(year) { year + 1 >= not_before(inquiry.clues[other], inquiry.now) }
-    } by {
-      prove inquiry.lawn.neighbors[other].has(cell)
-      prove growth.follows_the_rules(inquiry.lawn, story.starts, inquiry.now, story.history, other)
-    }
   }
 }

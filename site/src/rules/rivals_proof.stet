@@ -84,6 +84,8 @@ proof fn a_clue_needs_a_spore(inquiry: Inquiry, planted: [Year?], history: [Soil
     }
   } by {
     if clue is some(seen) and not seen.fits(history[cell], inquiry.now) {
+      prove inquiry.lawn.are_steps_from(cell, inquiry.steps[cell])
+      prove due_year(history[cell], seen, inquiry.now) <= inquiry.now
       a_misfit_needs_a_spore(inquiry, planted, history, cell, seen, latest)
     }
   }

@@ -1,0 +1,72 @@
+// What follows from the years that the player has written, and how well it explains the clues.
+//
+// Each written year is treated as a spore. If a ring gets there by that year, the spore starts
+// nothing, so writing an earlier year beside a start moves that start back.
+import ./causality
+import ./clues { Clue }
+import ./growth { Soil, Spores, Story, Year }
+import ./lawn { Cell }
+import ./puzzle { Puzzle }
+
+// An open clue could be explained by more growth, but a broken one has had too much already.
+pub type Standing = fits | open | broken
+
+pub type Theory {
+  pub readonly written: Spores,
+  pub readonly story: Story,
+  // How each cell's clue stands, if it has one.
+  pub readonly standings: List<Standing?>,
+  pub readonly is_solved: Bool,
+}
+
+pub fn Theory.new(puzzle: Puzzle, written: [Year?]) -> Theory {
+  require written.size == puzzle.lawn.size()
+  claim result.written == written
+  claim growth.is_lawful(puzzle.lawn, written, puzzle.now, result.story.history)
+
+  // Any theory that explains every clue with no extra fungus wins.
+  claim result.is_solved
+    == (clues.all_fit(puzzle.clues, result.story.history, puzzle.now)
+      and result.ring_count() <= puzzle.fungus_count())
+
+  // Nobody wins with a wrong history, and nobody who has the right starts is refused.
+  claim if result.is_solved { result.story == puzzle.truth }
+  claim if result.story.starts == puzzle.truth.starts { result.is_solved }
+
+  story = growth.tell(puzzle.lawn, written, puzzle.now)
+  proof if story.starts == puzzle.truth.starts {
+    causality.starts_decide_history(puzzle.lawn, puzzle.now, story, puzzle.truth)
+  }
+
+  standings = List.filled_by(written.size, cell => {
+    puzzle.clues[cell].map(clue => standing(clue, story.history[cell], puzzle.now))
+  })
+
+  is_solved = clues.all_fit(puzzle.clues, story.history, puzzle.now)
+    and growth.spore_count(story.starts) <= puzzle.fungus_count()
+  Theory { written, story, standings, is_solved }
+}
+
+fn standing(clue: Clue, soil: Soil, now: Year) -> Standing {
+  claim (result is :fits) == clue.fits(soil, now)
+
+  if clue.fits(soil, now) { return :fits }
+  is_too_late = match clue {
+    :untouched | :mushrooms => soil is not :untouched
+    :dated(year) => soil.is_reached_by(year - 1)
+    :spent => false
+  }
+
+  if is_too_late { :broken } else { :open }
+}
+
+pub fn Theory.ring_count(self) -> Size { growth.spore_count(@story.starts) }
+
+pub fn Theory.clue_count(self) -> Size { @standings.count(it => it is not none) }
+
+pub fn Theory.count(self, wanted: Standing) -> Size { @standings.count(it => it == wanted) }
+
+// Whether one of the player's rings gets to this cell before the year that's written in it.
+pub fn Theory.is_overrun(self, cell: Cell) -> Bool {
+  @written[cell] is some(year) and @story.history[cell].is_reached_by(year - 1)
+}

@@ -36,3 +36,14 @@ h1 { font-size: 1.7rem; font-weight: 600; letter-spacing: 0 }
 
 .board { display: grid }
 .board canvas { grid-area: 1 / 1; width: 100%; height: auto }
+
+main {
+  display: grid;
+  grid-template-columns: minmax(0, 1fr) 22rem;
+  align-items: center;
+  gap: 2rem;
+}
+
+.pad { display: flex; gap: 0.35rem }
+.pad button { flex: 1; min-width: 0; height: 2.9rem; padding: 0; font-size: 1.25rem; font-weight: 700 }
+.pad button[aria-pressed="true"] { background: var(--ink); color: var(--night) }

@@ -1,15 +1,14 @@
 // A puzzle in which the player works out where and when each fairy ring began.
 import ./board { Board }
-import ./rules/level { LawnName }
-import ./rules/puzzle { Puzzle }
+import ./pad { Pad }
+import ./session
 
 view Page() {
-  live puzzle = Puzzle(LawnName { level: :orchard, number: 1 })
-
   <div class="app dark">
     <header><h1>"Broken Fairy Rings"</h1></header>
     <main>
-      <section class="stage"><Board puzzle={@puzzle}/></section>
+      <section class="stage"><Board game={session.game}/></section>
+      <aside><Pad game={session.game}/></aside>
     </main>
   </div>
 }

@@ -1,23 +1,46 @@
 // The lawn, as two canvases. The turf is painted once, and the rest whenever it changes.
 import browser
-import ./art/layout
+import ./art/layout { Point }
 import ./art/painter
 import ./art/pen { Pen, start_over }
+import ./art/scene { Scene }
 import ./art/turf
-import ./rules/puzzle { Puzzle }
+import ./rules/game { Game }
+import ./rules/hex { Hex }
+import ./session
 
 // There are enough pixels for a large, sharp screen, and the style sheet scales them to fit.
 const pixels_across = 1500
 const pixels_down = 1380
 
-pub view Board(puzzle: Puzzle) {
+pub view Board(game: Game) {
+  live scene = Scene(game)
+
+  task repaint {
+    restart on @scene
+
+    await next_draw()
+    canvas = document.element("canvas#lawn")
+    painter.paint(clean_pen(canvas), @scene)
+  }
+
+  fn place_under(event: PointerEvent) -> Hex? {
+    zoom = layout.width / event.width
+    layout.place_at(Point { x: event.x * zoom, y: event.y * zoom }, game.puzzle.lawn.radius)
+  }
+
+  fn press(event: PointerEvent) {
+    place = place_under(event)
+    session.change((edit it) => it.select(place))
+  }
+
   <div class="board">
     <canvas
       id="turf"
       width={pixels_across}
       height={pixels_down}
       aria-hidden="true"
-      on.mount={turf.paint(clean_pen(element), puzzle.lawn)}
+      on.mount={turf.paint(clean_pen(element), game.puzzle.lawn)}
     ></canvas>
     <canvas
       id="lawn"
@@ -25,7 +48,7 @@ pub view Board(puzzle: Puzzle) {
       height={pixels_down}
       role="img"
       aria-label="The lawn"
-      on.mount={painter.paint(clean_pen(element), puzzle)}
+      on.pointerdown={press(event)}
     ></canvas>
   </div>
 }

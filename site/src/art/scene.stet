@@ -1,0 +1,74 @@
+// What there is to draw in each cell, as plain data.
+import ../rules/clues { Clue }
+import ../rules/game { Game }
+import ../rules/growth { Year }
+import ../rules/hex { Hex }
+import ../rules/lawn { Cell }
+import ../rules/species { Species }
+import ../rules/theory { Standing }
+
+// Ground that a fungus has reached.
+pub data Patch {
+  year: Year,
+  // Barren ground has none.
+  species: Species?,
+  // From 0 in the first year to 1 in this one.
+  newness: F64,
+  is_fruiting: Bool,
+  // A step toward each cell that a thread comes from. A start has none, and barren ground has two.
+  sources: List<Hex>,
+}
+
+pub data Tile {
+  place: Hex,
+  patch: Patch?,
+  clue: Clue?,
+  standing: Standing?,
+  written: Year?,
+  is_overrun: Bool,
+}
+
+pub data Scene { radius: Int, tiles: List<Tile>, cursor: Hex? }
+
+pub fn Scene.new(game: Game) -> Scene {
+  lawn = game.puzzle.lawn
+  tiles = List.filled_by(lawn.size(), cell => Tile {
+    place: lawn.places[cell],
+    patch: patch_in(game, cell),
+    clue: game.puzzle.clues[cell],
+    standing: game.theory.standings[cell],
+    written: game.theory.written[cell],
+    is_overrun: game.theory.is_overrun(cell),
+  })
+
+  Scene { radius: lawn.radius, tiles, cursor: game.cursor }
+}
+
+pub fn Patch.is_start(self) -> Bool { @sources.is_empty() }
+
+fn patch_in(game: Game, cell: Cell) -> Patch? {
+  soil = game.theory.story.history[cell]
+  year = try soil.year()
+  Patch {
+    year,
+    species: soil.fruiting_in(year).map(fungus => game.species[fungus]),
+    newness: F64(year - 1) / F64(game.puzzle.now - 1),
+    is_fruiting: soil.fruiting_in(game.puzzle.now) is not none,
+    sources: sources_of(game, cell, year),
+  }
+}
+
+// One neighbor for each fungus that arrived. Which one varies by cell, so that the threads branch.
+fn sources_of(game: Game, cell: Cell, year: Year) -> List<Hex> {
+  lawn = game.puzzle.lawn
+  around = lawn.neighbors[cell]
+  var steps = Map<Cell, Hex>()
+  for nth in 0..around.size {
+    other = around[(nth + cell * 5) % around.size]
+    fungus = game.theory.story.history[other].fruiting_in(year - 1) else continue
+    (here, there) = (lawn.places[cell], lawn.places[other])
+    steps[fungus] = Hex { q: there.q - here.q, r: there.r - here.r }
+  }
+
+  steps.values()
+}

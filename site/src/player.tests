@@ -1,0 +1,67 @@
+// Ways for the page's tests to play, and to read the lawn back.
+//
+// Courtyard 1 grew like this, from a start at (0, 0). A # is a stone.
+//
+//         . . . . .
+//        . 4 4 4 4 .
+//       . 4 3 3 3 4 .
+//      . 4 3 2 2 3 4 .
+//     . 4 3 2 1 # 4 . .
+//      . # 3 2 2 # . .
+//       # 4 3 3 # . .
+//        . 4 4 # . .
+//         . . . . .
+import test_tabs { BrowserTab, TestColor, css, wait }
+import ./art/layout { Point }
+import ./rules/hex { Hex }
+
+pub fn lawn() -> Text { css("#lawn") }
+
+// Where a cell of a lawn of radius 4 is on the screen, moved by some hundredths of its radius.
+pub fn spot(tab: BrowserTab, q: Int, r: Int, right: F64 = 0.0, down: F64 = 0.0) -> Point {
+  zoom = tab.bounding_box(lawn()).width / layout.width
+  Point { x, y } = layout.position(Hex { q, r }, 4)
+  Point { x: (x + right * layout.scale(4)) * zoom, y: (y + down * layout.scale(4)) * zoom }
+}
+
+pub fn point_at(tab: BrowserTab, q: Int, r: Int) {
+  Point { x, y } = spot(tab, q, r)
+  tab.point_at(lawn(), x, y)
+}
+
+pub fn pick(tab: BrowserTab, q: Int, r: Int) {
+  point_at(tab, q, r)
+  tab.pointer_down()
+  tab.pointer_up()
+}
+
+pub fn write(tab: BrowserTab, q: Int, r: Int, year: Int) {
+  pick(tab, q, r)
+  tab.click("Write year {year}")
+}
+
+pub fn color(tab: BrowserTab, q: Int, r: Int, right: F64, down: F64) -> TestColor {
+  Point { x, y } = spot(tab, q, r, right: right, down: down)
+  tab.color_at(lawn(), x, y)
+}
+
+// The ground along one row, once it has settled: . for grass or stone, x for barren, and a or b
+// for the first or second ring's color.
+pub fn ground_in_row(tab: BrowserTab, r: Int) -> Text {
+  wait(1s)
+  hex.within(4)
+    .filter(place => place.r == r)
+    .map(place => {
+      TestColor { r: red, b: blue, a: opacity, .. } = color(tab, place.q, r, -58.0, 40.0)
+      if opacity < 250 {
+        "."
+      } else if red > blue + 15 {
+        "a"
+      } else if blue > red + 5 {
+        "b"
+      } else {
+        "x"
+      }
+    })
+    .join("")
+}

@@ -8,6 +8,9 @@
   --night: #0b1714;
   --ink: #f4eedd;
   --faint-ink: #adbcae;
+  --gold: #f0c05a;
+  --alarm: #ff8a7d;
+  --line: rgb(220 240 220 / 0.14);
 }
 
 body {
@@ -44,6 +47,13 @@ main {
   gap: 2rem;
 }
 
-.pad { display: flex; gap: 0.35rem }
-.pad button { flex: 1; min-width: 0; height: 2.9rem; padding: 0; font-size: 1.25rem; font-weight: 700 }
-.pad button[aria-pressed="true"] { background: var(--ink); color: var(--night) }
+aside {
+  display: grid;
+  gap: 1rem;
+  padding: 1.25rem;
+  border: 1px solid var(--line);
+  border-radius: 16px;
+  background: rgb(6 14 12 / 0.55);
+}
+
+h2 { font-size: 1.5rem; font-weight: 600; letter-spacing: 0 }

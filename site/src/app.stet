@@ -1,6 +1,6 @@
 // A puzzle in which the player works out where and when each fairy ring began.
 import ./board { Board }
-import ./pad { Pad }
+import ./panel { Panel }
 import ./session
 
 view Page() {
@@ -8,7 +8,7 @@ view Page() {
     <header><h1>"Broken Fairy Rings"</h1></header>
     <main>
       <section class="stage"><Board game={session.game}/></section>
-      <aside><Pad game={session.game}/></aside>
+      <aside><h2>{session.game.puzzle.name.title()}</h2><Panel game={session.game}/></aside>
     </main>
   </div>
 }

@@ -1,0 +1,25 @@
+section { display: grid; gap: 0.75rem }
+
+.briefing { color: var(--faint-ink) }
+
+.tallies { display: grid; grid-template-columns: 1fr 1fr; gap: 1rem; margin: 0 }
+
+/* The line under a tally fills as it nears its goal. */
+.tallies > div {
+  --bar: var(--gold);
+  padding-bottom: 0.5rem;
+  background: linear-gradient(to right, var(--bar) var(--share), var(--line) 0) bottom / 100% 3px no-repeat;
+}
+
+.tallies > .over { --bar: var(--alarm); color: var(--alarm) }
+dt { color: var(--faint-ink); font-size: 0.85rem }
+dd { margin: 0; font: 600 1.45rem/1.2 var(--font-heading); font-variant-numeric: lining-nums tabular-nums }
+
+/* These keep their height, so that the buttons don't move as the words change. */
+.advice { min-height: 3lh }
+.about-cell { min-height: 2lh; color: var(--faint-ink) }
+
+.findings h3 { color: var(--gold); font-size: 1.5rem }
+.findings ul { display: grid; gap: 0.5rem; margin: 0; padding: 0; list-style: none }
+.findings li { padding-left: 0.7rem; border-left: 3px solid oklch(0.8 0.15 var(--hue)) }
+.findings strong { color: oklch(0.84 0.12 var(--hue)) }

@@ -1,0 +1,60 @@
+// The notes beside the lawn: how the puzzle stands, and the means to go on with it.
+import ./pad { Pad }
+import ./rules/game { Game }
+import ./rules/growth
+import ./words
+
+pub view Panel(game: Game) {
+  if game.is_solved() { <Findings game={game}/> } else { <Workings game={game}/> }
+}
+
+view Workings(game: Game) {
+  live rings = game.theory.ring_count()
+  live wanted = game.puzzle.fungus_count()
+
+  <section class="progress">
+    <p class="briefing">{words.briefing(game)}</p>
+    <dl class="tallies">
+      <Tally title="Starts placed" done={@rings} wanted={@wanted}/>
+      <Tally
+        title="Clues that fit"
+        done={game.theory.count(:fits)}
+        wanted={game.theory.clue_count()}
+      />
+    </dl>
+    <p class="advice" role="status">{words.advice(game)}</p>
+  </section>
+  <section class="writing">
+    <Pad game={game}/>
+    <p class="about-cell" aria-live="polite">
+      if game.cursor is some(place) {
+        <span class="sr-only">"At {words.address(place, game.puzzle.lawn.radius)}. "</span>
+      }
+      <span id="about-cell">{words.about_cursor(game)}</span>
+    </p>
+  </section>
+}
+
+view Tally(title: Str, done: Size, wanted: Size) {
+  <div class.over={done > wanted} style.--share="{min(done, wanted) * 100 / wanted}%">
+    <dt>{title}</dt>
+    <dd>"{done} of {wanted}"</dd>
+  </div>
+}
+
+view Findings(game: Game) {
+  live starts = growth.starts(game.theory.story.history).sorted_by(start => start.year)
+
+  <section class="findings">
+    <h3 role="status">"That’s how it happened"</h3>
+    <ul>
+      for start in @starts key start.cell {
+        species = game.species[start.cell]
+        <li style.--hue="{species.hue}">
+          <strong>{species.title}</strong>
+          " {words.about_start(game, start)}"
+        </li>
+      }
+    </ul>
+  </section>
+}

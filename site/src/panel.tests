@@ -1,0 +1,62 @@
+import test_tabs { BrowserTab, css, open_tab }
+import ./player { pick, write }
+
+with test_tabs
+
+fn tallies(tab: BrowserTab) -> List<Text> { tab.texts(css(".tallies dd")) }
+
+fn about(tab: BrowserTab, q: Int, r: Int) -> Text {
+  pick(tab, q, r)
+  tab.texts(css("#about-cell"))[0]
+}
+
+// Courtyard 1 has 18 clues: 11 of mushrooms, 3 spent, 3 untouched and an age.
+test "a ring is traced back from its arc to its start, a year at a time" {
+  tab = open_tab("/")
+  expect tab.is_visible("It’s year 4. One fungus grew here. Where and when did it begin?")
+  expect tallies(tab) == ["0 of 1", "3 of 18"]
+  expect tab.has_text(css(".advice"), "Pick one, and write 3.")
+
+  // This explains the two mushrooms above it.
+  write(tab, 1, -2, 3)
+  expect tallies(tab) == ["1 of 1", "5 of 18"]
+  expect tab.has_text(css(".advice"), "No clue is against you.")
+
+  // This explains the six mushrooms that are two steps away, and two of the spent cells.
+  write(tab, 1, -1, 2)
+  expect tallies(tab) == ["1 of 1", "11 of 18"]
+  write(tab, 0, 0, 1)
+  expect tab.is_visible("That’s how it happened")
+  expect tab.texts(css(".findings li")) == ["Chanterelle began in year 1, at row 5, cell 5"]
+}
+
+test "the right place in the wrong year doesn't solve the lawn" {
+  tab = open_tab("/")
+  write(tab, 0, 0, 2)
+  expect tallies(tab) == ["1 of 1", "4 of 18"]
+  expect not tab.is_visible("That’s how it happened")
+}
+
+test "the advice counts the clues that a wrong start goes against" {
+  tab = open_tab("/")
+
+  // It reaches the daisies at (-4, 0) and the mushrooms at (-1, -2) too soon.
+  write(tab, -2, -1, 2)
+  expect tab.has_text(css(".advice"), "Your years go against 2 clues.")
+}
+
+test "each kind of cell is described" {
+  tab = open_tab("/")
+  expect tab.is_visible("Pick a cell on the lawn.")
+  write(tab, -2, -1, 2)
+  write(tab, 2, -1, 2)
+  write(tab, 1, -1, 4)
+  expect about(tab, 1, -1) == "Unmarked. Your Blewit gets here in year 3, sooner than you wrote."
+  expect about(tab, -2, -1) == "Unmarked. Your Chanterelle starts here in year 2."
+  expect about(tab, -1, -1) == "Spent soil. Your Chanterelle gets here in year 3."
+  expect about(tab, 0, -1) == "Unmarked. Your rings meet here in year 4, and leave it barren."
+  expect about(tab, -2, 2) == "Aged 1 year, so reached in year 3. No ring of yours gets here."
+  expect about(tab, -2, 3) == "Mushrooms, so reached this year. No ring of yours gets here."
+  expect about(tab, -4, 3) == "Untouched soil. No ring of yours gets here."
+  expect about(tab, 1, 0) == "A paving stone. Rings have to go around it."
+}

@@ -1,0 +1,83 @@
+// The sentences that describe a game.
+import ./rules/clues { Clue }
+import ./rules/game { Game }
+import ./rules/growth { Start, Year }
+import ./rules/hex { Hex }
+import ./rules/lawn { Cell }
+
+pub fn briefing(game: Game) -> Text {
+  (now, fungi) = (game.puzzle.now, game.puzzle.fungus_count())
+  if fungi == 1 {
+    return "It’s year {now}. One fungus grew here. Where and when did it begin?"
+  }
+
+  "It’s year {now}, and {fungi} fungi grew here. Where and when did each begin?"
+}
+
+// What to try next.
+pub fn advice(game: Game) -> Text {
+  theory = game.theory
+  (rings, wanted) = (theory.ring_count(), game.puzzle.fungus_count())
+  (broken, open) = (theory.count(:broken), theory.count(:open))
+  inside = game.puzzle.now - 1
+  if rings == 0 {
+    "Mushrooms stand on this year’s ground, so the cells just inside an arc were reached in year "
+      + "{inside}. Pick one, and write {inside}."
+  } else if broken > 0 {
+    "Your years go against {broken.with_noun("clue", "clues")}. Move a start, or make it later."
+  } else if open == 0 {
+    "Every clue fits, but that took {rings} rings, and the lawn has only {wanted}. Look for an "
+      + "earlier start that joins some of them."
+  } else {
+    "No clue is against you. Write an earlier year beside a start to trace its ring back"
+      + if rings < wanted { ", or begin another ring." } else { "." }
+  }
+}
+
+// What's known about the selected cell, and what the player's years make of it.
+pub fn about_cursor(game: Game) -> Text {
+  if game.cursor is none { return "Pick a cell on the lawn." }
+  cell = game.selected() else return "A paving stone. Rings have to go around it."
+  seen = if game.puzzle.clues[cell] is some(clue) {
+    about_clue(clue, game.puzzle.now)
+  } else {
+    "Unmarked."
+  }
+
+  "{seen} {about_soil(game, cell)}"
+}
+
+fn about_clue(clue: Clue, now: Year) -> Text {
+  match clue {
+    :mushrooms => "Mushrooms, so reached this year."
+    :spent => "Spent soil."
+    :untouched => "Untouched soil."
+    :dated(year) => "Aged {(now - year).with_noun("year", "years")}, so reached in year {year}."
+  }
+}
+
+fn about_soil(game: Game, cell: Cell) -> Text {
+  match game.theory.story.history[cell] {
+    :untouched => "No ring of yours gets here."
+    :barren(year) => "Your rings meet here in year {year}, and leave it barren."
+    :used(year, fungus) => {
+      verb = if fungus == cell { "starts" } else { "gets" }
+      aside = if game.theory.is_overrun(cell) { ", sooner than you wrote" } else { "" }
+      "Your {game.species[fungus].title} {verb} here in year {year}{aside}."
+    }
+  }
+}
+
+// Rows are counted from the top, and the cells of a row from the left, along with its stones.
+pub fn address(place: Hex, radius: Int) -> Text {
+  "row {place.r + radius + 1}, cell {place.q + radius + 1 + min(place.r, 0)}"
+}
+
+pub fn about_start(game: Game, start: Start) -> Text {
+  lawn = game.puzzle.lawn
+  "began in year {start.year}, at {address(lawn.places[start.cell], lawn.radius)}"
+}
+
+expect address(Hex { q: 0, r: -4 }, 4) == "row 1, cell 1"
+expect address(Hex { q: 0, r: 0 }, 4) == "row 5, cell 5"
+expect address(Hex { q: 0, r: 4 }, 4) == "row 9, cell 5"

@@ -68,6 +68,16 @@ fn about_soil(game: Game, cell: Cell) -> Text {
   }
 }
 
+// What the lawn looks like in the year that's shown.
+pub fn about_year(game: Game) -> Text {
+  if game.year == 0 { return "Before the first spore" }
+  history = game.theory.story.history
+  fruiting = history.count(soil => soil.fruiting_in(game.year) is not none)
+  barren = history.count(soil => soil is :barren(year) and year <= game.year)
+  whose = if game.is_solved() { "" } else { ", as you have it" }
+  "Year {game.year}{whose}: {fruiting.with_noun("cell", "cells")} with mushrooms, {barren} barren"
+}
+
 // Rows are counted from the top, and the cells of a row from the left, along with its stones.
 pub fn address(place: Hex, radius: Int) -> Text {
   "row {place.r + radius + 1}, cell {place.q + radius + 1 + min(place.r, 0)}"

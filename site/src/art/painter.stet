@@ -1,6 +1,6 @@
 // Draws all that lies on top of the turf, a layer at a time.
 import ./marks
-import ./pen { Pen, in_hexagon, shifted }
+import ./pen { Pen, faded, in_hexagon, shifted }
 import ./scene { Patch, Scene, Tile }
 import ./sprites
 import ../rules/clues { Clue }
@@ -16,8 +16,15 @@ pub fn paint(pen: Pen, scene: Scene) {
   }
 
   layer(pen, scene, tile => {
-    if tile.clue is some(seen) { clue(pen, tile, seen) }
-    if tile.patch is some(patch) { growth(pen, tile, patch) }
+    if tile.clue is some(seen) {
+      faded(
+        pen,
+        if scene.is_past and not scene.is_solved { 0.3 } else { 1.0 },
+        () => clue(pen, tile, seen),
+      )
+    }
+
+    if tile.patch is some(patch) { growth(pen, scene, tile, patch) }
     if tile.written is some(year) {
       at_year(pen, tile.clue is not none, () => marks.written_year(pen, year, tile.is_overrun))
     }
@@ -48,15 +55,21 @@ fn clue(pen: Pen, tile: Tile, seen: Clue) {
   if tile.standing == :fits and seen is not :untouched { marks.tick(pen) }
 }
 
-fn growth(pen: Pen, tile: Tile, patch: Patch) {
-  has_sprouts = patch.is_fruiting and tile.clue is none and tile.written is none
+// Until the lawn is solved its mushrooms are small, so that they can't be taken for clues.
+fn growth(pen: Pen, scene: Scene, tile: Tile, patch: Patch) {
+  has_sprouts = patch.is_fruiting and (tile.clue is none or scene.is_past) and tile.written is none
   if has_sprouts and patch.species is some(species) {
-    shifted(pen, 0.0, -4.0, 0.55, () => sprites.mushrooms(pen, marks.cap_color(species)))
+    size = if scene.is_solved { 1.0 } else { 0.55 }
+    shifted(pen, 0.0, -10.0, size, () => sprites.mushrooms(pen, marks.cap_color(species)))
   }
 
   at_year(pen, has_sprouts or tile.clue is not none, () => {
-    if patch.is_start() and patch.species is some(species) { marks.starburst(pen, species) }
-    marks.grown_year(pen, patch.year, patch.species is none)
+    if patch.is_start() and patch.species is some(species) {
+      marks.starburst(pen, species)
+      marks.written_year(pen, patch.year, false)
+    } else {
+      marks.grown_year(pen, patch.year, patch.species is none)
+    }
   })
 }
 

@@ -26,6 +26,14 @@ pub fn shifted(pen: Pen, x: F64, y: F64, size: F64, draw: fn()) {
   pen.restore()
 }
 
+pub fn faded(pen: Pen, opacity: F64, draw: fn()) {
+  if opacity <= 0.0 { return }
+  pen.save()
+  pen.global_alpha = pen.global_alpha * opacity
+  draw()
+  pen.restore()
+}
+
 // Draws with the origin in the middle of a hexagon, whose radius is then `layout.unit`.
 pub fn in_hexagon(pen: Pen, place: Hex, lawn_radius: Int, draw: fn()) {
   middle = layout.position(place, lawn_radius)

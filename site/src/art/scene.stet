@@ -12,7 +12,7 @@ pub data Patch {
   year: Year,
   // Barren ground has none.
   species: Species?,
-  // From 0 in the first year to 1 in this one.
+  // From 0 in the first year to 1 in the present one.
   newness: F64,
   is_fruiting: Bool,
   // A step toward each cell that a thread comes from. A start has none, and barren ground has two.
@@ -22,26 +22,41 @@ pub data Patch {
 pub data Tile {
   place: Hex,
   patch: Patch?,
-  clue: Clue?,
-  standing: Standing?,
-  written: Year?,
-  is_overrun: Bool,
+  clue: Clue? = none,
+  standing: Standing? = none,
+  written: Year? = none,
+  is_overrun: Bool = false,
 }
 
-pub data Scene { radius: Int, tiles: List<Tile>, cursor: Hex? }
+pub data Scene { radius: Int, tiles: List<Tile>, cursor: Hex?, is_past: Bool, is_solved: Bool }
 
 pub fn Scene.new(game: Game) -> Scene {
-  lawn = game.puzzle.lawn
-  tiles = List.filled_by(lawn.size(), cell => Tile {
-    place: lawn.places[cell],
-    patch: patch_in(game, cell),
-    clue: game.puzzle.clues[cell],
-    standing: game.theory.standings[cell],
-    written: game.theory.written[cell],
-    is_overrun: game.theory.is_overrun(cell),
-  })
+  Scene {
+    radius: game.puzzle.lawn.radius,
+    tiles: List.filled_by(game.puzzle.lawn.size(), cell => tile_in(game, cell)),
+    cursor: game.cursor,
+    is_past: game.year < game.puzzle.now,
+    is_solved: game.is_solved(),
+  }
+}
 
-  Scene { radius: lawn.radius, tiles, cursor: game.cursor }
+fn tile_in(game: Game, cell: Cell) -> Tile {
+  tile = Tile { place: game.puzzle.lawn.places[cell], patch: patch_in(game, cell) }
+  clue = game.puzzle.clues[cell]
+
+  // A solved lawn shows only what grew there, and its daisies.
+  if game.is_solved() {
+    return Tile { ..tile, clue: if clue == :untouched { clue } else { none } }
+  }
+
+  written = game.theory.written[cell]
+  Tile {
+    ..tile,
+    clue,
+    standing: if game.year == game.puzzle.now { game.theory.standings[cell] } else { none },
+    written: if written is some(year) and year <= game.year { year } else { none },
+    is_overrun: game.theory.is_overrun(cell),
+  }
 }
 
 pub fn Patch.is_start(self) -> Bool { @sources.is_empty() }
@@ -49,11 +64,12 @@ pub fn Patch.is_start(self) -> Bool { @sources.is_empty() }
 fn patch_in(game: Game, cell: Cell) -> Patch? {
   soil = game.theory.story.history[cell]
   year = try soil.year()
+  if year > game.year { return none }
   Patch {
     year,
     species: soil.fruiting_in(year).map(fungus => game.species[fungus]),
     newness: F64(year - 1) / F64(game.puzzle.now - 1),
-    is_fruiting: soil.fruiting_in(game.puzzle.now) is not none,
+    is_fruiting: soil.fruiting_in(game.year) is not none,
     sources: sources_of(game, cell, year),
   }
 }

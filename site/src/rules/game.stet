@@ -12,10 +12,12 @@ pub type Game {
   // The species of each ring, by the cell that it starts in.
   pub readonly species: Map<Cell, Species> = Map(),
   pub readonly cursor: Hex? = none,
+  // The year that the lawn is shown in. Year 0 is before any fungus.
+  pub readonly year: Int,
 }
 
 pub fn Game.new(puzzle: Puzzle) -> Game {
-  Game { puzzle, theory: Theory(puzzle, growth.no_spores(puzzle.lawn)) }
+  Game { puzzle, theory: Theory(puzzle, growth.no_spores(puzzle.lawn)), year: puzzle.now }
 }
 
 pub fn Game.is_solved(self) -> Bool { @theory.is_solved }
@@ -26,6 +28,8 @@ pub fn Game.selected(self) -> Cell? { @puzzle.lawn.cell_at(try @cursor) }
 pub fn Game.selected_year(self) -> Year? { @theory.written[try @selected()] }
 
 pub fn Game.select(edit self, place: Hex?) { @cursor = place }
+
+pub fn Game.go_to_year(edit self, year: Int) { @year = year.clamp(0, @puzzle.now) }
 
 pub fn Game.can_write(self) -> Bool { @selected() is not none and not @is_solved() }
 
@@ -38,7 +42,9 @@ pub fn Game.write(edit self, year: Year?) {
   @show(written)
 }
 
+// The clues are about the present, so any change goes back there.
 fn Game.show(edit self, written: [Year?]) {
+  @year = @puzzle.now
   @theory = Theory(@puzzle, written)
   starts = growth.starts(@theory.story.history).map(start => start.cell)
   @species = species.share_out(starts, @species)

@@ -1,0 +1,57 @@
+import test_tabs { BrowserTab, css, open_tab, wait }
+import ./player { ground_in_row, pick, write }
+
+with test_tabs
+
+fn caption(tab: BrowserTab) -> Text { tab.texts(css("#about-year"))[0] }
+
+test "scrubbing shows the player's rings in each year" {
+  tab = open_tab("/")
+  write(tab, -2, -1, 2)
+  write(tab, 2, -1, 2)
+  expect caption(tab) == "Year 4, as you have it: 16 cells with mushrooms, 1 barren"
+  tab.type("Year shown", "3")
+  expect caption(tab) == "Year 3, as you have it: 11 cells with mushrooms, 0 barren"
+  expect ground_in_row(tab, -1) == "aaa.bbb."
+  tab.type("Year shown", "1")
+  expect ground_in_row(tab, -1) == "........"
+  tab.type("Year shown", "0")
+  expect caption(tab) == "Before the first spore"
+}
+
+test "writing a year goes back to the present, and stops the playing" {
+  tab = open_tab("/")
+  pick(tab, 0, -1)
+  tab.click("Play the years")
+  wait(1s)
+  expect tab.value("Year shown") == "1"
+  tab.click("Write year 2")
+  wait(2s)
+  expect tab.value("Year shown") == "4" and tab.is_visible("Play the years")
+}
+
+test "a solved lawn plays its history, which can be paused and taken up again" {
+  tab = open_tab("/")
+  write(tab, 0, 0, 1)
+  expect caption(tab) == "Year 4: 13 cells with mushrooms, 0 barren"
+  wait(1500ms)
+  expect caption(tab) == "Before the first spore"
+  wait(1800ms)
+  tab.click("Pause")
+  wait(3s)
+  expect caption(tab) == "Year 2: 5 cells with mushrooms, 0 barren"
+  tab.click("Play the years")
+  wait(100ms)
+  expect caption(tab) == "Year 3: 9 cells with mushrooms, 0 barren"
+  wait(3s)
+  expect tab.value("Year shown") == "4" and tab.is_visible("Play the years")
+}
+
+test "scrubbing takes over from the playing" {
+  tab = open_tab("/")
+  tab.click("Play the years")
+  wait(100ms)
+  tab.type("Year shown", "2")
+  wait(3s)
+  expect tab.value("Year shown") == "2"
+}

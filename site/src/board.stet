@@ -1,6 +1,7 @@
 // The lawn, as two canvases. The turf is painted once, and the rest whenever it changes.
 import browser
 import ./art/layout { Point }
+import ./art/motion { Motion }
 import ./art/painter
 import ./art/pen { Pen, start_over }
 import ./art/scene { Scene }
@@ -15,13 +16,22 @@ const pixels_down = 1380
 
 pub view Board(game: Game) {
   live scene = Scene(game)
+  var motion = Motion(game.puzzle.lawn.size())
 
+  // This paints until the fades are over, so a lawn that's left alone costs nothing.
   task repaint {
     restart on @scene
 
-    await next_draw()
-    canvas = document.element("canvas#lawn")
-    painter.paint(clean_pen(canvas), @scene)
+    @motion.aim_at(@scene)
+    if Window.matches_media("(prefers-reduced-motion: reduce)") { @motion.finish() }
+    var last_frame = window.performance.now()
+    loop {
+      now = await Window.next_frame()
+      @motion.advance(max(0.0, now - last_frame))
+      last_frame = now
+      painter.paint(clean_pen(document.element("canvas#lawn")), @scene, @motion)
+      if @motion.is_still() { return }
+    }
   }
 
   fn place_under(event: PointerEvent) -> Hex? {

@@ -37,9 +37,6 @@ h1 { font-size: 1.7rem; font-weight: 600; letter-spacing: 0 }
   margin-inline: auto;
 }
 
-.board { display: grid }
-.board canvas { grid-area: 1 / 1; width: 100%; height: auto }
-
 main {
   display: grid;
   grid-template-columns: minmax(0, 1fr) 22rem;

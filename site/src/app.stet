@@ -1,4 +1,5 @@
 // A puzzle in which the player works out where and when each fairy ring began.
+import widgets/tooltips
 import ./board { Board }
 import ./panel { Panel }
 import ./session
@@ -11,5 +12,6 @@ view Page() {
       <section class="stage"><Board game={session.game}/><Timeline game={session.game}/></section>
       <aside><h2>{session.game.puzzle.name.title()}</h2><Panel game={session.game}/></aside>
     </main>
+    <tooltips.Tooltips/>
   </div>
 }

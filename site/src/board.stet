@@ -18,6 +18,12 @@ pub view Board(game: Game) {
   live scene = Scene(game)
   var motion = Motion(game.puzzle.lawn.size())
 
+  // The finger or mouse that pressed last. Only that one drags.
+  var pointer = 0
+  var hovered: Hex? = none
+  live is_over_a_year =
+    @scene.tiles.any(tile => tile.place == @hovered and tile.written is not none)
+
   // This paints until the fades are over, so a lawn that's left alone costs nothing.
   task repaint {
     restart on @scene
@@ -40,8 +46,21 @@ pub view Board(game: Game) {
   }
 
   fn press(event: PointerEvent) {
+    if event.button != 0 { return }
+    @pointer = event.id
     place = place_under(event)
-    session.change((edit it) => it.select(place))
+    session.change((edit it) => {
+      it.select(place)
+      it.pick_up()
+    })
+  }
+
+  fn follow(event: PointerEvent) {
+    @hovered = place_under(event)
+    place = @hovered else return
+    if event.id == @pointer and game.is_dragging() {
+      session.change((edit it) => it.drag_to(place))
+    }
   }
 
   <div class="board">
@@ -58,7 +77,13 @@ pub view Board(game: Game) {
       height={pixels_down}
       role="img"
       aria-label="The lawn"
+      class.over-lawn={@hovered is not none}
+      class.over-year={@is_over_a_year}
+      class.dragging={game.is_dragging()}
       on.pointerdown={press(event)}
+      on.pointermove={follow(event)}
+      on.pointerup={if event.id == @pointer { session.change((edit it) => it.put_down()) }}
+      on.pointercancel={session.change((edit it) => it.cancel_drag())}
     ></canvas>
   </div>
 }

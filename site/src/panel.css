@@ -23,3 +23,5 @@ dd { margin: 0; font: 600 1.45rem/1.2 var(--font-heading); font-variant-numeric:
 .findings ul { display: grid; gap: 0.5rem; margin: 0; padding: 0; list-style: none }
 .findings li { padding-left: 0.7rem; border-left: 3px solid oklch(0.8 0.15 var(--hue)) }
 .findings strong { color: oklch(0.84 0.12 var(--hue)) }
+
+.tools { display: flex; gap: 0.25rem }

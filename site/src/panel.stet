@@ -1,7 +1,9 @@
 // The notes beside the lawn: how the puzzle stands, and the means to go on with it.
+import icons { Icon }
 import ./pad { Pad }
 import ./rules/game { Game }
 import ./rules/growth
+import ./session
 import ./words
 
 pub view Panel(game: Game) {
@@ -32,7 +34,38 @@ view Workings(game: Game) {
       }
       <span id="about-cell">{words.about_cursor(game)}</span>
     </p>
+    <Tools game={game}/>
   </section>
+}
+
+view Tools(game: Game) {
+  <div class="tools">
+    <button
+      class="icon ghost"
+      aria-label="Undo"
+      data-tip="Undo"
+      disabled={not game.can_undo()}
+      on.click={session.change((edit it) => it.undo())}
+    >
+      <Icon name={icons.undo_2}/>
+    </button>
+    <button
+      class="icon ghost"
+      aria-label="Redo"
+      data-tip="Redo"
+      disabled={not game.can_redo()}
+      on.click={session.change((edit it) => it.redo())}
+    >
+      <Icon name={icons.redo_2}/>
+    </button>
+    <button
+      class="ghost"
+      disabled={game.is_blank()}
+      on.click={session.change((edit it) => it.start_over())}
+    >
+      "Start over"
+    </button>
+  </div>
 }
 
 view Tally(title: Str, done: Size, wanted: Size) {
@@ -56,5 +89,10 @@ view Findings(game: Game) {
         </li>
       }
     </ul>
+    <div class="tools">
+      <button class="ghost" on.click={session.change((edit it) => it.start_over())}>
+        "Play it again"
+      </button>
+    </div>
   </section>
 }

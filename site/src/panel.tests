@@ -1,5 +1,5 @@
-import test_tabs { BrowserTab, css, open_tab }
-import ./player { pick, write }
+import test_tabs { BrowserTab, css }
+import ./player { open, pick, write }
 
 with test_tabs
 
@@ -12,7 +12,7 @@ fn about(tab: BrowserTab, q: Int, r: Int) -> Text {
 
 // Courtyard 1 has 18 clues: 11 of mushrooms, 3 spent, 3 untouched and an age.
 test "a ring is traced back from its arc to its start, a year at a time" {
-  tab = open_tab("/")
+  tab = open()
   expect tab.is_visible("It’s year 4. One fungus grew here. Where and when did it begin?")
   expect tallies(tab) == ["0 of 1", "3 of 18"]
   expect tab.has_text(css(".advice"), "Pick one, and write 3.")
@@ -31,14 +31,14 @@ test "a ring is traced back from its arc to its start, a year at a time" {
 }
 
 test "the right place in the wrong year doesn't solve the lawn" {
-  tab = open_tab("/")
+  tab = open()
   write(tab, 0, 0, 2)
   expect tallies(tab) == ["1 of 1", "4 of 18"]
   expect not tab.is_visible("That’s how it happened")
 }
 
 test "the advice counts the clues that a wrong start goes against" {
-  tab = open_tab("/")
+  tab = open()
 
   // It reaches the daisies at (-4, 0) and the mushrooms at (-1, -2) too soon.
   write(tab, -2, -1, 2)
@@ -46,7 +46,7 @@ test "the advice counts the clues that a wrong start goes against" {
 }
 
 test "each kind of cell is described" {
-  tab = open_tab("/")
+  tab = open()
   expect tab.is_visible("Pick a cell on the lawn.")
   write(tab, -2, -1, 2)
   write(tab, 2, -1, 2)

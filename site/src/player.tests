@@ -11,9 +11,17 @@
 //       # 4 3 3 # . .
 //        . 4 4 # . .
 //         . . . . .
-import test_tabs { BrowserTab, TestColor, css, wait }
+import test_tabs { BrowserTab, TestColor, css, open_blank_tab, wait }
 import ./art/layout { Point }
 import ./rules/hex { Hex }
+
+// Painting is slow without a GPU, so the tab has few frames.
+pub fn open(address: Str = "/") -> BrowserTab {
+  tab = open_blank_tab()
+  tab.set_frame_rate(2)
+  tab.visit(address)
+  tab
+}
 
 pub fn lawn() -> Text { css("#lawn") }
 

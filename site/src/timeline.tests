@@ -1,12 +1,12 @@
-import test_tabs { BrowserTab, css, open_tab, wait }
-import ./player { ground_in_row, pick, write }
+import test_tabs { BrowserTab, css, wait }
+import ./player { ground_in_row, open, pick, write }
 
 with test_tabs
 
 fn caption(tab: BrowserTab) -> Text { tab.texts(css("#about-year"))[0] }
 
 test "scrubbing shows the player's rings in each year" {
-  tab = open_tab("/")
+  tab = open()
   write(tab, -2, -1, 2)
   write(tab, 2, -1, 2)
   expect caption(tab) == "Year 4, as you have it: 16 cells with mushrooms, 1 barren"
@@ -20,7 +20,7 @@ test "scrubbing shows the player's rings in each year" {
 }
 
 test "writing a year goes back to the present, and stops the playing" {
-  tab = open_tab("/")
+  tab = open()
   pick(tab, 0, -1)
   tab.click("Play the years")
   wait(1s)
@@ -31,7 +31,7 @@ test "writing a year goes back to the present, and stops the playing" {
 }
 
 test "a solved lawn plays its history, which can be paused and taken up again" {
-  tab = open_tab("/")
+  tab = open()
   write(tab, 0, 0, 1)
   expect caption(tab) == "Year 4: 13 cells with mushrooms, 0 barren"
   wait(1500ms)
@@ -48,7 +48,7 @@ test "a solved lawn plays its history, which can be paused and taken up again" {
 }
 
 test "scrubbing takes over from the playing" {
-  tab = open_tab("/")
+  tab = open()
   tab.click("Play the years")
   wait(100ms)
   tab.type("Year shown", "2")

@@ -24,7 +24,7 @@ pub fn advice(game: Game) -> Text {
     "Mushrooms stand on this year’s ground, so the cells just inside an arc were reached in year "
       + "{inside}. Pick one, and write {inside}."
   } else if broken > 0 {
-    "Your years go against {broken.with_noun("clue", "clues")}. Move a start, or make it later."
+    "Your years go against {broken.with_noun("clue", "clues")}. Drag a start elsewhere, or make it later."
   } else if open == 0 {
     "Every clue fits, but that took {rings} rings, and the lawn has only {wanted}. Look for an "
       + "earlier start that joins some of them."

@@ -1,0 +1,88 @@
+import test_tabs { TestColor, wait }
+import ./player { color, ground_in_row, lawn, open, pick, point_at, spot, write }
+
+with test_tabs
+
+test "a ring spreads from a written year, and goes when that's rubbed out" {
+  tab = open()
+  expect ground_in_row(tab, -1) == "........"
+  write(tab, 0, -1, 2)
+  expect ground_in_row(tab, -1) == ".aaaaa.."
+  expect tab.attribute("Write year 2", "aria-pressed") == "true"
+  tab.click("Rub out")
+  expect ground_in_row(tab, -1) == "........"
+}
+
+test "two rings leave barren ground where they arrive together" {
+  tab = open()
+  write(tab, -2, -1, 2)
+  write(tab, 2, -1, 2)
+  expect ground_in_row(tab, -1) == "aaaxbbbb"
+}
+
+test "a clue gets a tick when it's explained, and a cross when it's reached too soon" {
+  tab = open()
+  write(tab, 0, -2, 3)
+  wait(1s)
+  expect color(tab, 0, -3, 46.0, -60.0) == TestColor { r: 200, g: 247, b: 168, a: 255 }
+  tab.click("Write year 2")
+  wait(1s)
+  expect color(tab, 0, -3, 52.0, -65.0) == TestColor { r: 217, g: 41, b: 27, a: 255 }
+}
+
+test "nothing can be written until a cell is picked, or on a stone" {
+  tab = open()
+  expect tab.is_disabled("Write year 1")
+  pick(tab, 0, 1)
+  expect tab.is_enabled("Write year 1") and tab.is_disabled("Rub out")
+  pick(tab, 1, 0)
+  expect tab.is_disabled("Write year 1")
+}
+
+test "a dragged year takes its ring along, and one Undo takes it back" {
+  tab = open()
+  write(tab, -2, -1, 3)
+  point_at(tab, -2, -1)
+  tab.pointer_down()
+  point_at(tab, 0, -1)
+  expect ground_in_row(tab, -1) == "..aaa..."
+  point_at(tab, 2, -1)
+  tab.pointer_up()
+  expect ground_in_row(tab, -1) == "....aaa."
+  tab.click("Undo")
+  expect ground_in_row(tab, -1) == "aaa....."
+  tab.click("Redo")
+  expect ground_in_row(tab, -1) == "....aaa."
+}
+
+test "dragging over the answer wins only when the year is put down there" {
+  tab = open()
+  write(tab, -1, 0, 1)
+  point_at(tab, -1, 0)
+  tab.pointer_down()
+  point_at(tab, 0, 0)
+  expect not tab.is_visible("That’s how it happened")
+  tab.pointer_up()
+  expect tab.is_visible("That’s how it happened")
+}
+
+test "a drag that's interrupted leaves the year where it was" {
+  tab = open()
+  write(tab, -2, -1, 3)
+  (from, to) = (spot(tab, -2, -1), spot(tab, 2, -1))
+  tab.finger_down(lawn(), from.x, from.y)
+  tab.finger_move(lawn(), to.x, to.y)
+  expect ground_in_row(tab, -1) == "....aaa."
+  tab.cancel_touch()
+  expect ground_in_row(tab, -1) == "aaa....."
+}
+
+test "starting over clears the lawn, and can be undone" {
+  tab = open()
+  expect tab.is_disabled("Start over") and tab.is_disabled("Undo")
+  write(tab, -2, -1, 3)
+  tab.click("Start over")
+  expect ground_in_row(tab, -1) == "........"
+  tab.click("Undo")
+  expect ground_in_row(tab, -1) == "aaa....."
+}

@@ -55,6 +55,14 @@ pub view Board(game: Game) {
     })
   }
 
+  // The first arrow key picks the middle cell, and the page's shortcuts go on from there.
+  fn enter(event: KeyEvent) {
+    if game.cursor is not none or not event.key.starts_with("Arrow") { return }
+    event.prevent_default()
+    event.stop_propagation()
+    session.change((edit it) => it.select(hex.middle))
+  }
+
   fn follow(event: PointerEvent) {
     @hovered = place_under(event)
     place = @hovered else return
@@ -75,11 +83,14 @@ pub view Board(game: Game) {
       id="lawn"
       width={pixels_across}
       height={pixels_down}
-      role="img"
-      aria-label="The lawn"
+      role="application"
+      aria-label="The lawn. The arrow keys pick a cell, and a digit writes its year."
+      tabindex="0"
+      on.keydown={enter(event)}
       class.over-lawn={@hovered is not none}
       class.over-year={@is_over_a_year}
       class.dragging={game.is_dragging()}
+      class.has-cursor={game.cursor is not none}
       on.pointerdown={press(event)}
       on.pointermove={follow(event)}
       on.pointerup={if event.id == @pointer { session.change((edit it) => it.put_down()) }}

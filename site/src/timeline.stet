@@ -22,6 +22,8 @@ pub view Timeline(game: Game) {
         min="0"
         max={game.puzzle.now}
         value={game.year}
+        // The arrows move the slider while it has the focus, and not the lawn's cursor.
+        on.keydown={if event.key.starts_with("Arrow") { event.stop_propagation() }}
         on.input={session.change((edit it) => it.go_to_year(value))}
       />
       <div class="years" aria-hidden="true">

@@ -1,7 +1,7 @@
 // One lawn in play: what's written on it, and what the player is looking at.
 import extra/undo
 import ./growth { Spores, Year }
-import ./hex { Hex }
+import ./hex { Heading, Hex }
 import ./lawn { Cell }
 import ./puzzle { Puzzle }
 import ./species { Species }
@@ -37,6 +37,10 @@ pub fn Game.selected_year(self) -> Year? { @theory.written[try @selected()] }
 pub fn Game.select(edit self, place: Hex?) {
   @cancel_drag()
   @cursor = place
+}
+
+pub fn Game.move_cursor(edit self, heading: Heading) {
+  if @cursor?.next(heading, @puzzle.lawn.radius) is some(place) { @select(place) }
 }
 
 pub fn Game.go_to_year(edit self, year: Int) { @year = year.clamp(0, @puzzle.now) }

@@ -1,0 +1,47 @@
+import test_tabs { css }
+import ./player { ground_in_row, lawn, open, pick, point_at, write }
+
+with test_tabs
+
+test "a lawn can be solved with the keyboard alone" {
+  tab = open()
+  tab.press_in(lawn(), "up")
+  tab.press("up")
+  expect tab.has_text(css(".about-cell"), "At row 4, cell 4.")
+  tab.press("9")
+  expect tab.is_disabled("Undo")
+  tab.press("2")
+  expect ground_in_row(tab, -1) == ".aaaaa.."
+  tab.press("backspace")
+  expect ground_in_row(tab, -1) == "........"
+  tab.press("ctrl+z")
+  expect ground_in_row(tab, -1) == ".aaaaa.."
+  tab.press("down")
+  tab.press("1")
+  expect tab.is_visible("That’s how it happened")
+}
+
+test "the slider keeps its arrows, and the brackets scrub from anywhere" {
+  tab = open()
+  pick(tab, 0, 0)
+  tab.press("[")
+  tab.press_in("Year shown", "left")
+  expect tab.value("Year shown") == "2"
+  expect tab.has_text(css(".about-cell"), "At row 5, cell 5.")
+  for _ in 0..3 { tab.press("]") }
+  expect tab.value("Year shown") == "4"
+}
+
+test "Escape drops a drag, and then the selection" {
+  tab = open()
+  write(tab, -2, -1, 3)
+  point_at(tab, -2, -1)
+  tab.pointer_down()
+  point_at(tab, 2, -1)
+  tab.press("escape")
+  point_at(tab, 1, -1)
+  tab.pointer_up()
+  expect ground_in_row(tab, -1) == "aaa....."
+  tab.press("escape")
+  expect tab.is_visible("Pick a cell on the lawn.")
+}

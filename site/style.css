@@ -29,10 +29,13 @@ body {
   color: var(--ink);
 }
 
-h1 { font-size: 1.7rem; font-weight: 600; letter-spacing: 0 }
+.app > header { display: flex; flex-wrap: wrap; align-items: center; gap: 0.5rem 1.5rem }
+
+h1 { margin-right: auto; font-size: 1.7rem; font-weight: 600; letter-spacing: 0 }
 
 /* The lawn is as large as it can be without pushing the timeline out of the window. */
 .stage {
+  position: relative;
   width: min(100%, max(26rem, (100dvh - 10.5rem) * 1000 / 920));
   margin-inline: auto;
 }
@@ -53,4 +56,15 @@ aside {
   background: rgb(6 14 12 / 0.55);
 }
 
-h2 { font-size: 1.5rem; font-weight: 600; letter-spacing: 0 }
+/* Most lawns are made at once, so the wait only shows if it goes on. */
+.sowing :is(canvas, .timeline, aside section) { opacity: 0.25; transition: opacity 0.2s 0.15s }
+
+.waiting {
+  position: absolute;
+  inset: 45% 0 auto;
+  font: italic 1.5rem var(--font-heading);
+  text-align: center;
+  animation: appear 0.2s 0.15s backwards;
+}
+
+@keyframes appear { from { opacity: 0 } }

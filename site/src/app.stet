@@ -1,24 +1,43 @@
 // A puzzle in which the player works out where and when each fairy ring began.
+import site
 import widgets/shortcuts
 import widgets/tooltips
 import ./board { Board }
 import ./keys
 import ./panel { Panel }
+import ./picker
 import ./session
 import ./timeline { Timeline }
+
+// The page works from any folder of a site.
+const config = site.Config { base: "./" }
 
 view Page() {
   var listener = shortcuts.Listener()
 
   fn press(event: KeyEvent) {
-    if @listener.press(event, keys.commands(session.game)) is some(action) { keys.run(action) }
+    game = session.game else return
+    if @listener.press(event, keys.commands(game)) is some(action) { keys.run(action) }
   }
 
   <div class="app dark" on.keydown={press(event)}>
-    <header><h1>"Broken Fairy Rings"</h1></header>
-    <main>
-      <section class="stage"><Board game={session.game}/><Timeline game={session.game}/></section>
-      <aside><h2>{session.game.puzzle.name.title()}</h2><Panel game={session.game}/></aside>
+    <title>"{session.wanted.title()} · Broken Fairy Rings"</title>
+    <header>
+      <h1>"Broken Fairy Rings"</h1>
+      <picker.Levels/>
+    </header>
+    <main class.sowing={session.is_sowing}>
+      <section class="stage">
+        if session.game is some(game) {
+          <Board key={game.puzzle.name.slug()} game={game}/>
+          <Timeline key={game.puzzle.name.slug()} game={game}/>
+        }
+        if session.is_sowing { <p class="waiting">"Sowing the lawn…"</p> }
+      </section>
+      <aside>
+        <picker.Heading name={session.wanted}/>
+        if session.game is some(game) { <Panel game={game}/> }
+      </aside>
     </main>
     <tooltips.Tooltips/>
   </div>

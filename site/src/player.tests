@@ -20,6 +20,7 @@ pub fn open(address: Str = "/") -> BrowserTab {
   tab = open_blank_tab()
   tab.set_frame_rate(2)
   tab.visit(address)
+  wait(50ms)
   tab
 }
 

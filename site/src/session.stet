@@ -1,4 +1,6 @@
 // The game that's on the page.
+import router
+import worker
 import ./rules/game { Game }
 import ./rules/level { LawnName }
 import ./rules/puzzle { Puzzle }
@@ -8,16 +10,35 @@ const year_length = 900ms
 // How long the finished lawn is left in view, before its history is played.
 const pause_after_winning = 1200ms
 
-pub var game = Game(Puzzle(LawnName { level: :courtyard, number: 1 }))
+// The lawn that the address names.
+pub live wanted = LawnName.from_slug(router.query("lawn") else "") else level.first_lawn
 
+// The last lawn stays here until the next one has been made.
+pub var game: Game? = none
+
+pub live is_sowing = @game?.puzzle.name != @wanted
 pub live is_playing = play.running
+
+// A large puzzle can take a second to make, so that's done off the page's thread.
+task sow {
+  restart on @wanted
+
+  name = @wanted
+  puzzle = await worker.run(() => Puzzle(name)) else Puzzle(name)
+  play.stop()
+  @game = Game(puzzle)
+}
 
 // Every change that the player makes goes through here.
 pub fn change(act: fn(edit Game)) {
-  (was_solved, year) = (@game.is_solved(), @game.year)
-  act(edit @game)
-  if @game.year != year or @game.is_solved() != was_solved { play.stop() }
-  if @game.is_solved() and not was_solved { play(after: pause_after_winning) }
+  if @is_sowing { return }
+  if edit @game is some(current) {
+    (was_solved, year) = (current.is_solved(), current.year)
+    act(edit current)
+    (is_solved, has_scrubbed) = (current.is_solved(), current.year != year)
+    if has_scrubbed or is_solved != was_solved { play.stop() }
+    if is_solved and not was_solved { play(after: pause_after_winning) }
+  }
 }
 
 pub fn play_or_pause() {
@@ -29,14 +50,12 @@ action play(after: Duration = 0s) {
   restart if running
 
   await sleep(after)
-  if @game.year == @game.puzzle.now {
-    @game.go_to_year(0)
-    await sleep(year_length)
-  }
-
   loop {
-    @game.go_to_year(@game.year + 1)
-    if @game.year == @game.puzzle.now { return }
+    if edit @game is some(current) {
+      current.go_to_year(if current.year == current.puzzle.now { 0 } else { current.year + 1 })
+      if current.year == current.puzzle.now { return }
+    }
+
     await sleep(year_length)
   }
 }

@@ -17,3 +17,30 @@ pub type LawnNumber = Int where 1 <= it <= last_number
 pub data LawnName { level: Level, number: LawnNumber }
 
 pub fn LawnName.title(self) -> Text { "{@level.title} {@number}" }
+
+// The name as it's written in an address, such as "orchard-12".
+pub fn LawnName.slug(self) -> Text { "{@level.name}-{@number}" }
+
+pub fn LawnName.from_slug(slug: Str) -> LawnName? {
+  (word, digits) = slug.cut('-')
+  LawnName {
+    level: try Level.from_name(word),
+    number: try LawnNumber.of(try (try digits).to_int()),
+  }
+}
+
+// The lawn that's this many further on in the same level, if there is one.
+pub fn LawnName.plus(self, count: Int) -> LawnName? {
+  LawnName { level: @level, number: try LawnNumber.of(@number + count) }
+}
+
+pub const first_lawn = LawnName { level: :courtyard, number: 1 }
+
+test "a name reads back from its slug" (name: LawnName) {
+  expect LawnName.from_slug(name.slug()) == name
+}
+
+test "a slug that names no lawn is refused" {
+  expect LawnName.from_slug(each("", "garden", "garden-0", "garden-10000", "garden--1", "moon-3"))
+    is none
+}

@@ -1,0 +1,24 @@
+.levels { display: flex; gap: 0.25rem }
+
+.levels a {
+  display: grid;
+  padding: 0.3rem 0.9rem;
+  border-radius: var(--radius);
+  color: var(--ink);
+  font-weight: 600;
+  line-height: 1.25;
+  text-align: center;
+  text-decoration: none;
+}
+
+.levels small { color: var(--faint-ink); font-size: 0.75rem; font-weight: 400 }
+.levels a:hover { background: var(--line) }
+.levels a[aria-current] { background: var(--line); color: var(--gold) }
+
+.heading { display: flex; align-items: center; gap: 0.25rem }
+h2 { margin-right: auto; font-size: 1.5rem; font-weight: 600; letter-spacing: 0 }
+
+@media (width < 56rem) {
+  .levels { gap: 0 }
+  .levels a { flex: 1 1 auto; padding-inline: 0.25rem; font-size: 0.85rem }
+}

@@ -1,0 +1,41 @@
+import test_tabs { BrowserTab, css, wait }
+import ./player { ground_in_row, open, write }
+
+with test_tabs
+
+fn follow(tab: BrowserTab, link: Str) {
+  tab.click(link)
+  wait(50ms)
+}
+
+test "a level's link opens a fresh lawn of that level, and Back returns" {
+  tab = open()
+  write(tab, 0, -1, 2)
+  follow(tab, css(".levels a", showing: "Garden"))
+  expect tab.address() == "/?lawn=garden-1" and tab.title() == "Garden 1 · Broken Fairy Rings"
+  expect tab.is_visible("It’s year 4, and 2 fungi grew here. Where and when did each begin?")
+  expect ground_in_row(tab, -1) == "........" and tab.is_disabled("Undo")
+  tab.back()
+  expect tab.texts(css("h2")) == ["Courtyard 1"]
+}
+
+test "the arrows step through a level's lawns, and stop at its ends" {
+  tab = open(address: "/?lawn=orchard-2")
+  expect tab.is_visible("Write year 5") and tab.is_visible("The lawn after")
+  follow(tab, "The lawn before")
+  expect tab.texts(css("h2")) == ["Orchard 1"] and not tab.is_visible("The lawn before")
+  tab.visit("/?lawn=garden-9999")
+  expect not tab.is_visible("The lawn after")
+}
+
+test "an address that names no lawn opens the first" {
+  expect open(address: "/?lawn=moon-3").texts(css("h2")) == ["Courtyard 1"]
+}
+
+test "leaving a lawn while its history plays doesn't play the next one's" {
+  tab = open()
+  write(tab, 0, 0, 1)
+  follow(tab, "The lawn after")
+  wait(2s)
+  expect tab.value("Year shown") == "4" and tab.is_visible("Play the years")
+}

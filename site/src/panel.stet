@@ -1,6 +1,7 @@
 // The notes beside the lawn: how the puzzle stands, and the means to go on with it.
 import icons { Icon }
 import ./pad { Pad }
+import ./picker
 import ./rules/game { Game }
 import ./rules/growth
 import ./session
@@ -89,6 +90,7 @@ view Findings(game: Game) {
         </li>
       }
     </ul>
+    <picker.Onward name={game.puzzle.name}/>
     <div class="tools">
       <button class="ghost" on.click={session.change((edit it) => it.start_over())}>
         "Play it again"

@@ -16,9 +16,13 @@
 .levels a[aria-current] { background: var(--line); color: var(--gold) }
 
 .heading { display: flex; align-items: center; gap: 0.25rem }
-h2 { margin-right: auto; font-size: 1.5rem; font-weight: 600; letter-spacing: 0 }
+.heading .end { margin-left: auto }
+h2 { margin-right: 0.4rem; font-size: 1.5rem; font-weight: 600; letter-spacing: 0 }
+
+.onward { display: grid; gap: 0.5rem }
 
 @media (width < 56rem) {
+  .solved { display: none }
   .levels { gap: 0 }
   .levels a { flex: 1 1 auto; padding-inline: 0.25rem; font-size: 0.85rem }
 }

@@ -9,11 +9,15 @@ pub view Levels() {
       name = if kind == session.wanted.level {
         session.wanted
       } else {
-        LawnName { level: kind, number: 1 }
+        session.notebook.first_unsolved(kind)
       }
       <a href="?lawn={name.slug()}" aria-current={if kind == session.wanted.level { "page" }}>
         <span>{kind.title}</span>
-        <small>{kind.fungi.with_noun("ring", "rings")}</small>
+        solved = session.notebook.solved_count(kind)
+        <small>
+          {kind.fungi.with_noun("ring", "rings")}
+          if solved > 0 { <span class="solved">" · {solved} solved"</span> }
+        </small>
       </a>
     }
   </nav>
@@ -22,6 +26,8 @@ pub view Levels() {
 pub view Heading(name: LawnName) {
   <div class="heading">
     <h2>{name.title()}</h2>
+    if session.notebook.has_solved(name) { <span class="badge success">"Solved"</span> }
+    <span class="end"></span>
     if name.plus(-1) is some(before) {
       <a
         class="button icon ghost"
@@ -41,6 +47,22 @@ pub view Heading(name: LawnName) {
       >
         <Icon name={icons.chevron_right}/>
       </a>
+    }
+  </div>
+}
+
+// After a lawn is solved, the player can go on to a harder level or stay on this one.
+pub view Onward(name: LawnName) {
+  live another = session.notebook.unsolved_from(name)
+
+  <div class="onward">
+    if Level.all.get(Int(name.level) + 1) is some(harder) {
+      <a class="button primary" href="?lawn={session.notebook.first_unsolved(harder).slug()}">
+        "On to the {harder.title}"
+      </a>
+    }
+    if @another != name {
+      <a class="button" href="?lawn={@another.slug()}">"Another {name.level.title}"</a>
     }
   </div>
 }

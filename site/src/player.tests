@@ -24,6 +24,11 @@ pub fn open(address: Str = "/") -> BrowserTab {
   tab
 }
 
+pub fn reload(tab: BrowserTab) {
+  tab.reload()
+  wait(50ms)
+}
+
 pub fn lawn() -> Text { css("#lawn") }
 
 // Where a cell of a lawn of radius 4 is on the screen, moved by some hundredths of its radius.

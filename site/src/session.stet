@@ -1,8 +1,10 @@
-// The game that's on the page.
+// The game that's on the page, and the notebook that it's saved in.
 import router
+import storage
 import worker
 import ./rules/game { Game }
 import ./rules/level { LawnName }
+import ./rules/notebook { Notebook }
 import ./rules/puzzle { Puzzle }
 
 const year_length = 900ms
@@ -10,8 +12,11 @@ const year_length = 900ms
 // How long the finished lawn is left in view, before its history is played.
 const pause_after_winning = 1200ms
 
-// The lawn that the address names.
-pub live wanted = LawnName.from_slug(router.query("lawn") else "") else level.first_lawn
+live saved = storage.slot("notebook", Notebook {})
+pub live notebook = @saved.value
+
+// The lawn that the address names, or else the one that was open last.
+pub live wanted = named_lawn() else LawnName.from_slug(@notebook.last_opened) else level.first_lawn
 
 // The last lawn stays here until the next one has been made.
 pub var game: Game? = none
@@ -26,19 +31,34 @@ task sow {
   name = @wanted
   puzzle = await worker.run(() => Puzzle(name)) else Puzzle(name)
   play.stop()
-  @game = Game(puzzle)
+  @game = Game(puzzle, saved: @notebook.years.get(name.slug()) else [])
+  @saved.change(it => it.last_opened = name.slug())
 }
+
+// The address always names the lawn, so it can be shared, and another tab can't change this one's.
+task name_the_lawn {
+  run while named_lawn() is none
+
+  router.replace("?lawn={@wanted.slug()}")
+}
+
+fn named_lawn() -> LawnName? { LawnName.from_slug(try router.query("lawn")) }
 
 // Every change that the player makes goes through here.
 pub fn change(act: fn(edit Game)) {
+  before = @game else return
   if @is_sowing { return }
-  if edit @game is some(current) {
-    (was_solved, year) = (current.is_solved(), current.year)
-    act(edit current)
-    (is_solved, has_scrubbed) = (current.is_solved(), current.year != year)
-    if has_scrubbed or is_solved != was_solved { play.stop() }
-    if is_solved and not was_solved { play(after: pause_after_winning) }
-  }
+  var after = copy before
+  act(edit after)
+  @game = after
+
+  if after.settled_years() != before.settled_years() { save(after) }
+  if after.year != before.year or after.is_solved() != before.is_solved() { play.stop() }
+  if after.is_solved() and not before.is_solved() { play(after: pause_after_winning) }
+}
+
+fn save(played: Game) {
+  @saved.change(it => it.note(played.puzzle.name, played.settled_years(), played.is_solved()))
 }
 
 pub fn play_or_pause() {

@@ -22,9 +22,23 @@ pub type Game {
   edits: undo.History<Spores> = undo.History<Spores>.new(),
 }
 
-pub fn Game.new(puzzle: Puzzle) -> Game {
-  Game { puzzle, theory: Theory(puzzle, growth.no_spores(puzzle.lawn)), year: puzzle.now }
+// The saved years come from the browser's storage, so any that can't be this lawn's are left out.
+pub fn Game.new(puzzle: Puzzle, saved: [Year?] = []) -> Game {
+  var game = Game {
+    puzzle,
+    theory: Theory(puzzle, growth.no_spores(puzzle.lawn)),
+    year: puzzle.now,
+  }
+
+  if saved.size == puzzle.lawn.size() and saved.all(year => (year else 1) <= puzzle.now) {
+    game.show(saved)
+  }
+
+  game
 }
+
+// What's written, apart from a drag that isn't over.
+pub fn Game.settled_years(self) -> Spores { @carried?.before else @theory.written }
 
 // Dragging a start across the right cell doesn't count.
 pub fn Game.is_solved(self) -> Bool { @theory.is_solved and @carried is none }

@@ -1,0 +1,49 @@
+// What the browser keeps between visits.
+import json { Json }
+import ./growth { Spores, Year }
+import ./level { LawnName, LawnNumber, Level }
+
+pub data Notebook {
+  // The slug of the lawn that was open last.
+  last_opened: Text = "",
+  // What's written on each lawn, by its slug.
+  years: Map<Text, Spores> = Map(),
+  // The slugs of the lawns that have ever been solved.
+  solved: Set<Text> = Set(),
+}
+
+Notebook is Json
+
+pub fn Notebook.note(edit self, name: LawnName, written: [Year?], is_solved: Bool) {
+  // A lawn that has been solved stays solved, even if it's started again.
+  claim every slug in old @solved { @solved.has(slug) }
+
+  @years[name.slug()] = written
+  if is_solved { @solved.add(name.slug()) }
+}
+
+pub fn Notebook.has_solved(self, name: LawnName) -> Bool { @solved.has(name.slug()) }
+
+pub fn Notebook.solved_count(self, level: Level) -> Size {
+  @solved.keys().count(slug => LawnName.from_slug(slug)?.level == level)
+}
+
+// The first unsolved lawn from this one on. If they're all solved, it's the level's last.
+pub fn Notebook.unsolved_from(self, first: LawnName) -> LawnName {
+  var name = first
+  while @has_solved(name) { name = name.plus(1) else return name }
+  name
+}
+
+pub fn Notebook.first_unsolved(self, level: Level) -> LawnName {
+  @unsolved_from(LawnName { level, number: 1 })
+}
+
+test "solved lawns are counted by level, and passed over" {
+  var notebook = Notebook {}
+  for number in [1, 2, 4] { notebook.note(LawnName { level: :garden, number }, [], true) }
+  notebook.note(LawnName { level: :garden, number: 3 }, [], false)
+  expect (notebook.solved_count(:garden), notebook.solved_count(:meadow)) == (3, 0)
+  expect notebook.first_unsolved(:garden).number == 3
+  expect notebook.unsolved_from(LawnName { level: :garden, number: 4 }).number == 5
+}

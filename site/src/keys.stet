@@ -12,6 +12,7 @@ pub type Action =
   | let_go
   | undo
   | redo
+  | hint
   | earlier
   | later
   | play
@@ -23,6 +24,7 @@ pub const listed: List<Command> = [
   Command { id: :rub_out, label: "Rub out a year", keys: "backspace" },
   Command { id: :undo, label: "Undo", keys: "mod+z" },
   Command { id: :redo, label: "Redo", keys: "mod+shift+z" },
+  Command { id: :hint, label: "Take a hint", keys: "h" },
   Command { id: :earlier, label: "Show the year before", keys: "[" },
   Command { id: :later, label: "Show the year after", keys: "]" },
   Command { id: :play, label: "Play the years, or pause", keys: "p" },
@@ -62,6 +64,7 @@ pub fn run(action: Action) {
       session.change((edit it) => if it.is_dragging() { it.cancel_drag() } else { it.select(none) })
     :undo => session.change((edit it) => it.undo())
     :redo => session.change((edit it) => it.redo())
+    :hint => session.change((edit it) => it.take_hint())
     :earlier => session.change((edit it) => it.go_to_year(it.year - 1))
     :later => session.change((edit it) => it.go_to_year(it.year + 1))
     :play => session.play_or_pause()

@@ -25,3 +25,4 @@ dd { margin: 0; font: 600 1.45rem/1.2 var(--font-heading); font-variant-numeric:
 .findings strong { color: oklch(0.84 0.12 var(--hue)) }
 
 .tools { display: flex; gap: 0.25rem }
+.tools .end { margin-left: auto }

@@ -66,6 +66,10 @@ view Tools(game: Game) {
     >
       "Start over"
     </button>
+    <button class="end" on.click={session.change((edit it) => it.take_hint())}>
+      <Icon name={icons.shovel}/>
+      "Hint"
+    </button>
   </div>
 }
 

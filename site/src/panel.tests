@@ -60,3 +60,20 @@ test "each kind of cell is described" {
   expect about(tab, -4, 3) == "Untouched soil. No ring of yours gets here."
   expect about(tab, 1, 0) == "A paving stone. Rings have to go around it."
 }
+
+test "a hint rubs out a wrong start, and then traces the ring back" {
+  tab = open()
+  write(tab, -2, -1, 2)
+  tab.click("Hint")
+  expect tab.is_visible("Your start at row 4, cell 2 was wrong, so it has been rubbed out.")
+  expect tallies(tab) == ["0 of 1", "3 of 18"]
+
+  // This is the first of the cells that touch three marked mushrooms.
+  tab.click("Hint")
+  expect tab.is_visible("A soil test shows that row 3, cell 3 was reached in year 3.")
+  expect tab.attribute("Write year 3", "aria-pressed") == "true"
+  tab.click("Undo")
+  expect tab.has_text(css(".advice"), "Pick one, and write 3.")
+  for _ in 0..3 { tab.press("h") }
+  expect tab.is_visible("That’s how it happened")
+}

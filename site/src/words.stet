@@ -3,6 +3,7 @@ import ./rules/clues { Clue }
 import ./rules/game { Game }
 import ./rules/growth { Start, Year }
 import ./rules/hex { Hex }
+import ./rules/hints { Hint }
 import ./rules/lawn { Cell }
 
 pub fn briefing(game: Game) -> Text {
@@ -16,6 +17,7 @@ pub fn briefing(game: Game) -> Text {
 
 // What to try next.
 pub fn advice(game: Game) -> Text {
+  if game.hint is some(hint) { return about_hint(game, hint) }
   theory = game.theory
   (rings, wanted) = (theory.ring_count(), game.puzzle.fungus_count())
   (broken, open) = (theory.count(:broken), theory.count(:open))
@@ -32,6 +34,13 @@ pub fn advice(game: Game) -> Text {
     "No clue is against you. Write an earlier year beside a start to trace its ring back"
       + if rings < wanted { ", or begin another ring." } else { "." }
   }
+}
+
+fn about_hint(game: Game, hint: Hint) -> Text {
+  lawn = game.puzzle.lawn
+  place = address(lawn.places[hint.cell], lawn.radius)
+  year = hint.year else return "Your start at {place} was wrong, so it has been rubbed out."
+  "A soil test shows that {place} was reached in year {year}."
 }
 
 // What's known about the selected cell, and what the player's years make of it.

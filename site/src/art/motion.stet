@@ -34,7 +34,7 @@ pub fn Motion.aim_at(edit self, scene: Scene) {
     fade = @fades[cell]
     if tile.patch == fade.after { continue }
     delay = F64((tile.patch?.year else first_year) - first_year) * stagger_ms
-    before = if fade.eased() < 0.5 { fade.before } else { fade.after }
+    before = if fade.eased() < 0.5 { copy fade.before } else { copy fade.after }
     @fades[cell] = Fade { before, after: tile.patch, progress: -delay / fade_ms }
   }
 }

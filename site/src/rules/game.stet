@@ -2,6 +2,7 @@
 import extra/undo
 import ./growth { Spores, Year }
 import ./hex { Heading, Hex }
+import ./hints { Hint }
 import ./lawn { Cell }
 import ./puzzle { Puzzle }
 import ./species { Species }
@@ -18,6 +19,8 @@ pub type Game {
   pub readonly cursor: Hex? = none,
   // The year that the lawn is shown in. Year 0 is before any fungus.
   pub readonly year: Int,
+  // The hint that made the latest change, if one did.
+  pub readonly hint: Hint? = none,
   carried: Carried? = none,
   edits: undo.History<Spores> = undo.History<Spores>.new(),
 }
@@ -69,6 +72,15 @@ pub fn Game.write(edit self, year: Year?) {
   var written: Spores = copy @theory.written
   written[cell] = year
   @commit(written)
+}
+
+pub fn Game.take_hint(edit self) {
+  @cancel_drag()
+  if @is_solved() { return }
+  hint = hints.next(@puzzle, @theory) else return
+  @select(@puzzle.lawn.places[hint.cell])
+  @write(hint.year)
+  @hint = hint
 }
 
 pub fn Game.is_blank(self) -> Bool { growth.spore_count(@theory.written) == 0 }
@@ -136,6 +148,7 @@ fn Game.commit(edit self, written: [Year?]) {
 // The clues are about the present, so any change goes back there.
 fn Game.show(edit self, written: [Year?]) {
   @year = @puzzle.now
+  @hint = none
   @theory = Theory(@puzzle, written)
   starts = growth.starts(@theory.story.history).map(start => start.cell)
   @species = species.share_out(starts, @species)

@@ -42,6 +42,7 @@ type Step =
   | undo
   | redo
   | start_over
+  | hint
 
 test "whatever is done, each ring has a species and Undo leads back to a blank lawn" (
   steps: List<Step>,
@@ -58,6 +59,7 @@ test "whatever is done, each ring has a species and Undo leads back to a blank l
       :undo => game.undo()
       :redo => game.redo()
       :start_over => game.start_over()
+      :hint => game.take_hint()
     }
 
     expect game.species.size == game.theory.ring_count()

@@ -1,6 +1,6 @@
 @import "stet/look";
 
-@palette { color: #f0c05a; gray: warm }
+@palette { color: #f0c05a; gray: neutral }
 
 :root {
   --radius: 10px;
@@ -13,12 +13,17 @@
   --line: rgb(220 240 220 / 0.14);
 }
 
+html { background: var(--night) }
+
 body {
-  background: radial-gradient(ellipse 80% 75% at 38% 42%, #1b3a30, var(--night)) fixed var(--night);
+  background: radial-gradient(ellipse 80% 75% at 38% 42%, #1b3a30, var(--night)) var(--night);
   color: var(--ink);
 }
 
 .app {
+  --secondary: #213a32;
+  --muted: #213a32;
+  --accent: #2b483e;
   display: grid;
   grid-template-rows: auto 1fr;
   min-height: 100dvh;
@@ -27,16 +32,20 @@ body {
   padding: 0.9rem 1.5rem;
   background: none;
   color: var(--ink);
+  outline: none;
 }
+
+:where(h1, h2, h3, p) { margin: 0 }
+h1, h2, h3 { font-family: var(--font-heading); font-weight: 600; letter-spacing: 0 }
 
 .app > header { display: flex; flex-wrap: wrap; align-items: center; gap: 0.5rem 1.5rem }
 
-h1 { margin-right: auto; font-size: 1.7rem; font-weight: 600; letter-spacing: 0 }
+h1 { margin-right: auto; font-size: 1.7rem }
 
 /* The lawn is as large as it can be without pushing the timeline out of the window. */
 .stage {
   position: relative;
-  width: min(100%, max(26rem, (100dvh - 10.5rem) * 1000 / 920));
+  width: min(100%, max(26rem, (100dvh - 11rem) * 1000 / 920));
   margin-inline: auto;
 }
 
@@ -47,8 +56,11 @@ main {
   gap: 2rem;
 }
 
+/* It has room for the most that it holds, so that it stays still when a lawn is solved. */
 aside {
-  display: grid;
+  display: flex;
+  flex-direction: column;
+  min-height: 37rem;
   gap: 1rem;
   padding: 1.25rem;
   border: 1px solid var(--line);
@@ -68,3 +80,26 @@ aside {
 }
 
 @keyframes appear { from { opacity: 0 } }
+
+/* On a narrow screen the notes are dealt out above and below the lawn, with the pad nearest. */
+@media (width < 56rem) {
+  .app { padding: 0.5rem 0.75rem 1.5rem }
+  .app > header { gap: 0.2rem }
+  .app > header nav { order: 1; width: 100% }
+  h1 { font-size: 1.35rem }
+
+  main {
+    grid-template-columns: minmax(0, 1fr);
+    align-content: start;
+    gap: 0.6rem;
+    width: min(100%, 38rem);
+    margin-inline: auto;
+  }
+
+  .stage { width: min(100%, max(22rem, 100dvh - 24rem)) }
+  aside { display: contents }
+  .heading, .briefing { order: -1 }
+  .stage, .pad { order: 0 }
+  .advice, .tools, .findings { order: 1 }
+  .tallies, .about-cell, .legend { order: 2 }
+}

@@ -3,7 +3,9 @@ import site
 import widgets/shortcuts
 import widgets/tooltips
 import ./board { Board }
+import ./help { Help }
 import ./keys
+import ./legend { Legend }
 import ./panel { Panel }
 import ./picker
 import ./session
@@ -25,6 +27,7 @@ view Page() {
     <header>
       <h1>"Broken Fairy Rings"</h1>
       <picker.Levels/>
+      <Help/>
     </header>
     <main class.sowing={session.is_sowing}>
       <section class="stage">
@@ -37,6 +40,7 @@ view Page() {
       <aside>
         <picker.Heading name={session.wanted}/>
         if session.game is some(game) { <Panel game={game}/> }
+        <Legend/>
       </aside>
     </main>
     <tooltips.Tooltips/>

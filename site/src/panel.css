@@ -1,4 +1,4 @@
-section { display: grid; gap: 0.75rem }
+.workings, .findings { display: grid; gap: 0.9rem }
 
 .briefing { color: var(--faint-ink) }
 
@@ -26,3 +26,7 @@ dd { margin: 0; font: 600 1.45rem/1.2 var(--font-heading); font-variant-numeric:
 
 .tools { display: flex; gap: 0.25rem }
 .tools .end { margin-left: auto }
+
+@media (width < 56rem) {
+  .workings { display: contents }
+}

@@ -9,13 +9,16 @@ import ./words
 
 pub view Panel(game: Game) {
   if game.is_solved() { <Findings game={game}/> } else { <Workings game={game}/> }
+  <p class="sr-only" role="status">
+    if game.is_solved() { "The lawn is solved." }
+  </p>
 }
 
 view Workings(game: Game) {
   live rings = game.theory.ring_count()
   live wanted = game.puzzle.fungus_count()
 
-  <section class="progress">
+  <section class="workings">
     <p class="briefing">{words.briefing(game)}</p>
     <dl class="tallies">
       <Tally title="Starts placed" done={@rings} wanted={@wanted}/>
@@ -26,8 +29,6 @@ view Workings(game: Game) {
       />
     </dl>
     <p class="advice" role="status">{words.advice(game)}</p>
-  </section>
-  <section class="writing">
     <Pad game={game}/>
     <p class="about-cell" aria-live="polite">
       if game.cursor is some(place) {
@@ -84,7 +85,7 @@ view Findings(game: Game) {
   live starts = growth.starts(game.theory.story.history).sorted_by(start => start.year)
 
   <section class="findings">
-    <h3 role="status">"That’s how it happened"</h3>
+    <h3>"That’s how it happened"</h3>
     <ul>
       for start in @starts key start.cell {
         species = game.species[start.cell]

@@ -17,11 +17,13 @@
 
 .heading { display: flex; align-items: center; gap: 0.25rem }
 .heading .end { margin-left: auto }
-h2 { margin-right: 0.4rem; font-size: 1.5rem; font-weight: 600; letter-spacing: 0 }
+h2 { margin-right: 0.4rem; font-size: 1.5rem }
 
 .onward { display: grid; gap: 0.5rem }
 
 @media (width < 56rem) {
+  h2 { font-size: 1.15rem }
+  .heading { margin-bottom: -0.6rem }
   .solved { display: none }
   .levels { gap: 0 }
   .levels a { flex: 1 1 auto; padding-inline: 0.25rem; font-size: 0.85rem }

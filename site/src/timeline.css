@@ -2,16 +2,16 @@
   --thumb: 22px;
   display: flex;
   align-items: center;
-  gap: 1rem;
+  gap: 0.75rem;
   max-width: 34rem;
-  margin-inline: auto;
+  margin: 0.3rem auto 0;
   padding-right: 1rem;
 }
 
 button { flex: none; width: 2.75rem; height: 2.75rem; border-radius: 50% }
 
-.track { display: grid; flex: 1; min-width: 0 }
-p { color: var(--faint-ink); font-size: 0.9rem; text-align: center; white-space: nowrap }
+.track { display: grid; grid-template-columns: minmax(0, 1fr); flex: 1 }
+p { color: var(--faint-ink); font-size: 0.9rem; text-align: center }
 
 input {
   --past: calc(var(--thumb) / 2 + (100% - var(--thumb)) * var(--year) / var(--years));
@@ -43,3 +43,7 @@ input::-moz-range-thumb {
 .years { display: flex; justify-content: space-between; color: var(--faint-ink); font-size: 0.8rem }
 .years span { display: flex; justify-content: center; width: var(--thumb); white-space: nowrap }
 .years .shown { color: var(--gold); font-weight: 700 }
+
+@media (width < 30rem) {
+  p { font-size: 0.78rem }
+}

@@ -9,9 +9,9 @@ test "scrubbing shows the player's rings in each year" {
   tab = open()
   write(tab, -2, -1, 2)
   write(tab, 2, -1, 2)
-  expect caption(tab) == "Year 4, as you have it: 16 cells with mushrooms, 1 barren"
+  expect caption(tab) == "Year 4, as you have it: 16 fruiting, 1 barren"
   tab.type("Year shown", "3")
-  expect caption(tab) == "Year 3, as you have it: 11 cells with mushrooms, 0 barren"
+  expect caption(tab) == "Year 3, as you have it: 11 fruiting, 0 barren"
   expect ground_in_row(tab, -1) == "aaa.bbb."
   tab.type("Year shown", "1")
   expect ground_in_row(tab, -1) == "........"
@@ -33,16 +33,16 @@ test "writing a year goes back to the present, and stops the playing" {
 test "a solved lawn plays its history, which can be paused and taken up again" {
   tab = open()
   write(tab, 0, 0, 1)
-  expect caption(tab) == "Year 4: 13 cells with mushrooms, 0 barren"
+  expect caption(tab) == "Year 4: 13 fruiting, 0 barren"
   wait(1500ms)
   expect caption(tab) == "Before the first spore"
   wait(1800ms)
   tab.click("Pause")
   wait(3s)
-  expect caption(tab) == "Year 2: 5 cells with mushrooms, 0 barren"
+  expect caption(tab) == "Year 2: 5 fruiting, 0 barren"
   tab.click("Play the years")
   wait(100ms)
-  expect caption(tab) == "Year 3: 9 cells with mushrooms, 0 barren"
+  expect caption(tab) == "Year 3: 9 fruiting, 0 barren"
   wait(3s)
   expect tab.value("Year shown") == "4" and tab.is_visible("Play the years")
 }

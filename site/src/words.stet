@@ -79,12 +79,13 @@ fn about_soil(game: Game, cell: Cell) -> Text {
 
 // What the lawn looks like in the year that's shown.
 pub fn about_year(game: Game) -> Text {
+  if game.is_blank() { return "Write some years, and scrub through them here" }
   if game.year == 0 { return "Before the first spore" }
   history = game.theory.story.history
   fruiting = history.count(soil => soil.fruiting_in(game.year) is not none)
   barren = history.count(soil => soil is :barren(year) and year <= game.year)
   whose = if game.is_solved() { "" } else { ", as you have it" }
-  "Year {game.year}{whose}: {fruiting.with_noun("cell", "cells")} with mushrooms, {barren} barren"
+  "Year {game.year}{whose}: {fruiting} fruiting, {barren} barren"
 }
 
 // Rows are counted from the top, and the cells of a row from the left, along with its stones.

@@ -20,7 +20,7 @@ pub fn ground(pen: Pen, patch: Patch) {
   hexagon(pen, 98.0, 14.0, "oklch({light} {richness} {species.hue})")
 }
 
-fn cracked_earth(pen: Pen) {
+pub fn cracked_earth(pen: Pen) {
   hexagon(pen, 98.0, 14.0, "#353230")
   for _ in 0..3 {
     trace_line(pen, [(20.0, -38.0), (34.0, -46.0), (36.0, -62.0)])

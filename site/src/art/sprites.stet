@@ -23,7 +23,7 @@ pub fn mushrooms(pen: Pen, cap: Str) {
 }
 
 // Its foot is at the origin.
-pub fn toadstool(pen: Pen, cap: Str, lean: F64) {
+fn toadstool(pen: Pen, cap: Str, lean: F64) {
   oval(pen, 4.0, 0.0, 34.0, 11.0, shadow)
   pen.rotate(lean)
   pen.begin_path()

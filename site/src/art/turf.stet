@@ -36,7 +36,7 @@ pub fn paint(pen: Pen, lawn: Lawn) {
 }
 
 // The lawn is mown in stripes, and the moon lights it from the top left.
-pub fn grass(pen: Pen, place: Hex, radius: Int, edit rng: Rng) {
+fn grass(pen: Pen, place: Hex, radius: Int, edit rng: Rng) {
   layout.Point { x, y } = layout.offset(place)
   stripe = if place.q.floor_mod(2) == 0 { 1.2 } else { -1.2 }
   light = 31.0 + stripe - (x + y) / (F64(radius) * 70.0) + rng.float()

@@ -1,0 +1,51 @@
+// The rules, and how to play.
+import icons { Icon }
+import widgets/dialog
+import widgets/shortcuts
+import ./keys
+
+pub view Help() {
+  var is_open = false
+
+  <button class="ghost opener" aria-label="How to play" on.click={@is_open = true}>
+    <Icon name={icons.circle_question_mark}/>
+    <span>"How to play"</span>
+  </button>
+  if @is_open {
+    <dialog.Dialog class="help" aria-label="The rules" on.close={@is_open = false}>
+      <h2 tabindex="-1" autofocus>"How a fairy ring grows"</h2>
+      <ul>
+        <li>
+          "A fungus starts in one cell, and spreads one step outward every year, bending around paving stones."
+        </li>
+        <li>
+          "Its mushrooms stand only on the ground that it took this year. Behind them the soil is spent, and no fungus can enter it again."
+        </li>
+        <li>
+          "A cell that two fungi reach in the same year goes barren. It has no mushrooms, and spreads nothing. If it’s marked, it’s marked as spent."
+        </li>
+      </ul>
+      <h2>"Finding the starts"</h2>
+      <p>
+        "Only some cells are marked, and an unmarked cell could be anything. But there’s just one way to explain the marks with the number of fungi that you’re told."
+      </p>
+      <ul>
+        <li>
+          "Pick a cell, and write the year that it was reached. A ring grows from there, and fills in the later years for you."
+        </li>
+        <li>
+          "Write an earlier year beside it to trace the ring back, or drag a year to move it."
+        </li>
+        <li>
+          "A clue gets a tick when your rings explain it, and a cross when they go against it. You’ve won when every clue fits, with no extra rings."
+        </li>
+      </ul>
+      <h2>"Keys"</h2>
+      <p>"On the lawn, the arrow keys pick a cell and a digit writes its year."</p>
+      <shortcuts.Sheet commands={keys.listed}/>
+      <footer>
+        <button class="primary" on.click={@is_open = false}>"Back to the lawn"</button>
+      </footer>
+    </dialog.Dialog>
+  }
+}

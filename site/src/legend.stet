@@ -1,0 +1,48 @@
+// The key to the lawn's marks, drawn by the same code as the lawn.
+import browser
+import random
+import ./art/marks
+import ./art/pen { hexagon, start_over }
+import ./art/sprites
+import ./art/turf
+
+table Sign  | title: Str  | meaning: Str {
+  mushrooms | "Mushrooms" | "reached this year"
+  spent     | "Spent"     | "used, but bare"
+  untouched | "Untouched" | "never reached"
+  dated     | "Dated"     | "reached in that year"
+  stone     | "Paving"    | "rings go around"
+  barren    | "Barren"    | "two rings met here"
+}
+
+pub view Legend() {
+  <ul class="legend" aria-label="Key">
+    for sign in Sign.all {
+      <li>
+        <canvas
+          width="120"
+          height="120"
+          aria-hidden="true"
+          on.mount={paint(element, sign)}
+        ></canvas>
+        <div><strong>{sign.title}</strong><small>{sign.meaning}</small></div>
+      </li>
+    }
+  </ul>
+}
+
+fn paint(canvas: HTMLCanvasElement, sign: Sign) {
+  pen = canvas.get_context("2d") else return
+  start_over(pen, 200.0)
+  pen.translate(100, 100)
+  if sign is not :stone { hexagon(pen, 97.0, 14.0, "hsl(108 33% 31%)") }
+  var rng = random.new(1)
+  match sign {
+    :mushrooms => sprites.clue(pen, :mushrooms)
+    :spent => sprites.clue(pen, :spent)
+    :untouched => sprites.clue(pen, :untouched)
+    :dated => sprites.clue(pen, :dated(2))
+    :stone => turf.stone(pen, edit rng)
+    :barren => marks.cracked_earth(pen)
+  }
+}

@@ -26,6 +26,7 @@ body {
   --accent: #2b483e;
   display: grid;
   grid-template-rows: auto 1fr;
+  gap: 0.4rem;
   min-height: 100dvh;
   max-width: 90rem;
   margin-inline: auto;
@@ -45,7 +46,7 @@ h1 { margin-right: auto; font-size: 1.7rem }
 /* The lawn is as large as it can be without pushing the timeline out of the window. */
 .stage {
   position: relative;
-  width: min(100%, max(26rem, (100dvh - 11rem) * 1000 / 920));
+  width: min(100%, max(26rem, (100dvh - 11.2rem) * 1000 / 920));
   margin-inline: auto;
 }
 
@@ -60,7 +61,7 @@ main {
 aside {
   display: flex;
   flex-direction: column;
-  min-height: 37rem;
+  min-height: 39rem;
   gap: 1rem;
   padding: 1.25rem;
   border: 1px solid var(--line);
@@ -101,5 +102,5 @@ aside {
   .heading, .briefing { order: -1 }
   .stage, .pad { order: 0 }
   .advice, .tools, .findings { order: 1 }
-  .tallies, .about-cell, .legend { order: 2 }
+  .tallies, .about-cell, .by-hand, .legend { order: 2 }
 }

@@ -6,6 +6,7 @@ import ./art/painter
 import ./art/pen { Pen, start_over }
 import ./art/scene { Scene }
 import ./art/turf
+import ./fireflies { Fireflies }
 import ./rules/game { Game }
 import ./rules/hex { Hex }
 import ./session
@@ -15,7 +16,7 @@ const pixels_across = 1500
 const pixels_down = 1380
 
 pub view Board(game: Game) {
-  live scene = Scene(game)
+  live scene = Scene(game, session.shows_rings)
   var motion = Motion(game.puzzle.lawn.size())
 
   // The finger or mouse that pressed last. Only that one drags.
@@ -26,7 +27,7 @@ pub view Board(game: Game) {
 
   // This paints until the fades are over, so a lawn that's left alone costs nothing.
   task repaint {
-    restart on @scene
+    restart on @scene, @hovered
 
     @motion.aim_at(@scene)
     if Window.matches_media("(prefers-reduced-motion: reduce)") { @motion.finish() }
@@ -35,7 +36,7 @@ pub view Board(game: Game) {
       now = await Window.next_frame()
       @motion.advance(max(0.0, now - last_frame))
       last_frame = now
-      painter.paint(clean_pen(document.element("canvas#lawn")), @scene, @motion)
+      painter.paint(clean_pen(document.element("canvas#lawn")), @scene, @motion, @hovered)
       if @motion.is_still() { return }
     }
   }
@@ -93,9 +94,11 @@ pub view Board(game: Game) {
       class.has-cursor={game.cursor is not none}
       on.pointerdown={press(event)}
       on.pointermove={follow(event)}
+      on.pointerleave={@hovered = none}
       on.pointerup={if event.id == @pointer { session.change((edit it) => it.put_down()) }}
       on.pointercancel={session.change((edit it) => it.cancel_drag())}
     ></canvas>
+    if game.is_solved() { <Fireflies/> }
   </div>
 }
 

@@ -86,3 +86,13 @@ test "starting over clears the lawn, and can be undone" {
   tab.click("Undo")
   expect ground_in_row(tab, -1) == "aaa....."
 }
+
+test "the cell under the pointer lights up until the pointer leaves" {
+  tab = open()
+  point_at(tab, 0, -1)
+  wait(1s)
+  expect color(tab, 0, -1, 0.0, 0.0).a > 0 and color(tab, 1, -1, 0.0, 0.0).a == 0
+  tab.hover("Hint")
+  wait(1s)
+  expect color(tab, 0, -1, 0.0, 0.0).a == 0
+}

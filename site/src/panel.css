@@ -26,6 +26,7 @@ dd { margin: 0; font: 600 1.45rem/1.2 var(--font-heading); font-variant-numeric:
 
 .tools { display: flex; gap: 0.25rem }
 .tools .end { margin-left: auto }
+.by-hand { color: var(--faint-ink); font-size: 0.85rem; font-weight: 400 }
 
 @media (width < 56rem) {
   .workings { display: contents }

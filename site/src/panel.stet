@@ -15,28 +15,27 @@ pub view Panel(game: Game) {
 }
 
 view Workings(game: Game) {
-  live rings = game.theory.ring_count()
-  live wanted = game.puzzle.fungus_count()
-
   <section class="workings">
     <p class="briefing">{words.briefing(game)}</p>
-    <dl class="tallies">
-      <Tally title="Starts placed" done={@rings} wanted={@wanted}/>
-      <Tally
-        title="Clues that fit"
-        done={game.theory.count(:fits)}
-        wanted={game.theory.clue_count()}
-      />
-    </dl>
-    <p class="advice" role="status">{words.advice(game)}</p>
+    <Tallies game={game}/>
+    <p class="advice" role="status">{words.advice(game, session.shows_rings)}</p>
     <Pad game={game}/>
     <p class="about-cell" aria-live="polite">
       if game.cursor is some(place) {
         <span class="sr-only">"At {words.address(place, game.puzzle.lawn.radius)}. "</span>
       }
-      <span id="about-cell">{words.about_cursor(game)}</span>
+      <span id="about-cell">{words.about_cursor(game, session.shows_rings)}</span>
     </p>
     <Tools game={game}/>
+    <label class="by-hand">
+      <input
+        type="checkbox"
+        role="switch"
+        checked={session.notebook.is_by_hand}
+        on.change={session.set_by_hand(checked)}
+      />
+      "Fill in the years by hand"
+    </label>
   </section>
 }
 
@@ -74,10 +73,24 @@ view Tools(game: Game) {
   </div>
 }
 
+view Tallies(game: Game) {
+  theory = game.theory
+
+  <dl class="tallies">
+    <Tally title="Starts placed" done={theory.ring_count()} wanted={game.puzzle.fungus_count()}/>
+    <Tally title="Clues that fit" done={theory.count(:fits)} wanted={theory.clue_count()}/>
+  </dl>
+}
+
+// A tally would give the hidden rings away, so by hand it shows only its goal.
 view Tally(title: Str, done: Size, wanted: Size) {
-  <div class.over={done > wanted} style.--share="{min(done, wanted) * 100 / wanted}%">
+  live shown = if session.shows_rings { done } else { 0 }
+
+  <div class.over={@shown > wanted} style.--share="{min(@shown, wanted) * 100 / wanted}%">
     <dt>{title}</dt>
-    <dd>"{done} of {wanted}"</dd>
+    <dd>
+      if session.shows_rings { "{done} of {wanted}" } else { "? of {wanted}" }
+    </dd>
   </div>
 }
 

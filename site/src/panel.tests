@@ -1,5 +1,5 @@
-import test_tabs { BrowserTab, css }
-import ./player { open, pick, write }
+import test_tabs { BrowserTab, css, wait }
+import ./player { color, ground_in_row, open, pick, reload, write }
 
 with test_tabs
 
@@ -76,4 +76,20 @@ test "a hint rubs out a wrong start, and then traces the ring back" {
   expect tab.has_text(css(".advice"), "Pick one, and write 3.")
   for _ in 0..3 { tab.press("h") }
   expect tab.is_visible("That’s how it happened")
+}
+
+test "by hand, nothing gives the rings away until they're right" {
+  tab = open()
+  tab.click("Fill in the years by hand")
+  reload(tab)
+  write(tab, 0, -1, 2)
+  expect ground_in_row(tab, -1) == "........" and tallies(tab) == ["? of 1", "? of 18"]
+  expect about(tab, 3, -1) == "Mushrooms, so reached this year."
+  wait(1s)
+  expect tab.texts(css("#about-year")) == ["Year 4, as you have it"]
+
+  // The written year's counter shows, but not the tick that this clue has earned.
+  expect color(tab, 0, -1, -38.0, 0.0).a == 255 and color(tab, 0, -3, 60.0, -62.0).a == 0
+  write(tab, 0, 0, 1)
+  expect ground_in_row(tab, -1) == ".aaaaaa."
 }

@@ -24,6 +24,9 @@ pub var game: Game? = none
 pub live is_sowing = @game?.puzzle.name != @wanted
 pub live is_playing = play.running
 
+// By hand, the player's rings are hidden until they're right.
+pub live shows_rings = not @notebook.is_by_hand or @game?.is_solved() == true
+
 // A large puzzle can take a second to make, so that's done off the page's thread.
 task sow {
   restart on @wanted
@@ -60,6 +63,8 @@ pub fn change(act: fn(edit Game)) {
 fn save(played: Game) {
   @saved.change(it => it.note(played.puzzle.name, played.settled_years(), played.is_solved()))
 }
+
+pub fn set_by_hand(is_by_hand: Bool) { @saved.change(it => it.is_by_hand = is_by_hand) }
 
 pub fn play_or_pause() {
   if play.running { play.stop() } else { play() }

@@ -5,6 +5,8 @@ import ./session
 import ./words
 
 pub view Timeline(game: Game) {
+  live caption = words.about_year(game, session.shows_rings)
+
   <div class="timeline" style.--years="{game.puzzle.now}" style.--year="{game.year}">
     <button
       class="icon"
@@ -14,11 +16,11 @@ pub view Timeline(game: Game) {
       <Icon name={if session.is_playing { icons.pause } else { icons.play }}/>
     </button>
     <div class="track">
-      <p id="about-year">{words.about_year(game)}</p>
+      <p id="about-year">{@caption}</p>
       <input
         type="range"
         aria-label="Year shown"
-        aria-valuetext={words.about_year(game)}
+        aria-valuetext={@caption}
         min="0"
         max={game.puzzle.now}
         value={game.year}

@@ -16,7 +16,7 @@ pub fn briefing(game: Game) -> Text {
 }
 
 // What to try next.
-pub fn advice(game: Game) -> Text {
+pub fn advice(game: Game, shows_rings: Bool) -> Text {
   if game.hint is some(hint) { return about_hint(game, hint) }
   theory = game.theory
   (rings, wanted) = (theory.ring_count(), game.puzzle.fungus_count())
@@ -25,6 +25,8 @@ pub fn advice(game: Game) -> Text {
   if rings == 0 {
     "Mushrooms stand on this year’s ground, so the cells just inside an arc were reached in year "
       + "{inside}. Pick one, and write {inside}."
+  } else if not shows_rings {
+    "Each used cell is a start, or comes one year after a neighbor. The rings will appear once your starts are right."
   } else if broken > 0 {
     "Your years go against {broken.with_noun("clue", "clues")}. Drag a start elsewhere, or make it later."
   } else if open == 0 {
@@ -44,7 +46,7 @@ fn about_hint(game: Game, hint: Hint) -> Text {
 }
 
 // What's known about the selected cell, and what the player's years make of it.
-pub fn about_cursor(game: Game) -> Text {
+pub fn about_cursor(game: Game, shows_rings: Bool) -> Text {
   if game.cursor is none { return "Pick a cell on the lawn." }
   cell = game.selected() else return "A paving stone. Rings have to go around it."
   seen = if game.puzzle.clues[cell] is some(clue) {
@@ -53,7 +55,7 @@ pub fn about_cursor(game: Game) -> Text {
     "Unmarked."
   }
 
-  "{seen} {about_soil(game, cell)}"
+  if shows_rings { "{seen} {about_soil(game, cell)}" } else { seen }
 }
 
 fn about_clue(clue: Clue, now: Year) -> Text {
@@ -78,9 +80,10 @@ fn about_soil(game: Game, cell: Cell) -> Text {
 }
 
 // What the lawn looks like in the year that's shown.
-pub fn about_year(game: Game) -> Text {
+pub fn about_year(game: Game, shows_rings: Bool) -> Text {
   if game.is_blank() { return "Write some years, and scrub through them here" }
   if game.year == 0 { return "Before the first spore" }
+  if not shows_rings { return "Year {game.year}, as you have it" }
   history = game.theory.story.history
   fruiting = history.count(soil => soil.fruiting_in(game.year) is not none)
   barren = history.count(soil => soil is :barren(year) and year <= game.year)

@@ -98,3 +98,5 @@ pub fn cursor(pen: Pen) {
   stroke(pen, 20.0, "rgb(0 0 0 / 0.4)")
   stroke(pen, 11.0, paper)
 }
+
+pub fn hover(pen: Pen) { hexagon(pen, 97.0, 14.0, "rgb(255 250 240 / 0.13)") }

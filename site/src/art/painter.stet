@@ -1,4 +1,5 @@
 // Draws all that lies on top of the turf, a layer at a time.
+import ../rules/hex { Hex }
 import math { pi }
 import ./marks
 import ./motion { Fade, Motion }
@@ -10,9 +11,10 @@ import ../rules/clues { Clue }
 // Threads stop short of the middle of barren ground.
 const barren_reach = 0.62
 
-pub fn paint(pen: Pen, scene: Scene, motion: Motion) {
+pub fn paint(pen: Pen, scene: Scene, motion: Motion, hovered: Hex?) {
   layer(pen, scene, motion, (_, fade) => ground(pen, fade))
   layer(pen, scene, motion, (_, fade) => threads(pen, fade))
+  if hovered is some(place) { in_hexagon(pen, place, scene.radius, () => marks.hover(pen)) }
   if scene.cursor is some(place) {
     in_hexagon(pen, place, scene.radius, () => marks.cursor(pen))
   }

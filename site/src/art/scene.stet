@@ -21,7 +21,7 @@ pub data Patch {
 
 pub data Tile {
   place: Hex,
-  patch: Patch?,
+  patch: Patch? = none,
   clue: Clue? = none,
   standing: Standing? = none,
   written: Year? = none,
@@ -30,10 +30,13 @@ pub data Tile {
 
 pub data Scene { radius: Int, tiles: List<Tile>, cursor: Hex?, is_past: Bool, is_solved: Bool }
 
-pub fn Scene.new(game: Game) -> Scene {
+pub fn Scene.new(game: Game, shows_rings: Bool) -> Scene {
   Scene {
     radius: game.puzzle.lawn.radius,
-    tiles: List.filled_by(game.puzzle.lawn.size(), cell => tile_in(game, cell)),
+    tiles: List.filled_by(game.puzzle.lawn.size(), cell => {
+      tile = tile_in(game, cell)
+      if shows_rings { tile } else { Tile { place: tile.place, clue: tile.clue, written: tile.written } }
+    }),
     cursor: game.cursor,
     is_past: game.year < game.puzzle.now,
     is_solved: game.is_solved(),

@@ -10,6 +10,8 @@ pub data Notebook {
   years: Map<Text, Spores> = Map(),
   // The slugs of the lawns that have ever been solved.
   solved: Set<Text> = Set(),
+  // Whether the player would rather fill in every year by hand.
+  is_by_hand: Bool = false,
 }
 
 Notebook is Json

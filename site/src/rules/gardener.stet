@@ -8,15 +8,20 @@ import ./level { Level }
 // An arc of fewer mushrooms than this doesn't look like part of a ring.
 const shortest_arc = 4
 
+// After this many sowings have failed, the stones are laid again.
+const sowings_per_lawn = 2000
+
 pub fn sown_lawn(level: Level, edit rng: Rng) -> (Lawn, Spores) {
   loop {
     ground = Lawn(level.radius, stones: paving(level, edit rng))
-    if ground.steps_from(0).has(ground.size()) { continue }
-    for _ in 0..40 {
-      spores = scatter(level, ground, edit rng)
-      if is_interesting(level, ground, growth.grow(ground, spores, level.now)) {
-        return (ground, spores)
-      }
+    is_in_one_piece = ground.steps_from(0).all(steps => steps < ground.size())
+    if not is_in_one_piece { continue }
+    for _ in 0..sowings_per_lawn {
+      starts = scatter(level, ground, edit rng)
+      if not is_well_spread(level, ground, starts) { continue }
+      var spores = growth.no_spores(ground)
+      for start in starts { spores[start.cell] = start.year }
+      if is_interesting(level, starts, growth.grow(ground, spores, level.now)) { return (ground, spores) }
     }
   }
 }
@@ -37,36 +42,31 @@ fn paving(level: Level, edit rng: Rng) -> List<Hex> {
 }
 
 // The first spore lands in year 1, and every one has at least two years to spread.
-fn scatter(level: Level, ground: Lawn, edit rng: Rng) -> Spores {
-  var spores = growth.no_spores(ground)
+fn scatter(level: Level, ground: Lawn, edit rng: Rng) -> List<Start> {
+  var starts = List<Start>()
   for nth in 0..level.fungi {
-    spores[rng.below(ground.size())] =
-      Year(if nth == 0 { 1 } else { rng.between(1, level.now - 2) })
+    cell = Size(rng.below(ground.size()))
+    starts.push(Start { cell, year: Year(if nth == 0 { 1 } else { rng.between(1, level.now - 2) }) })
   }
 
-  spores
+  starts
 }
 
-fn is_interesting(level: Level, ground: Lawn, history: [Soil]) -> Bool {
-  starts = growth.starts(history)
-  has_room = history.count(soil => soil is :untouched) * 6 >= history.size
-  has_a_meeting = level.fungi == 1 or history.any(soil => soil is :barren(_))
-  starts.size == level.fungi
-    and has_room
-    and has_a_meeting
-    and starts.all(start => is_a_good_start(start, starts, level, ground, history))
+// The starts are clear of the edge and of each other.
+fn is_well_spread(level: Level, ground: Lawn, starts: [Start]) -> Bool {
+  places = starts.map(start => ground.places[start.cell])
+
+  // Small, late rings are the easiest to fit in, so without a limit most of them would be.
+  starts.count(start => start.year == level.now - 2) <= level.fungi.ceil_div(4)
+    and places.all(place => hex.middle.steps_to(place) < level.radius)
+    and places.all(place => places.count(other => place.steps_to(other) < 3) == 1)
 }
 
-// It's clear of the edge and of the other starts, and its ring is still alive.
-fn is_a_good_start(
-  start: Start,
-  all: [Start],
-  level: Level,
-  ground: Lawn,
-  history: [Soil],
-) -> Bool {
-  place = ground.places[start.cell]
-  hex.middle.steps_to(place) < level.radius
-    and all.all(other => other == start or place.steps_to(ground.places[other.cell]) >= 3)
-    and history.count(soil => soil.fruiting_in(level.now) == start.cell) >= shortest_arc
+// The rings break against each other, but each still has an arc, and some of the lawn is left.
+fn is_interesting(level: Level, starts: [Start], history: [Soil]) -> Bool {
+  history.count(soil => soil is :barren(_)) >= level.fungi - 1
+    and history.count(soil => soil is :untouched) * 6 >= history.size
+    and starts.all(start => {
+      history.count(soil => soil.fruiting_in(level.now) == start.cell) >= shortest_arc
+    })
 }

@@ -96,3 +96,13 @@ test "the cell under the pointer lights up until the pointer leaves" {
   wait(1s)
   expect color(tab, 0, -1, 0.0, 0.0).a == 0
 }
+
+test "each kind of clue is drawn in its own cell" {
+  tab = open()
+  wait(1s)
+  expect color(tab, 0, -3, -16.0, -18.0) == TestColor { r: 229, g: 67, b: 47, a: 255 }
+  expect color(tab, 4, -1, 6.0, -32.0) == TestColor { r: 245, g: 197, b: 49, a: 255 }
+  expect color(tab, -2, 2, -32.0, -20.0) == TestColor { r: 240, g: 217, b: 164, a: 255 }
+  expect color(tab, 0, 0, 38.0, 18.0) == TestColor { r: 125, g: 92, b: 52, a: 255 }
+  expect color(tab, 0, -1, 0.0, 0.0).a == 0
+}

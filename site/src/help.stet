@@ -39,7 +39,9 @@ pub view Help() {
         <li>
           "A clue gets a tick when your rings explain it, and a cross when they go against it. You’ve won when every clue fits, with no extra rings."
         </li>
-        <li>"For a sterner test, fill in the years by hand. You get no rings, ticks or crosses until your starts are right."</li>
+        <li>
+          "For a sterner test, fill in the years by hand. You get no rings, ticks or crosses until your starts are right."
+        </li>
       </ul>
       <h2>"Keys"</h2>
       <p>"On the lawn, the arrow keys pick a cell and a digit writes its year."</p>

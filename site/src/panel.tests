@@ -93,3 +93,17 @@ test "by hand, nothing gives the rings away until they're right" {
   write(tab, 0, 0, 1)
   expect ground_in_row(tab, -1) == ".aaaaaa."
 }
+
+test "explaining every clue with an extra ring doesn't win, until that ring is rubbed out" {
+  tab = open()
+  write(tab, 3, 1, 4)
+  write(tab, 0, 0, 1)
+  expect tallies(tab) == ["2 of 1", "18 of 18"]
+  expect tab.has_text(
+    css(".advice"),
+    "Every clue fits, but that took 2 rings, and the lawn has only 1.",
+  )
+  pick(tab, 3, 1)
+  tab.click("Rub out")
+  expect tab.is_visible("That’s how it happened")
+}

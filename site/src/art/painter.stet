@@ -1,6 +1,6 @@
 // Draws all that lies on top of the turf, a layer at a time.
-import ../rules/hex { Hex }
 import math { pi }
+import ../rules/hex { Hex }
 import ./marks
 import ./motion { Fade, Motion }
 import ./pen { Pen, faded, in_hexagon, shifted }

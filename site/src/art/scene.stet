@@ -35,7 +35,11 @@ pub fn Scene.new(game: Game, shows_rings: Bool) -> Scene {
     radius: game.puzzle.lawn.radius,
     tiles: List.filled_by(game.puzzle.lawn.size(), cell => {
       tile = tile_in(game, cell)
-      if shows_rings { tile } else { Tile { place: tile.place, clue: tile.clue, written: tile.written } }
+      if shows_rings {
+        tile
+      } else {
+        Tile { place: tile.place, clue: tile.clue, written: tile.written }
+      }
     }),
     cursor: game.cursor,
     is_past: game.year < game.puzzle.now,

@@ -21,7 +21,9 @@ pub fn sown_lawn(level: Level, edit rng: Rng) -> (Lawn, Spores) {
       if not is_well_spread(level, ground, starts) { continue }
       var spores = growth.no_spores(ground)
       for start in starts { spores[start.cell] = start.year }
-      if is_interesting(level, starts, growth.grow(ground, spores, level.now)) { return (ground, spores) }
+      if is_interesting(level, starts, growth.grow(ground, spores, level.now)) {
+        return (ground, spores)
+      }
     }
   }
 }
@@ -46,7 +48,10 @@ fn scatter(level: Level, ground: Lawn, edit rng: Rng) -> List<Start> {
   var starts = List<Start>()
   for nth in 0..level.fungi {
     cell = Size(rng.below(ground.size()))
-    starts.push(Start { cell, year: Year(if nth == 0 { 1 } else { rng.between(1, level.now - 2) }) })
+    starts.push(Start {
+      cell,
+      year: Year(if nth == 0 { 1 } else { rng.between(1, level.now - 2) }),
+    })
   }
 
   starts

@@ -32,3 +32,16 @@ test "a spore starts nothing in soil that's used, or that's reached in its own y
 test "a spore from a year that hasn't come starts nothing" {
   expect grown([". .", ". 4 .", ". ."], 3) == [".. ..", ".. .. ..", ".. .."]
 }
+
+// The timeline relies on this.
+test "an earlier year's lawn is the present one without the later soil" (
+  sown: List<(u8, Year)>,
+  year: Year,
+) {
+  (ground, blank) = sketch([". . .", ". # . .", ". . . # .", ". . . .", ". . ."])
+  var spores = copy blank
+  for (at, landed) in sown { spores[Int(at) % spores.size] = landed }
+  present = grow(ground, spores, last_year)
+  expect grow(ground, spores, year)
+    == present.map(soil => if soil.is_reached_by(year) { soil } else { Soil.untouched })
+}

@@ -7,7 +7,7 @@ pub table Level | title: Str  | radius: Int | fungi: Int | now: Year | walls: In
   garden        | "Garden"    | 4           | 2          | 4         | 3          | 0.28
   orchard       | "Orchard"   | 5           | 3          | 5         | 5          | 0.26
   meadow        | "Meadow"    | 6           | 4          | 6         | 7          | 0.22
-  common        | "Common"    | 7           | 5          | 6 | 10         | 0.20
+  common        | "Common"    | 7           | 5          | 6         | 10         | 0.20
 }
 
 pub const last_number = 9999

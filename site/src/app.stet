@@ -19,7 +19,10 @@ view Page() {
 
   fn press(event: KeyEvent) {
     game = session.game else return
-    if @listener.press(event, keys.commands(game)) is some(action) { keys.run(action) }
+    action = @listener.press(event, keys.commands(game)) else return
+
+    // A held key would give the whole answer away.
+    if not (event.repeat and action is :hint) { keys.run(action) }
   }
 
   <div class="app dark" on.keydown={press(event)}>

@@ -45,3 +45,11 @@ test "Escape drops a drag, and then the selection" {
   tab.press("escape")
   expect tab.is_visible("Pick a cell on the lawn.")
 }
+
+test "holding the hint key takes only one hint" {
+  tab = open()
+  tab.key_down("h")
+  for _ in 0..3 { tab.key_repeat("h") }
+  tab.key_up("h")
+  expect tab.has_text(css(".advice"), "was reached in year 3.")
+}

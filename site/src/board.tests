@@ -1,4 +1,4 @@
-import test_tabs { TestColor, wait }
+import test_tabs { BrowserTab, TestColor, wait }
 import ./player { color, ground_in_row, lawn, open, pick, point_at, spot, write }
 
 with test_tabs
@@ -105,4 +105,28 @@ test "each kind of clue is drawn in its own cell" {
   expect color(tab, -2, 2, -32.0, -20.0) == TestColor { r: 240, g: 217, b: 164, a: 255 }
   expect color(tab, 0, 0, 38.0, 18.0) == TestColor { r: 125, g: 92, b: 52, a: 255 }
   expect color(tab, 0, -1, 0.0, 0.0).a == 0
+}
+
+// Which points of a grid over a cell's middle are bright. Fonts differ from one machine to the
+// next, so a numeral is read by comparing it with those that the player writes.
+fn bright_points(tab: BrowserTab, q: Int, r: Int) -> List<Bool> {
+  wait(1s)
+  [-20.0, -10.0, 0.0, 10.0, 20.0].flat_map(down => {
+    [-14.0, -7.0, 0.0, 7.0, 14.0].map(right => color(tab, q, r, right, down).b > 130)
+  })
+}
+
+test "a cell that a ring fills in shows the right numeral" {
+  tab = open()
+  write(tab, 0, -1, 2)
+  grown = bright_points(tab, 0, -2)
+  likeness = [1, 2, 3, 4].map(year => {
+    write(tab, 2, 2, year)
+
+    // A written numeral is dark on light, and a grown one is light on dark.
+    written = bright_points(tab, 2, 2)
+    List.filled_by(grown.size, at => grown[at] != written[at]).count(it => it)
+  })
+
+  expect likeness.find(likeness.max() else 0) == 2
 }

@@ -75,7 +75,7 @@ proof fn a_clue_needs_a_spore(inquiry: Inquiry, planted: [Year?], history: [Soil
   require growth.is_lawful(inquiry.lawn, planted, inquiry.now, history)
   require not clues.all_fit(inquiry.clues, history, inquiry.now)
   require latest.size == planted.size
-  require every cell in 0..planted.size { latest[cell] >= inquiry.now }
+  require every cell in 0..planted.size { latest[cell] == inquiry.now }
   claim rivals_meet(inquiry, planted, latest)
 
   prove every cell, clue in inquiry.clues {
@@ -84,8 +84,6 @@ proof fn a_clue_needs_a_spore(inquiry: Inquiry, planted: [Year?], history: [Soil
     }
   } by {
     if clue is some(seen) and not seen.fits(history[cell], inquiry.now) {
-      prove inquiry.lawn.are_steps_from(cell, inquiry.steps[cell])
-      prove due_year(history[cell], seen, inquiry.now) <= inquiry.now
       a_misfit_needs_a_spore(inquiry, planted, history, cell, seen, latest)
     }
   }

@@ -17,6 +17,10 @@ pub const directions: List<Hex> = [
 
 // How many steps apart two places are, if nothing is in the way.
 pub fn Hex.steps_to(self, other: Hex) -> Int {
+  // Two places touch just when a step in one of the six directions leads from one to the other.
+  claim (result == 1)
+    == any step in directions { other.q == @q + step.q and other.r == @r + step.r }
+
   (across, down) = (other.q - @q, other.r - @r)
   max(max(across.abs(), down.abs()), (across + down).abs())
 }
@@ -37,11 +41,39 @@ pub fn Hex.next(self, heading: Heading, radius: Int) -> Hex? {
   choices.first_where(place => middle.steps_to(place) <= radius)
 }
 
+// The place is in the large hexagon whose corners are `radius` steps from the middle.
+pub spec fn Hex.is_within(self, radius: Int) -> Bool {
+  -radius <= @q <= radius and -radius <= @r <= radius and -radius <= @q + @r <= radius
+}
+
+// Each place comes after the ones above it and to its left, so none is there twice.
+pub spec fn is_in_reading_order(places: [Hex]) -> Bool {
+  every later, place in places {
+    every earlier in 0..later {
+      places[earlier].r < place.r or (places[earlier].r == place.r and places[earlier].q < place.q)
+    }
+  }
+}
+
 // Every place within `radius` steps of the middle, in reading order.
 pub fn within(radius: Int) -> List<Hex> {
+  claim every place: Hex { result.has(place) == place.is_within(radius) }
+  claim is_in_reading_order(result)
+
   var places = List<Hex>()
   for r in -radius..=radius {
-    for q in max(-radius, -radius - r)..=min(radius, radius - r) { places.push(Hex { q, r }) }
+    invariant every place: Hex {
+      places.has(place) == (place.is_within(radius) and place.r < r)
+    }
+
+    for q in max(-radius, -radius - r)..=min(radius, radius - r) {
+      invariant every place: Hex {
+        places.has(place)
+          == (place.is_within(radius) and (place.r < r or (place.r == r and place.q < q)))
+      }
+
+      places.push(Hex { q, r })
+    }
   }
 
   places

@@ -16,8 +16,16 @@ pub type Lawn {
   claim every cell in 0..@places.size {
     every other in @neighbors[cell] { other < @places.size and @neighbors[other].has(cell) }
   }
+  // Every unpaved place on the lawn is a cell, and nothing else is.
+  claim every place: Hex {
+    @places.has(place) == (place.is_within(@radius) and not @stones.has(place))
+  }
+  // No place is listed twice, and saved years mean the same cells each time.
+  claim hex.is_in_reading_order(@places)
 
 pub fn Lawn.new(radius: Int, stones: [Hex] = []) -> Lawn {
+  claim result.radius == radius and result.stones == stones
+
   // No cell is paved, and two cells are neighbors just when they touch.
   claim every place in result.places { not stones.has(place) }
   claim every cell, place in result.places {
@@ -47,7 +55,12 @@ fn cells_beside(place: Hex, places: [Hex]) -> List<Cell> {
 pub fn Lawn.size(self) -> Size { @places.size }
 
 // None for a stone, or for a place beyond the edge.
-pub fn Lawn.cell_at(self, place: Hex) -> Cell? { @places.find(place) }
+pub fn Lawn.cell_at(self, place: Hex) -> Cell? {
+  claim (result is none) == (@stones.has(place) or not place.is_within(@radius))
+  claim every cell, there in @places { (result == cell) == (there == place) }
+
+  @places.find(place)
+}
 
 // How many steps it takes to walk from one cell to each of the others, around the stones. A cell
 // that's walled off counts as further than any walk.

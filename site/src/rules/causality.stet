@@ -71,6 +71,60 @@ pub proof fn changes_spread_a_step_a_year(
   }
 }
 
+// A fungus began in the cell that it's known by, and has ground from every year since.
+pub proof fn a_ring_leads_back_to_its_start(
+  lawn: Lawn,
+  spores: [Year?],
+  now: Int,
+  history: [Soil],
+  cell: Cell,
+  year: Year,
+  fungus: Cell,
+) {
+  require growth.is_lawful(lawn, spores, now, history)
+  require cell < history.size and history[cell] == :used(year, fungus)
+  claim fungus < history.size
+    and spores[fungus] is some(start)
+    and start <= year
+    and history[fungus] == :used(start, fungus)
+    and every since in start..=year {
+      any soil in history { soil.fruiting_in(since) == fungus }
+    }
+
+  decreases year
+
+  if lawn.neighbors[cell].first_where(it => history[it].fruiting_in(year - 1) == fungus)
+      is some(other) {
+    a_ring_leads_back_to_its_start(lawn, spores, now, history, other, year - 1, fungus)
+  }
+}
+
+pub proof fn every_fungus_has_a_start(lawn: Lawn, spores: [Year?], now: Int, history: [Soil]) {
+  require growth.is_lawful(lawn, spores, now, history)
+  claim every cell, soil in history {
+    if soil is :used(year, fungus) {
+      fungus < history.size
+        and spores[fungus] is some(start)
+        and start <= year
+        and history[fungus] == :used(start, fungus)
+    }
+  } by {
+    if soil is :used(year, fungus) {
+      a_ring_leads_back_to_its_start(lawn, spores, now, history, cell, year, fungus)
+    }
+  }
+}
+
+pub proof fn spores_with_arcs_are_starts(lawn: Lawn, spores: [Year?], now: Year, story: Story) {
+  require story.is_possible(lawn, now) and growth.is_lawful(lawn, spores, now, story.history)
+  require growth.all_have_arcs(spores, story.history, now)
+  claim story.starts == spores
+
+  every_fungus_has_a_start(lawn, spores, now, story.history)
+  every_fungus_has_a_start(lawn, story.starts, now, story.history)
+  prove every cell, spore in spores { story.starts[cell] == spore }
+}
+
 // The rules leave nothing to chance, so the starts decide the whole history.
 pub proof fn starts_decide_history(lawn: Lawn, now: Year, one: Story, other: Story) {
   require one.is_possible(lawn, now) and other.is_possible(lawn, now) and one.starts == other.starts

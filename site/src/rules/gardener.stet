@@ -12,6 +12,10 @@ const shortest_arc = 4
 const sowings_per_lawn = 2000
 
 pub fn sown_lawn(level: Level, edit rng: Rng) -> (Lawn, Spores) {
+  claim result.0.radius == level.radius and result.1.size == result.0.size()
+  claim growth.spore_count(result.1) == level.fungi
+  claim growth.all_have_arcs(result.1, growth.grow(result.0, result.1, level.now), level.now)
+
   loop {
     ground = Lawn(level.radius, stones: paving(level, edit rng))
     is_in_one_piece = ground.steps_from(0).all(steps => steps < ground.size())
@@ -19,13 +23,40 @@ pub fn sown_lawn(level: Level, edit rng: Rng) -> (Lawn, Spores) {
     for _ in 0..sowings_per_lawn {
       starts = scatter(level, ground, edit rng)
       if not is_well_spread(level, ground, starts) { continue }
-      var spores = growth.no_spores(ground)
-      for start in starts { spores[start.cell] = start.year }
+      spores = sow(ground, starts)
       if is_interesting(level, starts, growth.grow(ground, spores, level.now)) {
         return (ground, spores)
       }
     }
   }
+}
+
+spec fn are_apart(starts: [Start]) -> Bool {
+  every later, start in starts {
+    every earlier in 0..later { starts[earlier].cell != start.cell }
+  }
+}
+
+fn sow(ground: Lawn, starts: [Start]) -> Spores {
+  proved require are_apart(starts)
+  claim result.size == ground.size() and growth.spore_count(result) == starts.size
+  claim every cell, spore in result {
+    if spore is some(year) { starts.has(Start { cell, year }) }
+  }
+
+  var spores = growth.no_spores(ground)
+  for at, start in starts {
+    invariant growth.spore_count(spores) == at
+    invariant every cell, spore in spores {
+      if spore is some(year) {
+        any sown in 0..at { starts[sown] == Start { cell, year } }
+      }
+    }
+
+    spores[start.cell] = start.year
+  }
+
+  spores
 }
 
 // Short, straight rows of stones.
@@ -45,6 +76,8 @@ fn paving(level: Level, edit rng: Rng) -> List<Hex> {
 
 // The first spore lands in year 1, and every one has at least two years to spread.
 fn scatter(level: Level, ground: Lawn, edit rng: Rng) -> List<Start> {
+  claim result.size == level.fungi and every start in result { start.year <= level.now - 2 }
+
   var starts = List<Start>()
   for nth in 0..level.fungi {
     cell = Size(rng.below(ground.size()))
@@ -59,6 +92,8 @@ fn scatter(level: Level, ground: Lawn, edit rng: Rng) -> List<Start> {
 
 // The starts are clear of the edge and of each other.
 fn is_well_spread(level: Level, ground: Lawn, starts: [Start]) -> Bool {
+  claim if result { are_apart(starts) }
+
   places = starts.map(start => ground.places[start.cell])
 
   // Small, late rings are the easiest to fit in, so without a limit most of them would be.

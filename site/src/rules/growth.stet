@@ -147,6 +147,15 @@ pub spec fn Story.is_possible(self, lawn: Lawn, now: Year) -> Bool {
   }
 }
 
+// Each of these spores began a fungus before this year, and that fungus has mushrooms now.
+pub spec fn all_have_arcs(spores: [Year?], history: [Soil], now: Year) -> Bool {
+  every cell, spore in spores {
+    if spore is some(year) {
+      year < now and any soil in history { soil == :used(now, cell) }
+    }
+  }
+}
+
 // What comes of these spores, leaving out those that start nothing.
 pub fn tell(lawn: Lawn, spores: [Year?], now: Year) -> Story {
   require spores.size == lawn.size()

@@ -36,6 +36,9 @@ pub fn LawnName.plus(self, count: Int) -> LawnName? {
 
 pub const first_lawn = LawnName { level: :courtyard, number: 1 }
 
+// An address names the lawn that it was made from, so no two lawns share an address or saved years.
+pub proof fn a_slug_reads_back(name: LawnName) { claim LawnName.from_slug(name.slug()) == name }
+
 test "a name reads back from its slug" (name: LawnName) {
   expect LawnName.from_slug(name.slug()) == name
 }

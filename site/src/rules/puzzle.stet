@@ -1,5 +1,6 @@
 // Makes a puzzle, by adding clues to a lawn until they have only one explanation.
 import random { Rng }
+import ./causality
 import ./clues { Clue, Clues }
 import ./gardener
 import ./growth { Soil, Story, Year }
@@ -25,9 +26,16 @@ pub type Puzzle {
   claim clues.explains(@truth, @lawn, @now, @clues)
   // Every start is deducible.
   claim clues.is_deducible(@truth.starts, @lawn, @now, @clues)
+  // It's a lawn of the level that it's named for.
+  claim @now == @name.level.now and @lawn.radius == @name.level.radius
+  claim growth.spore_count(@truth.starts) == @name.level.fungi
+  // Each fungus has left an arc to trace it by.
+  claim growth.all_have_arcs(@truth.starts, @truth.history, @now)
 
 // The same name always gives the same puzzle.
 pub fn Puzzle.new(name: LawnName) -> Puzzle {
+  claim result.name == name
+
   var rng = random.stream(name.number, Int(name.level))
   loop {
     if attempt(name, edit rng) is some(puzzle) { return puzzle }
@@ -39,6 +47,7 @@ fn attempt(name: LawnName, edit rng: Rng) -> Puzzle? {
   (lawn, sown) = gardener.sown_lawn(name.level, edit rng)
   now = name.level.now
   truth = growth.tell(lawn, sown, now)
+  proof causality.spores_with_arcs_are_starts(lawn, sown, now, truth)
   var seen = first_clues(name.level, truth.history, edit rng)
   loop {
     match rivals.search(lawn, now, seen, truth.starts, search_budget) {

@@ -115,6 +115,25 @@ pub proof fn every_fungus_has_a_start(lawn: Lawn, spores: [Year?], now: Int, his
   }
 }
 
+// A ring that's still alive has ground from every year since it began, and only its start is from
+// the first.
+pub proof fn rings_have_no_gaps(lawn: Lawn, now: Year, story: Story, fungus: Cell, start: Year) {
+  require story.is_possible(lawn, now) and growth.all_have_arcs(story.starts, story.history, now)
+  require fungus < lawn.size() and story.starts[fungus] == start
+  claim every since in start..=now {
+    any soil in story.history { soil.fruiting_in(since) == fungus }
+  }
+
+  claim every cell, soil in story.history {
+    if soil is :used(year, owner) and owner == fungus and cell != fungus { start < year }
+  }
+
+  every_fungus_has_a_start(lawn, story.starts, now, story.history)
+  if story.history.find(:used(now, fungus)) is some(arc) {
+    a_ring_leads_back_to_its_start(lawn, story.starts, now, story.history, arc, now, fungus)
+  }
+}
+
 pub proof fn spores_with_arcs_are_starts(lawn: Lawn, spores: [Year?], now: Year, story: Story) {
   require story.is_possible(lawn, now) and growth.is_lawful(lawn, spores, now, story.history)
   require growth.all_have_arcs(spores, story.history, now)
@@ -123,6 +142,35 @@ pub proof fn spores_with_arcs_are_starts(lawn: Lawn, spores: [Year?], now: Year,
   every_fungus_has_a_start(lawn, spores, now, story.history)
   every_fungus_has_a_start(lawn, story.starts, now, story.history)
   prove every cell, spore in spores { story.starts[cell] == spore }
+}
+
+// If all of the true starts are written, and each ring begins in its cell's true year, then the
+// other written years change nothing.
+pub proof fn true_years_give_the_truth(
+  lawn: Lawn,
+  now: Year,
+  written: [Year?],
+  guess: Story,
+  truth: Story,
+  year: Int,
+) {
+  require guess.is_possible(lawn, now) and truth.is_possible(lawn, now) and 0 <= year <= now
+  require growth.is_lawful(lawn, written, now, guess.history) and includes(written, truth.starts)
+  require every cell, start in guess.starts { start is none or start == truth.history[cell].year() }
+  claim every cell in 0..lawn.size() { agree_until(year, guess.history[cell], truth.history[cell]) }
+  decreases year
+
+  if year > 0 {
+    true_years_give_the_truth(lawn, now, written, guess, truth, year - 1)
+  }
+}
+
+// A story's starts are those of its history.
+pub proof fn history_decides_starts(lawn: Lawn, now: Year, story: Story) {
+  require story.is_possible(lawn, now)
+  claim every cell, soil in story.history { story.starts[cell] == soil.start_year(cell) }
+
+  every_fungus_has_a_start(lawn, story.starts, now, story.history)
 }
 
 // The rules leave nothing to chance, so the starts decide the whole history.

@@ -24,6 +24,7 @@ pub type Game {
   carried: Carried? = none,
   edits: undo.History<Spores> = undo.History<Spores>.new(),
 }
+  claim @theory.is_about(@puzzle)
 
 // The saved years come from the browser's storage, so any that can't be this lawn's are left out.
 pub fn Game.new(puzzle: Puzzle, saved: [Year?] = []) -> Game {

@@ -174,6 +174,14 @@ pub fn Soil.start_year(self, cell: Cell) -> Year? {
 
 // Where and when each fungus began, in the order of the cells.
 pub fn starts(history: [Soil]) -> List<Start> {
+  claim every start in result {
+    start.cell < history.size and history[start.cell] == :used(start.year, start.cell)
+  }
+
+  claim every cell, soil in history {
+    if soil.start_year(cell) is some(year) { result.has(Start { cell, year }) }
+  }
+
   var found = List<Start>()
   for cell, soil in history {
     if soil.start_year(cell) is some(year) { found.push(Start { cell, year }) }

@@ -4,7 +4,7 @@ import ./level { LawnName, Level }
 test "hints alone solve a lawn, however it has been scribbled on" {
   set_time_limit(120s)
   puzzle = Puzzle(LawnName {
-    level: each(Level.courtyard, :garden, :orchard, :meadow),
+    level: each(Level.courtyard, :garden, :orchard, :meadow, :common),
     number: each(1, 5),
   })
 
@@ -23,4 +23,10 @@ test "hints alone solve a lawn, however it has been scribbled on" {
 
     expect Theory(puzzle, written).is_solved
   }
+}
+
+test "a ring with no marked mushrooms is traced from last year's ground" {
+  puzzle = Puzzle(LawnName { level: :courtyard, number: 4218 })
+  expect not puzzle.clues.has(:mushrooms)
+  expect next(puzzle, Theory(puzzle, growth.no_spores(puzzle.lawn)))?.year == 3
 }

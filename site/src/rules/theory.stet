@@ -19,9 +19,17 @@ pub type Theory {
   pub readonly is_solved: Bool,
 }
 
+// This is what the written years come to on that puzzle's lawn.
+pub spec fn Theory.is_about(self, puzzle: Puzzle) -> Bool {
+  growth.is_lawful(puzzle.lawn, @written, puzzle.now, @story.history)
+    and @story.is_possible(puzzle.lawn, puzzle.now)
+    and @is_solved == (@story.starts == puzzle.truth.starts)
+    and (if @is_solved { @story.history == puzzle.truth.history })
+}
+
 pub fn Theory.new(puzzle: Puzzle, written: [Year?]) -> Theory {
   require written.size == puzzle.lawn.size()
-  claim result.written == written
+  claim result.written == written and result.is_about(puzzle)
   claim growth.is_lawful(puzzle.lawn, written, puzzle.now, result.story.history)
 
   // Any theory that explains every clue with no extra fungus wins.

@@ -24,10 +24,39 @@ pub type Game {
   carried: Carried? = none,
   edits: undo.History<Spores> = undo.History<Spores>.new(),
 }
-  claim @theory.is_about(@puzzle)
+  claim @theory.is_about(@puzzle) and 0 <= @year <= @puzzle.now
+  // A drag moves one year to the selected cell, which was blank, and leaves the rest alone.
+  claim if @carried is some(Carried { from, before }) {
+    @cursor is some(place) and any to, there in @puzzle.lawn.places {
+      there == place and is_moved(before, @theory.written, from, to)
+    }
+  }
+  // The hint that's described is the one that's on the lawn.
+  claim if @hint is some(hint) {
+    hint.cell < @puzzle.lawn.size() and @theory.written[hint.cell] == hint.year
+  }
+  claim every method { identical(@puzzle, old @puzzle) }
+
+spec fn is_moved(before: [Year?], after: [Year?], from: Cell, to: Cell) -> Bool {
+  before.size == after.size
+    and from < before.size
+    and to < before.size
+    and before[from] is not none
+    and after[to] == before[from]
+    and (to == from or (before[to] is none and after[from] is none))
+    and every cell, year in before { cell == from or cell == to or after[cell] == year }
+}
 
 // The saved years come from the browser's storage, so any that can't be this lawn's are left out.
 pub fn Game.new(puzzle: Puzzle, saved: [Year?] = []) -> Game {
+  claim identical(result.puzzle, puzzle) and result.year == puzzle.now and not result.is_dragging()
+  claim if saved.size == puzzle.lawn.size()
+      and every year in saved { (year else 1) <= puzzle.now } {
+    result.theory.written == saved
+  } else {
+    every year in result.theory.written { year is none }
+  }
+
   var game = Game {
     puzzle,
     theory: Theory(puzzle, growth.no_spores(puzzle.lawn)),
@@ -45,7 +74,11 @@ pub fn Game.new(puzzle: Puzzle, saved: [Year?] = []) -> Game {
 pub fn Game.settled_years(self) -> Spores { @carried?.before else @theory.written }
 
 // Dragging a start across the right cell doesn't count.
-pub fn Game.is_solved(self) -> Bool { @theory.is_solved and @carried is none }
+pub fn Game.is_solved(self) -> Bool {
+  claim result == (@theory.story.starts == @puzzle.truth.starts and not @is_dragging())
+
+  @theory.is_solved and @carried is none
+}
 
 // None if nothing is selected, or a stone is.
 pub fn Game.selected(self) -> Cell? { @puzzle.lawn.cell_at(try @cursor) }
@@ -53,20 +86,44 @@ pub fn Game.selected(self) -> Cell? { @puzzle.lawn.cell_at(try @cursor) }
 pub fn Game.selected_year(self) -> Year? { @theory.written[try @selected()] }
 
 pub fn Game.select(edit self, place: Hex?) {
+  claim @cursor == place and not @is_dragging() and @theory.written == old @settled_years()
+
   @cancel_drag()
   @cursor = place
 }
 
 pub fn Game.move_cursor(edit self, heading: Heading) {
+  claim @settled_years() == old @settled_years()
+
   if @cursor?.next(heading, @puzzle.lawn.radius) is some(place) { @select(place) }
 }
 
-pub fn Game.go_to_year(edit self, year: Int) { @year = year.clamp(0, @puzzle.now) }
+pub fn Game.go_to_year(edit self, year: Int) {
+  claim if 0 <= year <= @puzzle.now { @year == year }
+  claim identical(self, Game { ..old self, year: @year })
+
+  @year = year.clamp(0, @puzzle.now)
+}
 
 pub fn Game.can_write(self) -> Bool { @selected() is not none and not @is_solved() }
 
 // Writes a year in the selected cell, or with none rubs it out.
 pub fn Game.write(edit self, year: Year?) {
+  spec is_allowed = old @can_write() and (year else 1) <= old @puzzle.now
+  claim if not old @is_dragging() {
+    if is_allowed and old @selected() is some(cell) {
+      @theory.written == (old @theory.written).with_item_at(cell, year)
+    } else {
+      identical(self, old self)
+    }
+  }
+
+  claim every cell, was in old @settled_years() {
+    @theory.written[cell] == was or @selected() == cell
+  }
+
+  claim not @is_dragging()
+
   @cancel_drag()
   cell = @selected() else return
   if not @can_write() or (year else 1) > @puzzle.now { return }
@@ -76,6 +133,13 @@ pub fn Game.write(edit self, year: Year?) {
 }
 
 pub fn Game.take_hint(edit self) {
+  // The hint is written in the cell that it names, and that cell is selected.
+  claim not @is_dragging()
+  claim (@is_solved() and @theory.written == old @settled_years())
+    or (@hint is some(hint)
+      and @selected() == hint.cell
+      and @theory.written == (old @settled_years()).with_item_at(hint.cell, hint.year))
+
   @cancel_drag()
   if @is_solved() { return }
   hint = hints.next(@puzzle, @theory) else return
@@ -87,6 +151,8 @@ pub fn Game.take_hint(edit self) {
 pub fn Game.is_blank(self) -> Bool { growth.spore_count(@theory.written) == 0 }
 
 pub fn Game.start_over(edit self) {
+  claim not @is_dragging() and every year in @theory.written { year is none }
+
   @cancel_drag()
   @commit(growth.no_spores(@puzzle.lawn))
 }
@@ -95,6 +161,9 @@ pub fn Game.is_dragging(self) -> Bool { @carried is not none }
 
 // Lifts the year that's written in the selected cell, if there is one.
 pub fn Game.pick_up(edit self) {
+  claim @theory.written == old @settled_years() and @settled_years() == old @settled_years()
+  claim if @can_write() and @selected_year() is not none { @is_dragging() }
+
   @cancel_drag()
   from = @selected() else return
   if @can_write() and @selected_year() is not none {
@@ -104,21 +173,35 @@ pub fn Game.pick_up(edit self) {
 
 // The year stays where it last was if this place is paved or has a year of its own.
 pub fn Game.drag_to(edit self, place: Hex) {
-  Carried { from, before } = @carried else return
+  claim @settled_years() == old @settled_years() and @carried == old @carried
+  claim if @is_dragging()
+      and @puzzle.lawn.cell_at(place) is some(to)
+      and @settled_years()[to] is none {
+    @cursor == place
+  }
+
+  Carried { from, before } = copy @carried else return
   to = @puzzle.lawn.cell_at(place) else return
   if @cursor == place or (to != from and before[to] is not none) { return }
   var moved: Spores = copy before
   moved.swap(from, to)
-  @cursor = place
+  @carried = none
   @show(moved)
+  @cursor = place
+  @carried = Carried { from, before }
 }
 
 pub fn Game.put_down(edit self) {
+  claim not @is_dragging() and @theory.written == old @theory.written
+
   Carried { before, .. } = @carried.take() else return
   if before != @theory.written { @edits.record(before) }
 }
 
 pub fn Game.cancel_drag(edit self) {
+  claim not @is_dragging() and @theory.written == old @settled_years()
+  claim if not old @is_dragging() { identical(self, old self) }
+
   Carried { from, before } = @carried.take() else return
   @cursor = @puzzle.lawn.places[from]
   @show(before)
@@ -142,12 +225,16 @@ pub fn Game.redo(edit self) {
 
 // Makes a change that can be undone.
 fn Game.commit(edit self, written: [Year?]) {
+  proved require @carried is none
+
   if written != @theory.written { @edits.record(@theory.written) }
   @show(written)
 }
 
 // The clues are about the present, so any change goes back there.
 fn Game.show(edit self, written: [Year?]) {
+  proved require @carried is none
+
   @year = @puzzle.now
   @hint = none
   @theory = Theory(@puzzle, written)

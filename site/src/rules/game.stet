@@ -8,6 +8,8 @@ import ./puzzle { Puzzle }
 import ./species { Species }
 import ./theory { Theory }
 
+const undo_steps = 1000
+
 // A year that's being dragged. Nothing is kept until it's put down.
 data Carried { from: Cell, before: Spores }
 
@@ -22,9 +24,10 @@ pub type Game {
   // The hint that made the latest change, if one did.
   pub readonly hint: Hint? = none,
   carried: Carried? = none,
-  edits: undo.History<Spores> = undo.History<Spores>.new(),
+  edits: undo.History<Spores> = undo.History<Spores>.new(max_steps: undo_steps),
 }
   claim @theory.is_about(@puzzle) and 0 <= @year <= @puzzle.now
+  claim @edits.max_steps == undo_steps
   // A drag moves one year to the selected cell, which was blank, and leaves the rest alone.
   claim if @carried is some(Carried { from, before }) {
     @cursor is some(place) and any to, there in @puzzle.lawn.places {
@@ -36,6 +39,15 @@ pub type Game {
     hint.cell < @puzzle.lawn.size() and @theory.written[hint.cell] == hint.year
   }
   claim every method { identical(@puzzle, old @puzzle) }
+  // Whatever changes the years is one step for Undo, which brings back every year as it was.
+  // Whatever doesn't leaves Undo and Redo alone.
+  claim every method except [undo, redo, show] {
+    if @settled_years() == old @settled_years() {
+      identical(@edits, old @edits)
+    } else {
+      @years_if_undone() == old @settled_years() and @years_if_redone() is none
+    }
+  }
 
 spec fn is_moved(before: [Year?], after: [Year?], from: Cell, to: Cell) -> Bool {
   before.size == after.size
@@ -140,6 +152,17 @@ pub fn Game.take_hint(edit self) {
       and @selected() == hint.cell
       and @theory.written == (old @settled_years()).with_item_at(hint.cell, hint.year))
 
+  // It never spoils a true year, and any year that it writes is true.
+  claim every cell, was in old @settled_years() {
+    (truth, year) = (@puzzle.truth.history[cell].year(), @theory.written[cell])
+    year == was or (was != truth and (year is none or year == truth))
+  }
+
+  // So hints can't go on for ever.
+  claim @is_solved()
+    or hints.most_needed(@puzzle, @theory.written)
+      < hints.most_needed(@puzzle, old @settled_years())
+
   @cancel_drag()
   if @is_solved() { return }
   hint = hints.next(@puzzle, @theory) else return
@@ -207,17 +230,50 @@ pub fn Game.cancel_drag(edit self) {
   @show(before)
 }
 
-pub fn Game.can_undo(self) -> Bool { @edits.can_undo() }
+pub fn Game.can_undo(self) -> Bool {
+  claim result == (@years_if_undone() is not none)
 
-pub fn Game.can_redo(self) -> Bool { @edits.can_redo() }
+  @edits.can_undo()
+}
+
+pub fn Game.can_redo(self) -> Bool {
+  claim result == (@years_if_redone() is not none)
+
+  @edits.can_redo()
+}
+
+// These two are for the claims, which can't see the steps that `edits` keeps.
+fn Game.years_if_undone(self) -> Spores? {
+  var edits = copy @edits, years = Spores()
+  if edits.undo(edit years) { years } else { none }
+}
+
+fn Game.years_if_redone(self) -> Spores? {
+  var edits = copy @edits, years = Spores()
+  if edits.redo(edit years) { years } else { none }
+}
 
 pub fn Game.undo(edit self) {
+  claim not @is_dragging()
+  claim if old @years_if_undone() is some(years) {
+    @theory.written == years and @years_if_redone() == old @settled_years()
+  } else {
+    @theory.written == old @settled_years() and identical(@edits, old @edits)
+  }
+
   @cancel_drag()
   var written: Spores = copy @theory.written
   if @edits.undo(edit written) { @show(written) }
 }
 
 pub fn Game.redo(edit self) {
+  claim not @is_dragging()
+  claim if old @years_if_redone() is some(years) {
+    @theory.written == years and @years_if_undone() == old @settled_years()
+  } else {
+    @theory.written == old @settled_years() and identical(@edits, old @edits)
+  }
+
   @cancel_drag()
   var written: Spores = copy @theory.written
   if @edits.redo(edit written) { @show(written) }

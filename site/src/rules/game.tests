@@ -1,4 +1,5 @@
-import ./level { LawnName }
+import random
+import ./level { LawnName, Level }
 
 fn courtyard() -> Game { Game(Puzzle(LawnName { level: :courtyard, number: 1 })) }
 
@@ -67,4 +68,91 @@ test "whatever is done, each ring has a species and Undo leads back to a blank l
 
   while game.can_undo() { game.undo() }
   expect game.is_blank()
+}
+
+fn years_by_place(game: Game) -> Map<Hex, Year> {
+  var years = Map<Hex, Year>()
+  for cell, place in game.puzzle.lawn.places {
+    if game.theory.written[cell] is some(year) { years[place] = year }
+  }
+
+  years
+}
+
+// The claims look just one step back or forward, so this goes further. No year here is 1, so the
+// lawn is never solved.
+test "Undo and Redo go through a plain list of the lawn's versions" (seed: u32) {
+  var game = courtyard(), rng = random.new(seed)
+  var versions: List<Map<Hex, Year>> = [Map()], at = 0
+  places = hex.within(1)
+  for _ in 0..60 {
+    (here, there) = (places[rng.below(places.size)], places[rng.below(places.size)])
+    is_free = there != Hex { q: 1, r: 0 } and not versions[at].has(there)
+    var years = copy versions[at]
+    game.select(here)
+    match rng.below(9) {
+      0 | 1 => {
+        year = Year(rng.between(2, 4))
+        game.write(year)
+        if here != (Hex { q: 1, r: 0 }) { years[here] = year }
+      }
+      2 => {
+        game.write(none)
+        _ = years.swap_remove(here)
+      }
+      3 => {
+        game.pick_up()
+        game.drag_to(there)
+        game.put_down()
+        if is_free and years.swap_remove(here) is some(year) { years[there] = year }
+      }
+      4 => {
+        game.start_over()
+        years.clear()
+      }
+      else => {
+        // A drag that's under way is dropped first.
+        game.pick_up()
+        game.drag_to(there)
+        is_back = rng.chance(0.6)
+        if is_back { game.undo() } else { game.redo() }
+        at = (if is_back { at - 1 } else { at + 1 }).clamp(0, versions.size - 1)
+        years = versions[at]
+      }
+    }
+
+    if years != versions[at] {
+      versions.truncate(at + 1)
+      versions.push(years)
+      at += 1
+    }
+
+    expect years_by_place(game) == versions[at]
+    expect (game.can_undo(), game.can_redo()) == (at > 0, at < versions.size - 1)
+  }
+}
+
+test "the Hint button alone solves a lawn, and each press can be undone" {
+  set_time_limit(120s)
+  var game = Game(Puzzle(LawnName { level: each(Level.all), number: each(2, 17) }))
+  write_at(edit game, 0, 0, game.puzzle.now)
+  before = game.settled_years()
+  var presses = 0
+  while not game.is_solved() {
+    game.take_hint()
+    presses += 1
+    expect presses <= 1 + game.puzzle.fungus_count() * (game.puzzle.now - 1)
+  }
+
+  for _ in 0..presses { game.undo() }
+  expect game.settled_years() == before
+}
+
+test "saved years are left out if one is from a year that hasn't come" {
+  puzzle = courtyard().puzzle
+  var saved = growth.no_spores(puzzle.lawn)
+  (saved[0], saved[1]) = (2, 4)
+  expect Game(puzzle, saved: saved).settled_years() == saved
+  saved[1] = 5
+  expect Game(puzzle, saved: saved).is_blank()
 }

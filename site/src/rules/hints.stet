@@ -8,6 +8,18 @@ import ./theory { Theory }
 // A cell, and what should be written there. None means that what's there is wrong.
 pub data Hint { cell: Cell, year: Year? }
 
+// At worst, a cell takes one hint to rub out a false year, and another to write the true one.
+pub spec fn most_needed(puzzle: Puzzle, written: [Year?]) -> Int {
+  require written.size == puzzle.lawn.size()
+  claim 0 <= result <= 2 * written.size
+
+  range_list(0, written.size).sum(cell => needed_in(written[cell], puzzle.truth.history[cell]))
+}
+
+spec fn needed_in(written: Year?, truth: Soil) -> Int {
+  if written == truth.year() { 0 } else if written is none { 1 } else { 2 }
+}
+
 // A wrong start is dealt with first, and then a ring is traced back by a year.
 pub fn next(puzzle: Puzzle, theory: Theory) -> Hint? {
   require theory.written.size == puzzle.lawn.size()

@@ -8,7 +8,9 @@ import ./growth { Soil, Spores, Story, Year }
 import ./lawn { Cell }
 import ./puzzle { Puzzle }
 
-// An open clue could be explained by more growth, but a broken one has had too much already.
+// A clue is open while the rings haven't reached it, or get there too late. It's broken if they get
+// there too soon, or leave its mushrooms barren. That doesn't show that a start is wrong, since a
+// ring that isn't placed yet may get in the way.
 pub type Standing = fits | open | broken
 
 pub type Theory {
@@ -25,6 +27,28 @@ pub spec fn Theory.is_about(self, puzzle: Puzzle) -> Bool {
     and @story.is_possible(puzzle.lawn, puzzle.now)
     and @is_solved == (@story.starts == puzzle.truth.starts)
     and (if @is_solved { @story.history == puzzle.truth.history })
+    and @is_solved
+      == (clues.all_fit(puzzle.clues, @story.history, puzzle.now)
+        and @ring_count() <= puzzle.fungus_count())
+    and @marks_each_clue(puzzle)
+}
+
+// A clue gets a tick just when it fits. One that doesn't gets a cross just when a ring reaches it
+// no later than one really did, unless it's spent, which gives no year.
+pub spec fn Theory.marks_each_clue(self, puzzle: Puzzle) -> Bool {
+  require @story.history.size == puzzle.lawn.size()
+
+  @standings.size == puzzle.clues.size and every cell, clue in puzzle.clues {
+    (mark, soil) = (@standings[cell], @story.history[cell])
+    is_too_soon =
+      soil.year() is some(year) and not puzzle.truth.history[cell].is_reached_by(year - 1)
+    mark == match clue {
+      none => none
+      some(seen) if seen.fits(soil, puzzle.now) => some(Standing.fits)
+      some(seen) if seen is not :spent and is_too_soon => some(Standing.broken)
+      else => some(Standing.open)
+    }
+  }
 }
 
 pub fn Theory.new(puzzle: Puzzle, written: [Year?]) -> Theory {

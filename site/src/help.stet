@@ -40,6 +40,9 @@ pub view Help() {
           "A clue gets a tick when your rings explain it, and a cross when they go against it. You’ve won when every clue fits, with no extra rings."
         </li>
         <li>
+          "A cross doesn’t always mean that a year is wrong. A ring that you haven’t placed or traced back yet may get in the way."
+        </li>
+        <li>
           "For a sterner test, fill in the years by hand. You get no rings, ticks or crosses until your starts are right."
         </li>
       </ul>

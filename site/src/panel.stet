@@ -18,7 +18,7 @@ view Workings(game: Game) {
   <section class="workings">
     <p class="briefing">{words.briefing(game)}</p>
     <Tallies game={game}/>
-    <p class="advice" role="status">{words.advice(game, session.shows_rings)}</p>
+    <p class="advice" role="status">{words.next_step(game, session.shows_rings)}</p>
     <Pad game={game}/>
     <p class="about-cell" aria-live="polite">
       if game.cursor is some(place) {

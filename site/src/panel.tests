@@ -45,6 +45,18 @@ test "the advice counts the clues that a wrong start goes against" {
   expect tab.has_text(css(".advice"), "Your years go against 2 clues.")
 }
 
+test "a true start that draws a cross is told to try another ring, which clears it" {
+  tab = open(address: "/?lawn=garden-17")
+  write(tab, -1, 0, 1)
+  expect tab.has_text(
+    css(".advice"),
+    "Your years go against 1 clue, as even true years can. Try another ring,",
+  )
+  write(tab, 1, 1, 1)
+  expect tab.texts(css(".findings li"))
+    == ["Chanterelle began in year 1, at row 5, cell 4", "Blewit began in year 1, at row 6, cell 6"]
+}
+
 test "each kind of cell is described" {
   tab = open()
   expect tab.is_visible("Pick a cell on the lawn.")

@@ -1,4 +1,5 @@
 // The sentences that describe a game.
+import ./rules/advice { Advice, Remedy }
 import ./rules/clues { Clue }
 import ./rules/game { Game }
 import ./rules/growth { Start, Year }
@@ -16,26 +17,33 @@ pub fn briefing(game: Game) -> Text {
 }
 
 // What to try next.
-pub fn advice(game: Game, shows_rings: Bool) -> Text {
+pub fn next_step(game: Game, shows_rings: Bool) -> Text {
   if game.hint is some(hint) { return about_hint(game, hint) }
-  theory = game.theory
-  (rings, wanted) = (theory.ring_count(), game.puzzle.fungus_count())
-  (broken, open) = (theory.count(:broken), theory.count(:open))
+  Advice { finding, remedies } = advice.give(game.puzzle, game.theory, shows_rings)
+  (rings, wanted) = (game.theory.ring_count(), game.puzzle.fungus_count())
   inside = game.puzzle.now - 1
-  if rings == 0 {
-    "Mushrooms stand on this year’s ground, so the cells just inside an arc were reached in year "
-      + "{inside}. Pick one, and write {inside}."
-  } else if not shows_rings {
-    "Each used cell is a start, or comes one year after a neighbor. The rings will appear once your starts are right."
-  } else if broken > 0 {
-    "Your years go against {broken.with_noun("clue", "clues")}. Drag a start elsewhere, or make it later."
-  } else if open == 0 {
-    "Every clue fits, but that took {rings} rings, and the lawn has only {wanted}. Look for an "
-      + "earlier start that joins some of them."
-  } else {
-    "No clue is against you. Write an earlier year beside a start to trace its ring back"
-      + if rings < wanted { ", or begin another ring." } else { "." }
+  match finding {
+    :blank_with_arcs =>
+      "Mushrooms stand on this year’s ground, so the cells just inside an arc were reached in year "
+        + "{inside}. Pick one, and write {inside}."
+    :blank_without_arcs => "No mushrooms are marked on this lawn, so go by its other clues. Pick a cell, and write the year that you think it was reached."
+    :rings_hidden => "Each used cell is a start, or comes one year after a neighbor. The rings will appear once your starts are right."
+    :right => "Every clue fits. Put the year down to finish."
+    :crossed(count) => {
+      doubt = if remedies == [:mend_start] { "" } else { ", as even true years can" }
+      "Your years go against {count.with_noun("clue", "clues")}{doubt}. {to_try(remedies)}"
+    }
+    :too_many_rings => "Every clue fits, but that took {rings} rings, and the lawn has only {wanted}. {to_try(remedies)}"
+    :unfinished => "No clue is against you. {to_try(remedies)}"
   }
+}
+
+fn to_try(remedies: [Remedy]) -> Text { "Try {remedies.map(about_remedy).join(", or ")}." }
+
+table about_remedy(remedy: Remedy) -> Str {
+  :trace_back => "an earlier year beside a start"
+  :add_ring   => "another ring"
+  :mend_start => "moving or rubbing out a start"
 }
 
 fn about_hint(game: Game, hint: Hint) -> Text {

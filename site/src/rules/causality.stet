@@ -173,6 +173,51 @@ pub proof fn history_decides_starts(lawn: Lawn, now: Year, story: Story) {
   every_fungus_has_a_start(lawn, story.starts, now, story.history)
 }
 
+pub proof fn more_starts_count_for_more(starts: [Year?], planted: [Year?]) {
+  require includes(starts, planted)
+  claim growth.spore_count(planted) <= growth.spore_count(starts)
+  claim if growth.spore_count(planted) == growth.spore_count(starts) { starts == planted }
+  decreases planted.size
+
+  if planted.size > 0 {
+    more_starts_count_for_more(starts[..starts.size - 1], planted[..planted.size - 1])
+  }
+}
+
+pub proof fn one_fungus_leaves_nothing_barren(lawn: Lawn, now: Year, story: Story) {
+  require story.is_possible(lawn, now) and growth.spore_count(story.starts) == 1
+  claim every soil in story.history { soil is not :barren(_) }
+
+  every_fungus_has_a_start(lawn, story.starts, now, story.history)
+  prove every one, start in story.starts {
+    every other, second in story.starts { start is none or second is none or one == other }
+  }
+}
+
+// If nothing is really barren, rings that begin in their cells' true years get nowhere too soon.
+pub proof fn true_years_are_never_early(
+  lawn: Lawn,
+  now: Year,
+  guess: Story,
+  truth: Story,
+  year: Int,
+) {
+  require guess.is_possible(lawn, now) and truth.is_possible(lawn, now) and 0 <= year <= now
+  require every soil in truth.history { soil is not :barren(_) }
+  require every cell, start in guess.starts { start is none or start == truth.history[cell].year() }
+  claim every cell, soil in guess.history {
+    if soil.year() is some(reached) and reached <= year {
+      truth.history[cell].is_reached_by(reached)
+    }
+  }
+
+  decreases year
+
+  if year > 0 {
+    true_years_are_never_early(lawn, now, guess, truth, year - 1)
+  }
+}
+
 // The rules leave nothing to chance, so the starts decide the whole history.
 pub proof fn starts_decide_history(lawn: Lawn, now: Year, one: Story, other: Story) {
   require one.is_possible(lawn, now) and other.is_possible(lawn, now) and one.starts == other.starts

@@ -89,17 +89,6 @@ proof fn a_clue_needs_a_spore(inquiry: Inquiry, planted: [Year?], history: [Soil
   }
 }
 
-proof fn more_starts_count_for_more(starts: [Year?], planted: [Year?]) {
-  require includes(starts, planted)
-  claim growth.spore_count(planted) <= growth.spore_count(starts)
-  claim if growth.spore_count(planted) == growth.spore_count(starts) { starts == planted }
-  decreases planted.size
-
-  if planted.size > 0 {
-    more_starts_count_for_more(starts[..starts.size - 1], planted[..planted.size - 1])
-  }
-}
-
 // Once there are as many spores as the answer has, they're the only starts that a rival can have.
 proof fn needs_no_more(inquiry: Inquiry, planted: [Year?], history: [Soil]) {
   require growth.is_lawful(inquiry.lawn, planted, inquiry.now, history)
@@ -109,7 +98,7 @@ proof fn needs_no_more(inquiry: Inquiry, planted: [Year?], history: [Soil]) {
       planted != inquiry.answer and clues.all_fit(inquiry.clues, history, inquiry.now)
     }
   } by {
-    more_starts_count_for_more(story.starts, planted)
+    causality.more_starts_count_for_more(story.starts, planted)
     if not clues.all_fit(inquiry.clues, history, inquiry.now) {
       a_clue_needs_a_spore(inquiry, planted, history, planted.map(_ => Int(inquiry.now)))
     }
@@ -141,7 +130,7 @@ proof fn one_spore_meets_both(
       }
     } by {
       more = planted[..cell] + [story.starts[cell]] + planted[cell + 1..]
-      more_starts_count_for_more(story.starts, more)
+      causality.more_starts_count_for_more(story.starts, more)
     }
   }
 }

@@ -1,0 +1,153 @@
+// What the player might try next.
+//
+// Unlike a hint, advice goes only by what the player can see. So it can't always tell what's amiss,
+// and then it offers each thing that might be.
+import ./causality
+import ./clues
+import ./puzzle { Puzzle }
+import ./theory { Theory }
+
+pub type Finding =
+  | blank_with_arcs
+  | blank_without_arcs
+  | rings_hidden
+  | right
+  | crossed(clues: Size)
+  | too_many_rings
+  | unfinished
+
+pub type Remedy = trace_back | add_ring | mend_start
+
+pub data Advice { finding: Finding, remedies: List<Remedy> = [] }
+
+// What has to be so, for this remedy to bring the player nearer to the answer.
+spec fn Remedy.helps(self, puzzle: Puzzle, theory: Theory) -> Bool {
+  require theory.is_about(puzzle)
+
+  (starts, truth) = (theory.story.starts, puzzle.truth)
+  match self {
+    // A start has its cell's true year, but a fungus was beside it the year before.
+    :trace_back => any cell, start in starts {
+      start is some(year)
+        and truth.history[cell].year() == year
+        and any other in puzzle.lawn.neighbors[cell] {
+          truth.history[other].fruiting_in(year - 1) is not none
+        }
+    }
+
+    // Every start is right, and there's another.
+    :add_ring => causality.includes(truth.starts, starts) and starts != truth.starts
+
+    :mend_start => has_a_false_start(puzzle, theory)
+  }
+}
+
+// A start is in a cell that wasn't reached in that year.
+spec fn has_a_false_start(puzzle: Puzzle, theory: Theory) -> Bool {
+  require theory.is_about(puzzle)
+
+  any cell, start in theory.story.starts {
+    start is not none and start != puzzle.truth.history[cell].year()
+  }
+}
+
+pub fn give(puzzle: Puzzle, theory: Theory, shows_rings: Bool) -> Advice {
+  proved require theory.is_about(puzzle)
+
+  // What it says is so.
+  claim match result.finding {
+    :blank_with_arcs => theory.ring_count() == 0 and puzzle.clues.has(:mushrooms)
+    :blank_without_arcs => theory.ring_count() == 0 and not puzzle.clues.has(:mushrooms)
+    :rings_hidden => not shows_rings
+    :right => theory.is_solved
+    :crossed(count) => count > 0 and count == theory.count(:broken)
+    :too_many_rings => clues.all_fit(puzzle.clues, theory.story.history, puzzle.now)
+      and theory.ring_count() > puzzle.fungus_count()
+    :unfinished => theory.count(:broken) == 0 and not theory.is_solved
+  }
+
+  // Once there are rings to see, and until they're right, it offers something that helps.
+  claim if shows_rings and theory.ring_count() > 0 and not theory.is_solved {
+    any remedy in result.remedies { remedy.helps(puzzle, theory) }
+  }
+
+  // A player whose years are all true is never told just to change one.
+  claim if result.remedies == [:mend_start] { has_a_false_start(puzzle, theory) }
+
+  // It never offers a year before the first, or more rings than the lawn has.
+  claim if result.remedies.has(:trace_back) {
+    any start in theory.story.starts { start is some(year) and year > 1 }
+  }
+
+  claim if result.remedies.has(:add_ring) { theory.ring_count() < puzzle.fungus_count() }
+
+  // By hand, it gives nothing away.
+  claim if not shows_rings and theory.ring_count() > 0 {
+    result == Advice { finding: :rings_hidden }
+  }
+
+  (rings, wanted) = (theory.ring_count(), puzzle.fungus_count())
+  if rings == 0 {
+    return Advice {
+      finding: if puzzle.clues.has(:mushrooms) { :blank_with_arcs } else { :blank_without_arcs },
+    }
+  }
+
+  if not shows_rings { return Advice { finding: :rings_hidden } }
+  if theory.is_solved { return Advice { finding: :right } }
+  crosses = theory.count(:broken)
+
+  // With one fungus and one ring, nothing else could have been in that ring's way.
+  if crosses > 0 and rings == 1 and wanted == 1 {
+    proof a_lone_ring_is_crossed_only_if_false(puzzle, theory)
+    return Advice { finding: :crossed(crosses), remedies: [:mend_start] }
+  }
+
+  proof some_remedy_helps(puzzle, theory)
+  var remedies = List<Remedy>()
+  if theory.story.starts.any(start => start is some(year) and year > 1) {
+    remedies.push(:trace_back)
+  }
+
+  if rings < wanted { remedies.push(:add_ring) }
+  remedies.push(:mend_start)
+  if crosses > 0 { return Advice { finding: :crossed(crosses), remedies } }
+  all_fit = clues.all_fit(puzzle.clues, theory.story.history, puzzle.now)
+  Advice { finding: if all_fit { :too_many_rings } else { :unfinished }, remedies }
+}
+
+// The first advice is to write last year beside an arc, and there's always such a cell.
+pub proof fn mushrooms_follow_last_years_ground(puzzle: Puzzle) {
+  claim every cell, clue in puzzle.clues {
+    if clue == :mushrooms {
+      any other in puzzle.lawn.neighbors[cell] {
+        puzzle.truth.history[other].fruiting_in(puzzle.now - 1) is not none
+      }
+    }
+  }
+}
+
+proof fn some_remedy_helps(puzzle: Puzzle, theory: Theory) {
+  require theory.is_about(puzzle) and not theory.is_solved
+  claim Remedy.mend_start.helps(puzzle, theory)
+    or Remedy.trace_back.helps(puzzle, theory)
+    or (Remedy.add_ring.helps(puzzle, theory) and theory.ring_count() < puzzle.fungus_count())
+
+  if causality.includes(puzzle.truth.starts, theory.story.starts) {
+    causality.more_starts_count_for_more(puzzle.truth.starts, theory.story.starts)
+  }
+}
+
+proof fn a_lone_ring_is_crossed_only_if_false(puzzle: Puzzle, theory: Theory) {
+  require theory.is_about(puzzle) and theory.ring_count() == 1 and puzzle.fungus_count() == 1
+  require theory.count(:broken) > 0
+  claim has_a_false_start(puzzle, theory)
+
+  if not has_a_false_start(puzzle, theory) {
+    causality.one_fungus_leaves_nothing_barren(puzzle.lawn, puzzle.now, puzzle.truth)
+    causality.one_fungus_leaves_nothing_barren(puzzle.lawn, puzzle.now, theory.story)
+    causality.true_years_are_never_early(
+      puzzle.lawn, puzzle.now, theory.story, puzzle.truth, puzzle.now,
+    )
+  }
+}

@@ -1,5 +1,5 @@
 import test_tabs { BrowserTab, css, wait }
-import ./player { ground_in_row, open, pick, write }
+import ./player { color, ground_in_row, open, pick, write }
 
 with test_tabs
 
@@ -54,4 +54,30 @@ test "scrubbing takes over from the playing" {
   tab.type("Year shown", "2")
   wait(3s)
   expect tab.value("Year shown") == "2"
+}
+
+// An m for each cell of the middle row that has a Chanterelle's cap, when they're drawn this large.
+fn caps_in_year(tab: BrowserTab, year: Int, size: F64) -> Text {
+  tab.type("Year shown", "{year}")
+  wait(1s)
+  List
+    .filled_by(9, at => {
+      cap = color(tab, at - 4, 0, -16.0 * size, -8.0 - 10.0 * size)
+      if cap.a == 255 and cap.r > 215 and cap.g > 160 and cap.b < 110 { "m" } else { "." }
+    })
+    .join("")
+}
+
+test "a solved lawn's mushrooms are drawn on the shown year's ground alone" {
+  tab = open()
+  write(tab, 0, 0, 1)
+  expect [0, 1, 2, 3, 4].map(year => caps_in_year(tab, year, 1.0))
+    == [".........", "....m....", "...m.....", "..m......", ".m....m.."]
+}
+
+test "so are those of the player's own ring" {
+  tab = open()
+  write(tab, -1, 0, 2)
+  expect [1, 3, 4].map(year => caps_in_year(tab, year, 0.55))
+    == [".........", "..m.m....", ".m......."]
 }

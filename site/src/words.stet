@@ -92,9 +92,9 @@ pub fn about_year(game: Game, shows_rings: Bool) -> Text {
   if game.is_blank() { return "Write some years, and scrub through them here" }
   if game.year == 0 { return "Before the first spore" }
   if not shows_rings { return "Year {game.year}, as you have it" }
-  history = game.theory.story.history
+  history = game.shown()
   fruiting = history.count(soil => soil.fruiting_in(game.year) is not none)
-  barren = history.count(soil => soil is :barren(year) and year <= game.year)
+  barren = history.count(soil => soil is :barren(_))
   whose = if game.is_solved() { "" } else { ", as you have it" }
   "Year {game.year}{whose}: {fruiting} fruiting, {barren} barren"
 }

@@ -1,7 +1,7 @@
 // What there is to draw in each cell, as plain data.
 import ../rules/clues { Clue }
 import ../rules/game { Game }
-import ../rules/growth { Year }
+import ../rules/growth { Soil, Year }
 import ../rules/hex { Hex }
 import ../rules/lawn { Cell }
 import ../rules/species { Species }
@@ -31,10 +31,39 @@ pub data Tile {
 pub data Scene { radius: Int, tiles: List<Tile>, cursor: Hex?, is_past: Bool, is_solved: Bool }
 
 pub fn Scene.new(game: Game, shows_rings: Bool) -> Scene {
+  claim result.tiles.size == game.puzzle.lawn.size()
+  claim every cell, tile in result.tiles { tile.place == game.puzzle.lawn.places[cell] }
+
+  // The ground is the lawn as it stood in the year that's shown.
+  claim if shows_rings {
+    every cell, soil in game.shown() { depicts(result.tiles[cell].patch, soil, game.year) }
+  }
+
+  // Until it's solved, every clue shows, and so does every year that's written for then or sooner.
+  claim if not game.is_solved() {
+    every cell, tile in result.tiles {
+      written = game.theory.written[cell]
+      tile.clue == game.puzzle.clues[cell]
+        and tile.written == if (written else 0) <= game.year { written } else { none }
+    }
+  }
+
+  // The clues are about the present, so only that has ticks and crosses.
+  claim every cell, tile in result.tiles {
+    is_marked = shows_rings and not game.is_solved() and game.year == game.puzzle.now
+    tile.standing == if is_marked { game.theory.standings[cell] } else { none }
+  }
+
+  // By hand, nothing gives the rings away.
+  claim if not shows_rings {
+    every tile in result.tiles { tile.patch is none and not tile.is_overrun }
+  }
+
+  shown = game.shown()
   Scene {
     radius: game.puzzle.lawn.radius,
     tiles: List.filled_by(game.puzzle.lawn.size(), cell => {
-      tile = tile_in(game, cell)
+      tile = tile_in(game, cell, shown[cell])
       if shows_rings {
         tile
       } else {
@@ -47,8 +76,21 @@ pub fn Scene.new(game: Game, shows_rings: Bool) -> Scene {
   }
 }
 
-fn tile_in(game: Game, cell: Cell) -> Tile {
-  tile = Tile { place: game.puzzle.lawn.places[cell], patch: patch_in(game, cell) }
+// Mushrooms stand on the ground that was taken in this year, and on no other.
+spec fn depicts(patch: Patch?, soil: Soil, this_year: Int) -> Bool {
+  match soil {
+    :untouched => patch is none
+    :barren(year) =>
+      patch is some(it) and it.year == year and it.species is none and not it.is_fruiting
+    :used(year, _) => patch is some(it)
+      and it.year == year
+      and it.species is not none
+      and it.is_fruiting == (year == this_year)
+  }
+}
+
+fn tile_in(game: Game, cell: Cell, soil: Soil) -> Tile {
+  tile = Tile { place: game.puzzle.lawn.places[cell], patch: patch_in(game, cell, soil) }
   clue = game.puzzle.clues[cell]
 
   // A solved lawn shows only what grew there, and its daisies.
@@ -68,10 +110,8 @@ fn tile_in(game: Game, cell: Cell) -> Tile {
 
 pub fn Patch.is_start(self) -> Bool { @sources.is_empty() }
 
-fn patch_in(game: Game, cell: Cell) -> Patch? {
-  soil = game.theory.story.history[cell]
+fn patch_in(game: Game, cell: Cell, soil: Soil) -> Patch? {
   year = try soil.year()
-  if year > game.year { return none }
   Patch {
     year,
     species: soil.fruiting_in(year).map(fungus => game.species[fungus]),

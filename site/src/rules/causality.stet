@@ -218,6 +218,26 @@ pub proof fn true_years_are_never_early(
   }
 }
 
+// The same spores give the same lawn, up to any year.
+pub proof fn spores_decide_history(
+  lawn: Lawn,
+  spores: [Year?],
+  now: Int,
+  one: [Soil],
+  other: [Soil],
+  year: Int,
+) {
+  require growth.is_lawful(lawn, spores, now, one) and growth.is_lawful(lawn, spores, now, other)
+  require 0 <= year <= now
+  claim every cell in 0..lawn.size() { agree_until(year, one[cell], other[cell]) }
+  claim if year == now { one == other }
+  decreases year
+
+  if year > 0 {
+    spores_decide_history(lawn, spores, now, one, other, year - 1)
+  }
+}
+
 // The rules leave nothing to chance, so the starts decide the whole history.
 pub proof fn starts_decide_history(lawn: Lawn, now: Year, one: Story, other: Story) {
   require one.is_possible(lawn, now) and other.is_possible(lawn, now) and one.starts == other.starts

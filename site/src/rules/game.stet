@@ -1,6 +1,7 @@
 // One lawn in play: what's written on it, and what the player is looking at.
 import extra/undo
-import ./growth { Spores, Year }
+import ./causality
+import ./growth { History, Spores, Year }
 import ./hex { Heading, Hex }
 import ./hints { Hint }
 import ./lawn { Cell }
@@ -115,6 +116,24 @@ pub fn Game.go_to_year(edit self, year: Int) {
   claim identical(self, Game { ..old self, year: @year })
 
   @year = year.clamp(0, @puzzle.now)
+}
+
+// The lawn in the year that's shown.
+pub fn Game.shown(self) -> History {
+  // It's the one lawn that the rules allow at the end of that year, given what's written.
+  claim every history: History {
+    growth.is_lawful(@puzzle.lawn, @theory.written, @year, history) == (history == result)
+  }
+
+  history = growth.as_of(@theory.story.history, @year)
+  prove growth.is_lawful(@puzzle.lawn, @theory.written, @year, history)
+  prove every other: History {
+    if growth.is_lawful(@puzzle.lawn, @theory.written, @year, other) { other == history }
+  } by {
+    causality.spores_decide_history(@puzzle.lawn, @theory.written, @year, history, other, @year)
+  }
+
+  history
 }
 
 pub fn Game.can_write(self) -> Bool { @selected() is not none and not @is_solved() }

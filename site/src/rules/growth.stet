@@ -137,6 +137,11 @@ fn reached_from(neighbors: [Cell], history: [Soil], year: Year) -> Soil {
   soil
 }
 
+// The lawn as it stood at the end of an earlier year.
+pub fn as_of(history: [Soil], year: Int) -> History {
+  history.map(soil => if soil.is_reached_by(year) { soil } else { Soil.untouched })
+}
+
 // How a lawn came to be: where and when each fungus began, and what followed.
 pub data Story { starts: Spores, history: History }
 

@@ -53,3 +53,16 @@ test "holding the hint key takes only one hint" {
   tab.key_up("h")
   expect tab.has_text(css(".advice"), "was reached in year 3.")
 }
+
+test "the keys go left and right, redo, delete and play" {
+  tab = open()
+  pick(tab, 0, -1)
+  for key in ["left", "left", "left", "right", "3", "ctrl+z", "ctrl+shift+z"] { tab.press(key) }
+  expect ground_in_row(tab, -1) == "aaa....."
+  tab.press("delete")
+  expect ground_in_row(tab, -1) == "........"
+  tab.press("p")
+  expect tab.is_visible("Pause")
+  tab.press("p")
+  expect tab.is_visible("Play the years")
+}

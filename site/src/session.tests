@@ -54,6 +54,24 @@ test "two tabs keep their own lawns, and neither loses the other's work" {
   expect second.has_text(css(".levels"), "1 solved")
 }
 
+test "if two tabs write on the same lawn, the later one's years are kept" {
+  (first, second) = (open(), open())
+  write(first, -2, -1, 3)
+  write(second, 2, -1, 3)
+  reload(first)
+  expect ground_in_row(first, -1) == "....aaa."
+}
+
+test "what a hint, Undo or Redo leaves is saved" {
+  tab = open()
+  write(tab, -2, -1, 3)
+  tab.click("Hint")
+  (presses, row) = each((0, "........"), (1, "aaa....."), (2, "........"))
+  for button in ["Undo", "Redo"][..presses] { tab.click(button) }
+  reload(tab)
+  expect ground_in_row(tab, -1) == row
+}
+
 test "saved years that can't be this lawn's are left out" {
   tab = open()
   tab.store(

@@ -84,6 +84,12 @@ expect within(4).all(place => middle.steps_to(place) <= 4)
 expect Hex { q: -1, r: -1 }.steps_to(Hex { q: 1, r: 1 }) == 4
 expect Hex { q: 1, r: -1 }.steps_to(Hex { q: -1, r: 1 }) == 2
 
+test "left and right go along a row, and stop at its ends" {
+  expect middle.next(:left, 1) == Hex { q: -1, r: 0 }
+    and middle.next(:right, 1) == Hex { q: 1, r: 0 }
+  expect Hex { q: -1, r: 0 }.next(:left, 1) is none and Hex { q: 1, r: 0 }.next(:right, 1) is none
+}
+
 test "down undoes up, and neither leaves the lawn" {
   for place in within(2) { expect place.next(:up, 3)?.next(:down, 3) == place }
   expect Hex { q: -3, r: 0 }.next(:up, 3) == Hex { q: -2, r: -1 }

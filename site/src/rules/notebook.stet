@@ -20,6 +20,14 @@ pub fn Notebook.note(edit self, name: LawnName, written: [Year?], is_solved: Boo
   // A lawn that has been solved stays solved, even if it's started again.
   claim every slug in old @solved { @solved.has(slug) }
 
+  // This lawn's years are kept, and no other lawn's are touched or counted as solved.
+  claim @years.get(name.slug()) == written
+  claim every slug, years in old @years { slug == name.slug() or @years.get(slug) == years }
+  claim if is_solved { @has_solved(name) }
+  claim every slug in @solved {
+    (old @solved).has(slug) or (is_solved and slug == name.slug())
+  }
+
   @years[name.slug()] = written
   if is_solved { @solved.add(name.slug()) }
 }

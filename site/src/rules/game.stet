@@ -62,7 +62,8 @@ spec fn is_moved(before: [Year?], after: [Year?], from: Cell, to: Cell) -> Bool 
 
 // The saved years come from the browser's storage, so any that can't be this lawn's are left out.
 pub fn Game.new(puzzle: Puzzle, saved: [Year?] = []) -> Game {
-  claim identical(result.puzzle, puzzle) and result.year == puzzle.now and not result.is_dragging()
+  claim identical(result.puzzle, puzzle) and result.year == puzzle.now
+  claim not result.is_dragging() and not result.can_undo() and not result.can_redo()
   claim if saved.size == puzzle.lawn.size()
       and every year in saved { (year else 1) <= puzzle.now } {
     result.theory.written == saved
@@ -136,7 +137,12 @@ pub fn Game.shown(self) -> History {
   history
 }
 
-pub fn Game.can_write(self) -> Bool { @selected() is not none and not @is_solved() }
+pub fn Game.can_write(self) -> Bool {
+  // Any unpaved place can be written in, until the lawn is solved.
+  claim result == (not @is_solved() and @cursor is some(place) and @puzzle.lawn.places.has(place))
+
+  @selected() is not none and not @is_solved()
+}
 
 // Writes a year in the selected cell, or with none rubs it out.
 pub fn Game.write(edit self, year: Year?) {
@@ -186,6 +192,8 @@ pub fn Game.take_hint(edit self) {
   if @is_solved() { return }
   hint = hints.next(@puzzle, @theory) else return
   @select(@puzzle.lawn.places[hint.cell])
+  prove @selected() == hint.cell
+  prove (hint.year else 1) <= @puzzle.now
   @write(hint.year)
   @hint = hint
 }
@@ -218,7 +226,7 @@ pub fn Game.drag_to(edit self, place: Hex) {
   claim @settled_years() == old @settled_years() and @carried == old @carried
   claim if @is_dragging()
       and @puzzle.lawn.cell_at(place) is some(to)
-      and @settled_years()[to] is none {
+      and (@settled_years()[to] is none or @carried?.from == to) {
     @cursor == place
   }
 

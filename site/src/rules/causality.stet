@@ -140,8 +140,6 @@ pub proof fn spores_with_arcs_are_starts(lawn: Lawn, spores: [Year?], now: Year,
   claim story.starts == spores
 
   every_fungus_has_a_start(lawn, spores, now, story.history)
-  every_fungus_has_a_start(lawn, story.starts, now, story.history)
-  prove every cell, spore in spores { story.starts[cell] == spore }
 }
 
 // If all of the true starts are written, and each ring begins in its cell's true year, then the
@@ -189,9 +187,6 @@ pub proof fn one_fungus_leaves_nothing_barren(lawn: Lawn, now: Year, story: Stor
   claim every soil in story.history { soil is not :barren(_) }
 
   every_fungus_has_a_start(lawn, story.starts, now, story.history)
-  prove every one, start in story.starts {
-    every other, second in story.starts { start is none or second is none or one == other }
-  }
 }
 
 // If nothing is really barren, rings that begin in their cells' true years get nowhere too soon.

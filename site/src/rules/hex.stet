@@ -62,10 +62,6 @@ pub fn within(radius: Int) -> List<Hex> {
 
   var places = List<Hex>()
   for r in -radius..=radius {
-    invariant every place: Hex {
-      places.has(place) == (place.is_within(radius) and place.r < r)
-    }
-
     for q in max(-radius, -radius - r)..=min(radius, radius - r) {
       invariant every place: Hex {
         places.has(place)

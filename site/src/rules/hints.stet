@@ -54,7 +54,6 @@ pub fn next(puzzle: Puzzle, theory: Theory) -> Hint? {
     causality.true_years_give_the_truth(
       puzzle.lawn, puzzle.now, theory.written, theory.story, puzzle.truth, puzzle.now,
     )
-    prove theory.story.starts == puzzle.truth.starts
   }
 
   missing = try growth.starts(puzzle.truth.history)

@@ -33,38 +33,59 @@ The brief leaves some things open, and they're settled like this.
 - Barren soil has no mushrooms, and its clue says "spent".
 - An age is shown as the year that it gives, so that all the lawn's numbers count the same way. Picking the cell gives both.
 - The starts decide every other year, so the right starts win, and the other cells needn't be written.
+- A cross says that the rings, as they stand, get to a clue too soon or leave its mushrooms barren. True years can draw one, if a ring that isn't placed or traced back yet would get in the way.
+- The advice goes only by what the player can see. When it can't tell what's amiss, it offers each thing that might be: an earlier year, another ring, or moving or rubbing out a start.
+- The clues are about the present. Until the lawn is solved, an earlier year shows them faintly, marks of mushrooms included, with no ticks or crosses.
+- Undo goes back up to 1,000 steps, and a drag or a hint is one step.
 - If two tabs write on the same lawn, the later one's years are kept.
 
 ## What's proved
 
 These hold for every lawn and every input, whenever the code returns.
 
-- **Every history keeps rules 1, 2, 4 and 5,** both the true one and the one that grows from the player's years (`growth.stet`). No cell is paved, and cells are neighbors just when they're one step apart (`lawn.stet`).
+**The puzzle**
+
+- **A lawn has every unpaved place just once,** and no other. Cells are neighbors just when they touch (`lawn.stet`, `hex.stet`).
+- **Every history keeps rules 1, 2, 4 and 5,** both the true one and the one that grows from the player's years (`growth.stet`).
 - **Every clue is true** of the lawn's history, so a mark of mushrooms is always on this year's ground, and never on barren ground (`puzzle.stet`, `clues.stet`).
 - **Every puzzle has just one answer.** No other starts explain its clues with as many fungi or fewer. The search for a rival answer skips most of the possibilities, and it's proved to miss none (`rivals.stet`).
-- **The player's years are judged right just when they give the true starts.** They then give the true history too (`theory.stet`).
-- **A hint never names a false year,** and never says that a true one is wrong (`hints.stet`).
+- **A puzzle has its level's size, year and number of fungi,** and each fungus still has mushrooms, though they may not be marked (`puzzle.stet`).
+- **A lawn's address reads back as that lawn's name** (`level.stet`). That a name goes on giving the same puzzle is only tested.
 
-The claims and the code share a few small definitions, which are only tested: the distance between hexagons, the year of a soil, and which soil each kind of clue fits.
+**The game**
+
+- **The game is won just when the years give the true starts,** and no year is being dragged. They then give the true history too (`game.stet`, `theory.stet`).
+- **A clue is ticked just when it fits,** and crossed just when the rings get there too soon or leave its mushrooms barren. Spent soil is never crossed (`theory.stet`).
+- **The advice is sound.** While the rings are shown and aren't right, at least one thing that it offers is what the lawn needs. If it offers only to move or rub out a start, then a start really has a false year. It never offers more rings than the lawn has, and by hand it says only whether the lawn is blank (`advice.stet`). Putting it into words is only tested.
+- **Hints lead to the answer,** from any years at all, in at most two for each cell. A hint is written in the cell that it names, and changes no other. It never names a false year, and never changes a true one (`hints.stet`, `game.stet`).
+- **Writing changes just the selected cell, and a drag moves just one year,** to a blank cell. A drag that's canceled leaves every year as it was (`game.stet`).
+- **Undo brings back all of the years from before the latest change,** whatever made it. Redo reverses an Undo, and Undo a Redo. The proof looks one step each way, and takes extra/undo as Stet supplies it. Longer runs are only tested.
+- **The slider's year is the lawn as it stood then,** which is the only one that the rules allow from what's written. Its mushrooms are on that year's ground alone, which is rule 3. By hand, there are no rings, ticks or crosses (`game.stet`, `art/scene.stet`). That's proved of the list of what to draw, and painting it is only tested.
+- **Noting one lawn's years leaves the others' alone,** and a solved lawn stays solved (`notebook.stet`). A game begins with the saved years, if they can be that lawn's, and otherwise blank (`game.stet`).
+
+The claims and the code share a few small definitions, which are only tested: the year of a soil, which soil each kind of clue fits, and the counting of rings and crosses.
 
 ## What's only tested
 
-- That making a puzzle ends, with its level's number of fungi and only a few ages. A sample of lawns is tried. On the hardest level it usually takes under a second, and now and then a few.
-- That hints lead all the way to the answer.
-- The ticks, crosses and tallies, and what the timeline shows for an earlier year.
-- All of the page: the drawing, dragging, keys, Undo, addresses and saving. The tests read back its words, and some of the canvas's pixels.
+- That making a puzzle ends, with only a few ages. A sample of lawns is tried. On the hardest level it usually takes under a second, and now and then a few.
+- That an address gives everyone the same puzzle. The stones, clues and starts of 269 lawns are pinned, from every level, both as native code and as the JavaScript that players get (`addresses.tests`).
+- Several Undos and Redos in a row, against a plain list of the lawn's versions.
+- The sentences, the tallies and the slider's caption, and that each ring has a species.
+- All of the page: the painting, which change each button, key and drag makes, when the rings are hidden, the address bar and the browser's storage. The tests read back its words, and some of the canvas's pixels.
 
 The search is also compared with trying every way to plant some small lawns.
+
+Indexes and arithmetic that aren't proved safe are checked at run time. Only choosing a hint is proved never to panic.
 
 ## The code
 
 | In site/src | What it holds |
 |-|-|
-| rules/ | The lawn, growth, clues, the making and judging of puzzles, and a game's state. It has no vars or views. |
+| rules/ | The lawn, growth, clues, the making and judging of puzzles, hints, advice and a game's state. It has no vars or views. |
 | art/ | What's drawn on the canvas, and how it moves. |
 | session.stet | The page's state, and what it saves. |
 | The other files | The views, each with its styles and tests. |
 
-A puzzle is made afresh from its name, so any change to the generator changes the lawns behind saved years and shared addresses. A test notices if the first lawns' starts move.
+A puzzle is made afresh from its name, so any change to the generator changes the lawns behind saved years and shared addresses. `addresses.tests` notices if one of the pinned lawns changes.
 
 Of Stet's parts, the page uses the look, icons, dialog, tooltips, shortcuts and extra/undo. It leaves out extra/zoomable, whose dragging would compete with dragging a year, and widgets/tabs, since the levels are links with addresses of their own.

@@ -111,7 +111,7 @@ test "Undo and Redo go through a plain list of the lawn's versions" (seed: u32) 
         years.clear()
       }
       else => {
-        // A drag that's under way is dropped first.
+        // A drag that's under way is canceled first.
         game.pick_up()
         game.drag_to(there)
         is_back = rng.chance(0.6)

@@ -184,7 +184,7 @@ pub fn Game.take_hint(edit self) {
   }
 
   // So hints can't go on for ever.
-  claim @is_solved()
+  claim (@is_solved() and @theory.written == old @settled_years())
     or hints.most_needed(@puzzle, @theory.written)
       < hints.most_needed(@puzzle, old @settled_years())
 

@@ -67,7 +67,7 @@ The claims and the code share a few small definitions, which are only tested: th
 
 ## What's only tested
 
-- That making a puzzle ends, with only a few ages. A sample of lawns is tried. On the hardest level it usually takes under a second, and now and then a few.
+- That making a puzzle ends, with only a few ages. The tests try a sample, and all 49,995 lawns have been made once, as native code. On the hardest level it usually takes under a second, and now and then a few.
 - That an address gives everyone the same puzzle. The stones, clues and starts of 269 lawns are pinned, from every level, both as native code and as the JavaScript that players get (`addresses.tests`).
 - Several Undos and Redos in a row, against a plain list of the lawn's versions.
 - The sentences, the tallies and the slider's caption, and that each ring has a species.

@@ -54,12 +54,12 @@ test "two tabs keep their own lawns, and neither loses the other's work" {
   expect second.has_text(css(".levels"), "1 solved")
 }
 
-test "if two tabs write on the same lawn, the later one's years are kept" {
+test "if two tabs write on the same lawn, the years of both are kept" {
   (first, second) = (open(), open())
   write(first, -2, -1, 3)
   write(second, 2, -1, 3)
   reload(first)
-  expect ground_in_row(first, -1) == "....aaa."
+  expect ground_in_row(first, -1) == "aaa.bbb."
 }
 
 test "what a hint, Undo or Redo leaves is saved" {

@@ -1,5 +1,7 @@
-import test_tabs { css, wait }
-import ./player { ground_in_row, open, pick, point_at, reload, write }
+import json
+import random
+import test_tabs { BrowserTab, css, wait }
+import ./player { ground_in_row, lawn, open, pick, point_at, reload, write }
 
 with test_tabs
 
@@ -60,6 +62,77 @@ test "if two tabs write on the same lawn, the years of both are kept" {
   write(second, 2, -1, 3)
   reload(first)
   expect ground_in_row(first, -1) == "aaa.bbb."
+}
+
+// What's saved for the first five cells of Courtyard 1's middle row, with 0 for a blank.
+fn saved_row(tab: BrowserTab) -> List<Int> {
+  kept = json.decode<Notebook>(tab.stored(:local, "notebook") else panic("opening a lawn saves"))
+  years = kept.years.get("courtyard-1") else return [0, 0, 0, 0, 0]
+  years[26..31].map(year => year.map(it => Int(it)) else 0)
+}
+
+fn pick_in_row(tab: BrowserTab, at: Int) {
+  tab.press("escape")
+  for _ in at..5 { tab.press_in(lawn(), "left") }
+}
+
+// No year here is 1, so the lawn is never solved.
+test "tabs that take turns on a lawn share its years, and each undoes only its own changes" {
+  set_time_limit(3m)
+  var rng = random.new(each(1, 2, 3))
+  tabs = [open(), open()]
+  var row: List<Int> = [0, 0, 0, 0, 0], earlier = List<List<Int>>(), author = 0
+  for _ in 0..16 {
+    (who, at, year) = (rng.below(2), rng.below(5), [0, 2, 3, 4][rng.below(4)])
+    tab = tabs[who]
+    if rng.chance(0.3) {
+      tab.press("ctrl+z")
+      if who == author and earlier.pop() is some(before) { row = before }
+    } else if row[at] != year {
+      pick_in_row(tab, at)
+      tab.press(if year == 0 { "delete" } else { "{year}" })
+      if who != author { earlier.clear() }
+      earlier.push(row)
+      (row[at], author) = (year, who)
+    }
+
+    expect saved_row(tab) == row
+    expect tabs[0].texts(css("#about-year")) == tabs[1].texts(css("#about-year"))
+  }
+}
+
+test "a tab that was asleep while another wrote doesn't write over that" {
+  tab = open()
+  write(tab, -2, -1, 3)
+  written = tab.stored(:local, "notebook")
+  tab.click("Start over")
+  pick(tab, 2, -1)
+  tab.hide()
+  tab.store(:local, "notebook", written, is_heard: false)
+  tab.show()
+  tab.press("3")
+  reload(tab)
+  expect ground_in_row(tab, -1) == "aaa.bbb."
+}
+
+test "years that couldn't be saved stay on the lawn, and are saved with the next change" {
+  tab = open()
+  write(tab, 0, 3, 4)
+  tab.set_storage_full(true)
+  write(tab, -2, -1, 3)
+  tab.set_storage_full(false)
+  write(tab, 2, -1, 3)
+  reload(tab)
+  expect ground_in_row(tab, -1) == "aaa.bbb."
+}
+
+test "the lawn keeps its years if what's saved is erased or spoiled" {
+  tab = open()
+  write(tab, -2, -1, 3)
+  tab.store(:local, "notebook", each(none, some("?"), some(`{"years":{"courtyard-1":[1,2]}}`)))
+  write(tab, 2, -1, 3)
+  reload(tab)
+  expect ground_in_row(tab, -1) == "aaa.bbb."
 }
 
 test "what a hint, Undo or Redo leaves is saved" {

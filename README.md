@@ -37,7 +37,7 @@ The brief leaves some things open, and they're settled like this.
 - The advice goes only by what the player can see. When it can't tell what's amiss, it offers each thing that might be: an earlier year, another ring, or moving or rubbing out a start.
 - The clues are about the present. Until the lawn is solved, an earlier year shows them faintly, marks of mushrooms included, with no ticks or crosses.
 - Undo goes back up to 1,000 steps, and a drag or a hint is one step.
-- If two tabs write on the same lawn, the later one's years are kept.
+- Tabs that are open on the same lawn share its years. When one changes them, the others' Undo starts afresh.
 
 ## What's proved
 

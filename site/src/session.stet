@@ -12,7 +12,7 @@ const year_length = 900ms
 // How long the finished lawn is left in view, before its history is played.
 const pause_after_winning = 1200ms
 
-live saved = storage.slot("notebook", Notebook {})
+live saved = storage.slot("notebook", Notebook {}, on.outside_change: catch_up())
 pub live notebook = @saved.value
 
 // The lawn that the address names, or else the one that was open last.
@@ -49,6 +49,8 @@ fn named_lawn() -> LawnName? { LawnName.from_slug(try router.query("lawn")) }
 
 // Every change that the player makes goes through here.
 pub fn change(act: fn(edit Game)) {
+  // A tab that the browser has put to sleep misses what the others save.
+  @saved.read_again()
   before = @game else return
   if @is_sowing { return }
   var after = copy before
@@ -62,6 +64,18 @@ pub fn change(act: fn(edit Game)) {
 
 fn save(played: Game) {
   @saved.change(it => it.note(played.puzzle.name, played.settled_years(), played.is_solved()))
+}
+
+// Takes up what another tab has written on this lawn, so that the next save doesn't erase it. The
+// game begins afresh, or Undo would erase it too.
+fn catch_up() {
+  stale = @game else return
+  years = @notebook.years.get(stale.puzzle.name.slug()) else return
+  if years == stale.settled_years() or not stale.puzzle.can_hold(years) { return }
+  var fresh = Game(stale.puzzle, saved: years)
+  fresh.select(stale.cursor)
+  play.stop()
+  @game = fresh
 }
 
 pub fn set_by_hand(is_by_hand: Bool) { @saved.change(it => it.is_by_hand = is_by_hand) }

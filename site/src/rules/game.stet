@@ -77,10 +77,7 @@ pub fn Game.new(puzzle: Puzzle, saved: [Year?] = []) -> Game {
     year: puzzle.now,
   }
 
-  if saved.size == puzzle.lawn.size() and saved.all(year => (year else 1) <= puzzle.now) {
-    game.show(saved)
-  }
-
+  if puzzle.can_hold(saved) { game.show(saved) }
   game
 }
 

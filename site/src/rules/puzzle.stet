@@ -63,6 +63,11 @@ fn attempt(name: LawnName, edit rng: Rng) -> Puzzle? {
 
 pub fn Puzzle.fungus_count(self) -> Size { growth.spore_count(@truth.starts) }
 
+// Whether these years could have been written on this lawn.
+pub fn Puzzle.can_hold(self, years: [Year?]) -> Bool {
+  years.size == @lawn.size() and years.all(year => (year else 1) <= @now)
+}
+
 // Most of the mushrooms, a scattering of the other cells, and an age for every second fungus.
 fn first_clues(level: Level, history: [Soil], edit rng: Rng) -> Clues {
   claim clues.all_fit(result, history, level.now)

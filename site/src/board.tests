@@ -77,6 +77,18 @@ test "a drag that's interrupted leaves the year where it was" {
   expect ground_in_row(tab, -1) == "aaa....."
 }
 
+test "a year that the slider hides can't be dragged" {
+  tab = open()
+  write(tab, -2, -1, 3)
+  tab.type("Year shown", "2")
+  point_at(tab, -2, -1)
+  tab.pointer_down()
+  point_at(tab, 2, -1)
+  tab.pointer_up()
+  tab.type("Year shown", "4")
+  expect ground_in_row(tab, -1) == "aaa....."
+}
+
 test "starting over clears the lawn, and can be undone" {
   tab = open()
   expect tab.is_disabled("Start over") and tab.is_disabled("Undo")

@@ -79,7 +79,9 @@ pub fn Scene.new(game: Game, shows_rings: Bool) -> Scene {
 // A press lifts a year just when the player can see one there.
 pub proof fn only_a_year_that_shows_is_lifted(game: Game, shows_rings: Bool, cell: Cell) {
   require game.selected() == cell and not game.is_dragging()
-  claim lifts_a_year(game) == (Scene(game, shows_rings).tiles[cell].written is not none)
+  claim if Scene(game, shows_rings) returns scene {
+    lifts_a_year(game) == (scene.tiles[cell].written is not none)
+  }
 }
 
 fn lifts_a_year(game: Game) -> Bool {

@@ -206,14 +206,14 @@ pub fn Game.start_over(edit self) {
 
 pub fn Game.is_dragging(self) -> Bool { @carried is not none }
 
-// Lifts the year that's written in the selected cell, if there is one.
+// Lifts the year that's written in the selected cell, unless it's later than the one that's shown.
 pub fn Game.pick_up(edit self) {
   claim @theory.written == old @settled_years() and @settled_years() == old @settled_years()
-  claim if @can_write() and @selected_year() is not none { @is_dragging() }
+  claim @is_dragging() == (@can_write() and @selected_year() is some(year) and year <= @year)
 
   @cancel_drag()
   from = @selected() else return
-  if @can_write() and @selected_year() is not none {
+  if @can_write() and @selected_year() is some(year) and year <= @year {
     @carried = Carried { from, before: @theory.written }
   }
 }

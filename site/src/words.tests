@@ -39,6 +39,11 @@ test "an unfinished lawn is offered only what's open to it" {
     == "No clue is against you. Try an earlier year beside a start, or moving or rubbing out a start."
 }
 
+// The first writes 4 on the label that says 3, and the second puts mushrooms on two spent cells.
+test "a year that contradicts a clue isn't told that no clue is against it" {
+  expect not advice_for(:courtyard, 1, [each((-2, 2, 4), (-1, 0, 3))]).starts_with("No clue")
+}
+
 test "a stray ring beside the right one can be rubbed out" {
   expect advice_for(:courtyard, 1, [(3, 1, 4), (0, 0, 1)])
     .ends_with("or moving or rubbing out a start.")

@@ -66,6 +66,13 @@ pub fn give(puzzle: Puzzle, theory: Theory, shows_rings: Bool) -> Advice {
     :unfinished => theory.count(:broken) == 0 and not theory.is_solved
   }
 
+  // Nobody is told that no clue is against them, unless all that's amiss is on unreached ground.
+  claim if result.finding is :unfinished {
+    every cell, soil in theory.story.history {
+      soil is :untouched or puzzle.clues[cell] is not some(seen) or seen.fits(soil, puzzle.now)
+    }
+  }
+
   // Once there are rings to see, and until they're right, it offers something that helps.
   claim if shows_rings and theory.ring_count() > 0 and not theory.is_solved {
     any remedy in result.remedies { remedy.helps(puzzle, theory) }

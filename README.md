@@ -56,7 +56,7 @@ These hold for every lawn and every input, whenever the code returns.
 
 - **The game is won just when the years give the true starts,** and no year is being dragged. They then give the true history too (`game.stet`, `theory.stet`).
 - **A clue is ticked just when it fits,** and crossed just when the rings get there too soon or leave its mushrooms barren. Spent soil is never crossed (`theory.stet`).
-- **The advice is sound.** While the rings are shown and aren't right, at least one thing that it offers is what the lawn needs. If it offers only to move or rub out a start, then a start really has a false year. It never offers more rings than the lawn has, and by hand it says only whether the lawn is blank (`advice.stet`). Putting it into words is only tested.
+- **The advice is sound.** While the rings are shown and aren't right, at least one thing that it offers is what the lawn needs. If it offers only to move or rub out a start, then a start really has a false year. It says that no clue is against you only if your rings fit every clue that they reach. It never offers more rings than the lawn has, and by hand it says only whether the lawn is blank (`advice.stet`). Putting it into words is only tested.
 - **Hints lead to the answer,** from any years at all, in at most two for each cell. A hint is written in the cell that it names, and changes no other. It never names a false year, and never changes a true one (`hints.stet`, `game.stet`).
 - **Writing changes just the selected cell, and a drag moves just one year,** to a blank cell. A drag that's canceled leaves every year as it was (`game.stet`).
 - **Undo brings back all of the years from before the latest change,** whatever made it. Redo reverses an Undo, and Undo a Redo. The proof looks one step each way, and takes extra/undo as Stet supplies it. Longer runs are only tested.

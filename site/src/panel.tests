@@ -17,10 +17,10 @@ test "a ring is traced back from its arc to its start, a year at a time" {
   expect tallies(tab) == ["0 of 1", "3 of 18"]
   expect tab.has_text(css(".advice"), "Pick one, and write 3.")
 
-  // This explains the two mushrooms above it.
+  // This explains the two mushrooms above it, but gets to the spent cell beside it too late.
   write(tab, 1, -2, 3)
   expect tallies(tab) == ["1 of 1", "5 of 18"]
-  expect tab.has_text(css(".advice"), "No clue is against you.")
+  expect tab.has_text(css(".advice"), "Your rings reach 1 clue that they don’t fit yet.")
 
   // This explains the six mushrooms that are two steps away, and two of the spent cells.
   write(tab, 1, -1, 2)

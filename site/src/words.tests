@@ -34,14 +34,20 @@ test "a lone ring that's crossed is wrong" {
 
 test "an unfinished lawn is offered only what's open to it" {
   expect advice_for(:garden, 17, [(0, 1, 4)])
+    == "Your rings reach 1 clue that they don’t fit yet. Try an earlier year beside a start, or another ring, or moving or rubbing out a start."
+  expect advice_for(:garden, 17, [(1, 2, 4)])
     == "No clue is against you. Try an earlier year beside a start, or another ring, or moving or rubbing out a start."
   expect advice_for(:courtyard, 1, [(1, -2, 3)])
+    == "Your rings reach 1 clue that they don’t fit yet. Try an earlier year beside a start, or moving or rubbing out a start."
+  expect advice_for(:courtyard, 1, [(0, -3, 4)])
     == "No clue is against you. Try an earlier year beside a start, or moving or rubbing out a start."
 }
 
 // The first writes 4 on the label that says 3, and the second puts mushrooms on two spent cells.
 test "a year that contradicts a clue isn't told that no clue is against it" {
-  expect not advice_for(:courtyard, 1, [each((-2, 2, 4), (-1, 0, 3))]).starts_with("No clue")
+  expect advice_for(:courtyard, 1, [(-2, 2, 4)])
+    == "Your rings reach 1 clue that they don’t fit yet. Try an earlier year beside a start, or moving or rubbing out a start."
+  expect advice_for(:courtyard, 1, [(-1, 0, 3)]).starts_with("Your rings reach 2 clues that")
 }
 
 test "a stray ring beside the right one can be rubbed out" {

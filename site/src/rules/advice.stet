@@ -13,6 +13,7 @@ pub type Finding =
   | rings_hidden
   | right
   | crossed(clues: Size)
+  | misfitting(clues: Size)
   | too_many_rings
   | unfinished
 
@@ -51,6 +52,14 @@ spec fn has_a_false_start(puzzle: Puzzle, theory: Theory) -> Bool {
   }
 }
 
+spec fn fits_what_it_reaches(puzzle: Puzzle, theory: Theory) -> Bool {
+  require theory.is_about(puzzle)
+
+  every cell, soil in theory.story.history {
+    soil is :untouched or puzzle.clues[cell] is not some(seen) or seen.fits(soil, puzzle.now)
+  }
+}
+
 pub fn give(puzzle: Puzzle, theory: Theory, shows_rings: Bool) -> Advice {
   proved require theory.is_about(puzzle)
 
@@ -61,17 +70,14 @@ pub fn give(puzzle: Puzzle, theory: Theory, shows_rings: Bool) -> Advice {
     :rings_hidden => not shows_rings
     :right => theory.is_solved
     :crossed(count) => count > 0 and count == theory.count(:broken)
+    :misfitting(count) => count > 0 and not fits_what_it_reaches(puzzle, theory)
     :too_many_rings => clues.all_fit(puzzle.clues, theory.story.history, puzzle.now)
       and theory.ring_count() > puzzle.fungus_count()
     :unfinished => theory.count(:broken) == 0 and not theory.is_solved
   }
 
   // Nobody is told that no clue is against them, unless all that's amiss is on unreached ground.
-  claim if result.finding is :unfinished {
-    every cell, soil in theory.story.history {
-      soil is :untouched or puzzle.clues[cell] is not some(seen) or seen.fits(soil, puzzle.now)
-    }
-  }
+  claim if result.finding is :unfinished { fits_what_it_reaches(puzzle, theory) }
 
   // Once there are rings to see, and until they're right, it offers something that helps.
   claim if shows_rings and theory.ring_count() > 0 and not theory.is_solved {
@@ -119,8 +125,21 @@ pub fn give(puzzle: Puzzle, theory: Theory, shows_rings: Bool) -> Advice {
   if rings < wanted { remedies.push(:add_ring) }
   remedies.push(:mend_start)
   if crosses > 0 { return Advice { finding: :crossed(crosses), remedies } }
+  misfits = misfit_count(puzzle, theory)
+  if misfits > 0 { return Advice { finding: :misfitting(misfits), remedies } }
   all_fit = clues.all_fit(puzzle.clues, theory.story.history, puzzle.now)
   Advice { finding: if all_fit { :too_many_rings } else { :unfinished }, remedies }
+}
+
+// How many clues the rings reach and don't fit. One that they reach too late has no cross.
+fn misfit_count(puzzle: Puzzle, theory: Theory) -> Size {
+  var count: Size = 0
+  for cell, soil in theory.story.history {
+    seen = puzzle.clues[cell] else continue
+    if soil is not :untouched and not seen.fits(soil, puzzle.now) { count += 1 }
+  }
+
+  count
 }
 
 // The first advice is to write last year beside an arc, and there's always such a cell.

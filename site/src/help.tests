@@ -1,5 +1,6 @@
 import test_tabs { css }
 import ./player { open }
+import ./rules/clues { Clue }
 import ./rules/level { LawnName }
 import ./rules/puzzle { Puzzle }
 
@@ -15,4 +16,17 @@ test "the help allows for the dated barren cell of Garden 110" {
   garden = Puzzle(LawnName { level: :garden, number: 110 })
   expect garden.clues.find(:dated(4)).map(cell => garden.truth.history[cell]) == :barren(4)
   expect about_barren_soil().contains("dated")
+}
+
+// A puzzle may have any clue that fits, so a player who rules one out can lose the answer.
+test "the help names just the kinds of clue that fit barren soil" {
+  marks = about_barren_soil().cut_text("If it’s marked").1 else ""
+  for (clue, word) in [
+    (Clue.mushrooms, "mushrooms"),
+    (:spent, "spent"),
+    (:untouched, "untouched"),
+    (:dated(4), "dated"),
+  ] {
+    expect marks.contains(word) == clue.fits(:barren(4), 4)
+  }
 }

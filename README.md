@@ -30,7 +30,7 @@ The brief leaves some things open, and they're settled like this.
 
 - The player is told the present year and the number of fungi. *Deducible* means that only one choice of starts, of that number or fewer, fits the clues. It doesn't promise a short chain of reasoning.
 - A fungus can't start in soil that another has reached, even in that same year.
-- Barren soil has no mushrooms, and its clue says "spent".
+- Barren soil has no mushrooms, and its clue says "spent" or gives its year.
 - An age is shown as the year that it gives, so that all the lawn's numbers count the same way. Picking the cell gives both.
 - The starts decide every other year, so the right starts win, and the other cells needn't be written.
 - A cross says that the rings, as they stand, get to a clue too soon or leave its mushrooms barren. True years can draw one, if a ring that isn't placed or traced back yet would get in the way.
@@ -55,7 +55,7 @@ These hold for every lawn and every input, whenever the code returns.
 **The game**
 
 - **The game is won just when the years give the true starts,** and no year is being dragged. They then give the true history too (`game.stet`, `theory.stet`).
-- **A clue is ticked just when it fits,** and crossed just when the rings get there too soon or leave its mushrooms barren. Spent soil is never crossed (`theory.stet`).
+- **A clue is ticked just when it fits,** and crossed just when the rings get there too soon or leave its mushrooms barren. Spent soil is never crossed (`theory.stet`). The tick of untouched soil is counted, but isn't painted.
 - **The advice is sound.** While the rings are shown and aren't right, at least one thing that it offers is what the lawn needs. If it offers only to move or rub out a start, then a start really has a false year. It says that no clue is against you only if your rings fit every clue that they reach. It never offers more rings than the lawn has, and by hand it says only whether the lawn is blank (`advice.stet`). Putting it into words is only tested.
 - **Hints lead to the answer,** from any years at all, in at most two for each cell. A hint is written in the cell that it names, and changes no other. It never names a false year, and never changes a true one (`hints.stet`, `game.stet`).
 - **Writing changes just the selected cell, and a drag moves just one year,** to a blank cell. A drag that's canceled leaves every year as it was (`game.stet`).

@@ -22,7 +22,7 @@ pub view Help() {
           "Its mushrooms stand only on the ground that it took this year. Behind them the soil is spent, and no fungus can enter it again."
         </li>
         <li>
-          "A cell that two fungi reach in the same year goes barren. It has no mushrooms, and spreads nothing. If it’s marked, it’s marked as spent."
+          "A cell that two fungi reach in the same year goes barren. It has no mushrooms, and spreads nothing. If it’s marked, it’s marked as spent, or dated with the year that they met."
         </li>
       </ul>
       <h2>"Finding the starts"</h2>
@@ -37,7 +37,7 @@ pub view Help() {
           "Write an earlier year beside it to trace the ring back, or drag a year to move it."
         </li>
         <li>
-          "A clue gets a tick when your rings explain it, and a cross when they go against it. You’ve won when every clue fits, with no extra rings."
+          "A clue gets a tick when your rings explain it, and a cross when they get there too soon or leave its mushrooms barren. Untouched soil needs no tick. You’ve won when every clue fits, with no extra rings."
         </li>
         <li>
           "A cross doesn’t always mean that a year is wrong. A ring that you haven’t placed or traced back yet may get in the way."

@@ -16,6 +16,19 @@ test "every level has its number of living rings, and only a few ages" {
   expect puzzle.clues.count(clue => clue is not none) * 5 <= puzzle.lawn.size() * 3
 }
 
+// On each of these, chance passes over all the mushrooms of one ring.
+test "every ring has marked mushrooms to trace it from" {
+  (level, number) =
+    each((Level.courtyard, 4218), (Level.courtyard, 5195), (Level.garden, 518), (Level.orchard, 49))
+  puzzle = named(level, number)
+  var marked = Set<Cell>()
+  for cell, soil in puzzle.truth.history {
+    if puzzle.clues[cell] == :mushrooms and soil is :used(_, fungus) { marked.add(fungus) }
+  }
+
+  expect marked.size == level.fungi
+}
+
 test "trying every way to plant a small puzzle finds only its answer" {
   set_time_limit(120s)
   (level, number) =

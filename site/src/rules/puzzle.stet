@@ -31,6 +31,12 @@ pub type Puzzle {
   claim growth.spore_count(@truth.starts) == @name.level.fungi
   // Each fungus has left an arc to trace it by.
   claim growth.all_have_arcs(@truth.starts, @truth.history, @now)
+  // The player can see some of each arc.
+  claim every cell, start in @truth.starts {
+    start is none or any at, clue in @clues {
+      clue == :mushrooms and @truth.history[at] == :used(@now, cell)
+    }
+  }
 
 // The same name always gives the same puzzle.
 pub fn Puzzle.new(name: LawnName) -> Puzzle {

@@ -49,7 +49,7 @@ These hold for every lawn and every input, whenever the code returns.
 - **Every history keeps rules 1, 2, 4 and 5,** both the true one and the one that grows from the player's years (`growth.stet`).
 - **Every clue is true** of the lawn's history, so a mark of mushrooms is always on this year's ground, and never on barren ground (`puzzle.stet`, `clues.stet`).
 - **Every puzzle has just one answer.** No other starts explain its clues with as many fungi or fewer. The search for a rival answer skips most of the possibilities, and it's proved to miss none (`rivals.stet`).
-- **A puzzle has its level's size, year and number of fungi,** and each fungus still has mushrooms, though they may not be marked (`puzzle.stet`).
+- **A puzzle has its level's size, year and number of fungi,** and each fungus has at least one cell of marked mushrooms (`puzzle.stet`).
 - **A lawn's address reads back as that lawn's name** (`level.stet`). That a name goes on giving the same puzzle is only tested.
 
 **The game**

@@ -23,10 +23,9 @@ pub fn next_step(game: Game, shows_rings: Bool) -> Text {
   (rings, wanted) = (game.theory.ring_count(), game.puzzle.fungus_count())
   inside = game.puzzle.now - 1
   match finding {
-    :blank_with_arcs =>
+    :blank =>
       "Mushrooms stand on this year’s ground, so the cells just inside an arc were reached in year "
         + "{inside}. Pick one, and write {inside}."
-    :blank_without_arcs => "No mushrooms are marked on this lawn, so go by its other clues. Pick a cell, and write the year that you think it was reached."
     :rings_hidden => "Each used cell is a start, or comes one year after a neighbor. The rings will appear once your starts are right."
     :right => "Every clue fits. Put the year down to finish."
     :crossed(count) => {

@@ -63,8 +63,8 @@ test "a year that's held over the answer isn't called one ring too many" {
   expect next_step(game, false).starts_with("Each used cell is a start")
 }
 
-test "a lawn with no marked mushrooms doesn't send the player to an arc" {
-  expect advice_for(:courtyard, each(4218, 5195), []).starts_with("No mushrooms are marked")
+test "a blank lawn sends the player to an arc" {
+  expect advice_for(:courtyard, each(4218, 5195), []).ends_with("Pick one, and write 3.")
 }
 
 test "each true start, written alone, is told to try another ring" {

@@ -8,8 +8,7 @@ import ./puzzle { Puzzle }
 import ./theory { Theory }
 
 pub type Finding =
-  | blank_with_arcs
-  | blank_without_arcs
+  | blank
   | rings_hidden
   | right
   | crossed(clues: Size)
@@ -65,8 +64,7 @@ pub fn give(puzzle: Puzzle, theory: Theory, shows_rings: Bool) -> Advice {
 
   // What it says is so.
   claim match result.finding {
-    :blank_with_arcs => theory.ring_count() == 0 and puzzle.clues.has(:mushrooms)
-    :blank_without_arcs => theory.ring_count() == 0 and not puzzle.clues.has(:mushrooms)
+    :blank => theory.ring_count() == 0 and puzzle.clues.has(:mushrooms)
     :rings_hidden => not shows_rings
     :right => theory.is_solved
     :crossed(count) => count > 0 and count == theory.count(:broken)
@@ -100,12 +98,7 @@ pub fn give(puzzle: Puzzle, theory: Theory, shows_rings: Bool) -> Advice {
   }
 
   (rings, wanted) = (theory.ring_count(), puzzle.fungus_count())
-  if rings == 0 {
-    return Advice {
-      finding: if puzzle.clues.has(:mushrooms) { :blank_with_arcs } else { :blank_without_arcs },
-    }
-  }
-
+  if rings == 0 { return Advice { finding: :blank } }
   if not shows_rings { return Advice { finding: :rings_hidden } }
   if theory.is_solved { return Advice { finding: :right } }
   crosses = theory.count(:broken)

@@ -25,8 +25,7 @@ test "hints alone solve a lawn, however it has been scribbled on" {
   }
 }
 
-test "a ring with no marked mushrooms is traced from last year's ground" {
+test "a ring is first traced to last year's ground" {
   puzzle = Puzzle(LawnName { level: :courtyard, number: 4218 })
-  expect not puzzle.clues.has(:mushrooms)
   expect next(puzzle, Theory(puzzle, growth.no_spores(puzzle.lawn)))?.year == 3
 }

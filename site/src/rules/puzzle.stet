@@ -57,7 +57,13 @@ fn attempt(name: LawnName, edit rng: Rng) -> Puzzle? {
   var seen = first_clues(name.level, truth.history, edit rng)
   loop {
     match rivals.search(lawn, now, seen, truth.starts, search_budget) {
-      :no_rival => return Puzzle { name, lawn, now, clues: seen, truth }
+      :no_rival => return Puzzle {
+        name,
+        lawn,
+        now,
+        clues: with_every_arc(seen, truth.history, now),
+        truth,
+      }
       :gave_up => return none
       :rival(spores) => {
         (cell, clue) = clue_against(growth.grow(lawn, spores, now), truth.history, now, edit rng)
@@ -91,6 +97,23 @@ fn first_clues(level: Level, history: [Soil], edit rng: Rng) -> Clues {
   }
 
   seen
+}
+
+// Marks all the mushrooms of any ring that has none marked. This comes after the search, so that
+// it has no say in which lawn a name gives.
+fn with_every_arc(seen: [Clue?], history: [Soil], now: Year) -> Clues {
+  List.filled_by(seen.size, cell => {
+    fungus = history[cell].fruiting_in(now) else return seen[cell]
+    if has_marked_arc(seen, history, now, fungus) { seen[cell] } else { some(Clue.mushrooms) }
+  })
+}
+
+fn has_marked_arc(seen: [Clue?], history: [Soil], now: Year, fungus: Cell) -> Bool {
+  for cell, clue in seen {
+    if clue == :mushrooms and history[cell].fruiting_in(now) == fungus { return true }
+  }
+
+  false
 }
 
 // A clue that's true of the history and false of its rival.

@@ -39,3 +39,14 @@ test "leaving a lawn while its history plays doesn't play the next one's" {
   wait(2s)
   expect tab.value("Year shown") == "4" and tab.is_visible("Play the years")
 }
+
+test "going back before the next lawn is sown keeps this one's Undo" {
+  tab = open()
+  write(tab, 0, -1, 2)
+  tab.click("The lawn after")
+  tab.back()
+  tab.click("Start over")
+  wait(1s)
+  tab.press("ctrl+z")
+  expect ground_in_row(tab, -1) == ".aaaaa.."
+}

@@ -50,3 +50,17 @@ test "going back before the next lawn is sown keeps this one's Undo" {
   tab.press("ctrl+z")
   expect ground_in_row(tab, -1) == ".aaaaa.."
 }
+
+test "however a lawn is come back to, it stays as it is once it can be played" {
+  set_time_limit(2m)
+  tab = open()
+  tab.click(each("The lawn after", css(".levels a", showing: "Garden")))
+  wait(each(0ms, 50ms))
+  tab.back()
+  while tab.is_visible("Sowing the lawn…") { wait(5ms) }
+  write(tab, 0, -1, 2)
+  tab.press("[")
+  played = tab.screen()
+  wait(5s)
+  expect tab.screen() == played and open().address() == "/?lawn=courtyard-1"
+}

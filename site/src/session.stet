@@ -31,6 +31,8 @@ pub live shows_rings = not @notebook.is_by_hand or @game?.is_solved() == true
 task sow {
   restart on @wanted
 
+  // The player may have gone back to the lawn that's still here.
+  if not @is_sowing { return }
   name = @wanted
   puzzle = await worker.run(() => Puzzle(name)) else Puzzle(name)
   play.stop()

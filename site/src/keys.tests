@@ -66,3 +66,9 @@ test "the keys go left and right, redo, delete and play" {
   tab.press("p")
   expect tab.is_visible("Play the years")
 }
+
+test "Alt+Left on the lawn is left for the browser's Back" {
+  tab = open()
+  tab.press_in(lawn(), "alt+left")
+  expect tab.is_visible("Pick a cell on the lawn.")
+}

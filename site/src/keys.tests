@@ -67,8 +67,14 @@ test "the keys go left and right, redo, delete and play" {
   expect tab.is_visible("Play the years")
 }
 
-test "Alt+Left on the lawn is left for the browser's Back" {
+test "an arrow with a modifier, such as Alt+Left for Back, is left to the browser" {
   tab = open()
-  tab.press_in(lawn(), "alt+left")
-  expect tab.is_visible("Pick a cell on the lawn.")
+  if each(false, true) { pick(tab, 0, 0) }
+  before = tab.screen()
+  for modifier in ["alt", "ctrl", "meta"] {
+    for heading in Heading.all {
+      tab.press_in(lawn(), "{modifier}+{heading.name}")
+      expect tab.screen() == before
+    }
+  }
 }

@@ -59,6 +59,7 @@ pub view Board(game: Game) {
   // The first arrow key picks the middle cell, and the page's shortcuts go on from there.
   fn enter(event: KeyEvent) {
     if game.cursor is not none or not event.key.starts_with("Arrow") { return }
+    if event.alt or event.ctrl or event.meta { return }
     event.prevent_default()
     event.stop_propagation()
     session.change((edit it) => it.select(hex.middle))

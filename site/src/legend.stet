@@ -32,7 +32,7 @@ pub view Legend() {
 }
 
 fn paint(canvas: HTMLCanvasElement, sign: Sign) {
-  pen = canvas.get_context("2d") else return
+  pen = canvas.get_context("2d") else panic("a canvas has a 2D context")
   start_over(pen, 200.0)
   pen.translate(100, 100)
   if sign is not :stone { hexagon(pen, 97.0, 14.0, "hsl(108 33% 31%)") }

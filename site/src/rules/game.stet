@@ -187,7 +187,7 @@ pub fn Game.take_hint(edit self) {
 
   @cancel_drag()
   if @is_solved() { return }
-  hint = hints.next(@puzzle, @theory) else return
+  hint = hints.next(@puzzle, @theory) else panic("an unsolved lawn has a hint")
   @select(@puzzle.lawn.places[hint.cell])
   prove @selected() == hint.cell
   prove (hint.year else 1) <= @puzzle.now

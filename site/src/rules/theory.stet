@@ -83,13 +83,13 @@ fn standing(clue: Clue, soil: Soil, now: Year) -> Standing {
   claim (result is :fits) == clue.fits(soil, now)
 
   if clue.fits(soil, now) { return :fits }
-  is_too_late = match clue {
+  came_too_soon = match clue {
     :untouched | :mushrooms => soil is not :untouched
     :dated(year) => soil.is_reached_by(year - 1)
     :spent => false
   }
 
-  if is_too_late { :broken } else { :open }
+  if came_too_soon { :broken } else { :open }
 }
 
 pub fn Theory.ring_count(self) -> Size { growth.spore_count(@story.starts) }

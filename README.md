@@ -11,7 +11,7 @@ It's a web page, written in Stet and drawn on a 2D canvas. Stet's pages are expe
 
 ## How to play
 
-Pick a cell, and write the year that it was reached. A ring grows from there and fills in the later years, and each clue gets a tick or a cross. Write an earlier year beside a start to trace its ring back, or drag a year to move it. You've won when every clue fits with no extra rings. The slider shows any earlier year, of your own guess or of the true history.
+Pick a cell, and write the year that it was reached. A ring grows from there and fills in the later years, and the clues that it reaches get ticks and crosses. Write an earlier year beside a start to trace its ring back, or drag a year to move it. You've won when every clue fits with no extra rings. The slider shows any earlier year, of your own guess or of the true history.
 
 "Fill in the years by hand" hides the rings, ticks and crosses until your starts are right. There's also Undo, a Hint that goes one step at a time, and keys for playing without a mouse.
 
@@ -39,6 +39,14 @@ The brief leaves some things open, and they're settled like this.
 - Undo goes back up to 1,000 steps, and a drag or a hint is one step.
 - Tabs that are open on the same lawn share its years. When one changes them, the others' Undo starts afresh.
 
+## Questions for the owner
+
+- **Should a false year stop a win by hand?** The right starts win, even if a year that's too late is written elsewhere. The alternative is to ask that every written year be true, or that every cell be filled in.
+- **Should Undo outlast leaving a lawn?** It ends at a reload or when another lawn opens, so a Start over is then for good. The alternative is to save the steps, or to ask before starting over.
+- **Should a ring that's late get a cross?** Mushrooms on spent soil, or a year later than a label's, get no mark, though the advice counts them when nothing is crossed. A cross there would fall on many true years while a ring is being traced back.
+- **May an age fall on a start?** It does on about one lawn in 140, where nothing else rules out a rival answer. Sowing those lawns again would change their answers.
+- **Is the browser's plain storage enough?** A killed browser can lose the last minute's years. If any of the saved text is damaged, the page begins with none of it, and keeps the text under `notebook.unread`. A record for each lawn would mend both, but what players have saved would have to be moved.
+
 ## What's proved
 
 These hold for every lawn and every input, whenever the code returns.
@@ -56,10 +64,10 @@ These hold for every lawn and every input, whenever the code returns.
 
 - **The game is won just when the years give the true starts,** and no year is being dragged. They then give the true history too (`game.stet`, `theory.stet`).
 - **A clue is ticked just when it fits,** and crossed just when the rings get there too soon or leave its mushrooms barren. Spent soil is never crossed (`theory.stet`). The tick of untouched soil is counted, but isn't painted.
-- **The advice is sound.** While the rings are shown and aren't right, at least one thing that it offers is what the lawn needs. If it offers only to move or rub out a start, then a start really has a false year. It says that no clue is against you only if your rings fit every clue that they reach. It never offers more rings than the lawn has, and by hand it says only whether the lawn is blank (`advice.stet`). Putting it into words is only tested.
+- **The advice is sound.** While the rings are shown and aren't right, at least one thing that it offers is what the lawn needs. If it offers only to move or rub out a start, then a start really has a false year. It says that no clue is against you only if your rings fit every clue that they reach. It never offers more rings than the lawn has, and by hand it says only whether the lawn is blank (`advice.stet`). Putting it into words, and counting the clues that are reached and don't fit, are only tested.
 - **Hints lead to the answer,** from any years at all, in at most two for each cell. A hint is written in the cell that it names, and changes no other. It never names a false year, and never changes a true one (`hints.stet`, `game.stet`).
-- **Writing changes just the selected cell, and a drag moves just one year,** to a blank cell. A drag that's canceled leaves every year as it was (`game.stet`).
-- **Undo brings back all of the years from before the latest change,** whatever made it. Redo reverses an Undo, and Undo a Redo. The proof looks one step each way, and takes extra/undo as Stet supplies it. Longer runs are only tested.
+- **Writing changes just the selected cell, and a drag moves just one year,** to a blank cell. A drag that's canceled leaves every year as it was, and a year can be lifted just when it shows (`game.stet`, `art/scene.stet`).
+- **Undo brings back all of the years from before the latest change,** whatever made it in this tab. Redo reverses an Undo, and Undo a Redo. The proof looks one step each way, and takes extra/undo as Stet supplies it. Longer runs are only tested.
 - **The slider's year is the lawn as it stood then,** which is the only one that the rules allow from what's written. Its mushrooms are on that year's ground alone, which is rule 3. By hand, there are no rings, ticks or crosses (`game.stet`, `art/scene.stet`). That's proved of the list of what to draw, and painting it is only tested.
 - **Noting one lawn's years leaves the others' alone,** and a solved lawn stays solved (`notebook.stet`). A game begins with the saved years, if they can be that lawn's, and otherwise blank (`game.stet`).
 
@@ -70,8 +78,9 @@ The claims and the code share a few small definitions, which are only tested: th
 - That making a puzzle ends, with only a few ages. The tests try a sample, and all 49,995 lawns have been made once, as native code. On the hardest level it usually takes under a second, and now and then a few.
 - That an address gives everyone the same puzzle. The stones, clues and starts of 269 lawns are pinned, from every level, both as native code and as the JavaScript that players get (`addresses.tests`).
 - Several Undos and Redos in a row, against a plain list of the lawn's versions.
+- Where the arrow keys move the selection.
 - The sentences, the tallies and the slider's caption, and that each ring has a species.
-- All of the page: the painting, which change each button, key and drag makes, when the rings are hidden, the address bar and the browser's storage. The tests read back its words, and some of the canvas's pixels.
+- All of the page: the painting, which change each button, key and drag makes, when the rings are hidden, the address bar, the browser's storage and the sharing of years between tabs. The tests read back its words, and some of the canvas's pixels.
 
 The search is also compared with trying every way to plant some small lawns.
 

@@ -31,21 +31,41 @@ The brief leaves some things open, and they're settled like this.
 - The player is told the present year and the number of fungi. *Deducible* means that only one choice of starts, of that number or fewer, fits the clues. It doesn't promise a short chain of reasoning.
 - A fungus can't start in soil that another has reached, even in that same year.
 - Barren soil has no mushrooms, and its clue says "spent" or gives its year.
-- An age is shown as the year that it gives, so that all the lawn's numbers count the same way. Picking the cell gives both.
-- The starts decide every other year, so the right starts win, and the other cells needn't be written.
+- An age is shown as the year that it gives, so that all the lawn's numbers count the same way. Picking the cell gives both. An age may fall on a start.
+- The starts decide every other year, so the right starts win, even with false years elsewhere, and the other cells needn't be written.
 - A cross says that the rings, as they stand, get to a clue too soon or leave its mushrooms barren. True years can draw one, if a ring that isn't placed or traced back yet would get in the way.
+- A clue that a ring reaches too late gets no cross. It has a "not yet" mark, which shows when crosses do.
 - The advice goes only by what the player can see. When it can't tell what's amiss, it offers each thing that might be: an earlier year, another ring, or moving or rubbing out a start.
 - The clues are about the present. Until the lawn is solved, an earlier year shows them faintly, marks of mushrooms included, with no ticks or crosses.
-- Undo goes back up to 1,000 steps, and a drag or a hint is one step.
-- Tabs that are open on the same lawn share its years. When one changes them, the others' Undo starts afresh.
+- Rows are numbered from the top, and a row's cells are counted from the left, stones included. The picked cell's address shows beside the lawn.
+- The lawn and the writing buttons fit together on a screen of 800 by 360.
+- Undo goes back up to 1,000 steps, and a drag or a hint is one step. It ends on leaving a lawn.
+- Progress is kept in the browser's plain storage. Tabs that are open on the same lawn share its years and notes. When one changes them, the others' Undo starts afresh.
 
-## Questions for the owner
+### Notes
 
-- **Should a false year stop a win by hand?** The right starts win, even if a year that's too late is written elsewhere. The alternative is to ask that every written year be true, or that every cell be filled in.
-- **Should Undo outlast leaving a lawn?** It ends at a reload or when another lawn opens, so a Start over is then for good. The alternative is to save the steps, or to ask before starting over.
-- **Should a ring that's late get a cross?** Mushrooms on spent soil, or a year later than a label's, get no mark, though the advice counts them when nothing is crossed. A cross there would fall on many true years while a ring is being traced back.
-- **May an age fall on a start?** It does on about one lawn in 140, where nothing else rules out a rival answer. Sowing those lawns again would change their answers.
-- **Is the browser's plain storage enough?** A killed browser can lose the last minute's years. If any of the saved text is damaged, the page begins with none of it, and keeps the text under `notebook.unread`. A record for each lawn would mend both, but what players have saved would have to be moved.
+- With Pencil on (N), the digits and year buttons toggle pencilled years in the picked cell, and Rub out clears the notes showing there. Untouched (U) and Barren (B) toggle with Pencil on or off.
+- Pencilled years and Untouched list what the cell may be. A written year hides and freezes them until it's rubbed out or dragged away. Barren shows either way.
+- Drags and hints leave notes alone, and no note can be changed during a drag.
+- Each change of notes is one Undo step, in order with the years, and Start over clears both in one step. Notes are saved and shared between tabs, as years are. The Pencil switch is each tab's own, and is off after a reload.
+- Notes show, on the lawn and in the picked cell's description, only in the present year of an unsolved lawn. From an earlier year, the buttons and keys act as they would in the present, and a change returns there.
+
+### Clashes
+
+A cell's *options* are its written year; failing that, its pencilled years and Untouched; failing that, whatever fits its clue, or anything if it's unmarked. Untouched counts as next year. Spent soil fits this year only if it's noted Barren, whoever's options they are. With rings shown or by hand, there are four clashes.
+
+1. None of the player's options for a cell fits its clue.
+2. All of a cell's options are two or more years before all of a neighbor's, and the earlier cell isn't noted Barren. Each of the two clashes if its options are the player's.
+3. A Barren note is on mushrooms, untouched soil or a lawn with one fungus, or its cell has no option, up to this year, for which two neighbors may be one year earlier.
+4. A written year without a Barren note must be a start if no neighbor may be one year earlier. If these outnumber the fungi, they all clash.
+
+In 3 and 4, neighbors noted Barren don't count. A clashing cell has a triangle, which shows when notes do. The panel counts these cells, and picking one gives its lowest-numbered reason, which for 2 names the first such neighbor in reading order. Like the tallies, the count and the reason are about the present, whichever year the slider shows.
+
+These must always hold.
+
+- If every barren cell, and no other, is noted Barren, written years are true, and each pencilled list includes the truth, nothing clashes.
+- Clashes go only by what the player can see, never by the answer.
+- Notes and clashes never change the rings, ticks, crosses, tallies, advice, hints or win, and progress that was saved before there were notes still opens.
 
 ## What's proved
 

@@ -50,7 +50,7 @@ test "a true start that draws a cross is told to try another ring, which clears 
   write(tab, -1, 0, 1)
   expect tab.has_text(
     css(".advice"),
-    "Your years go against 1 clue, as even true years can. Try another ring,",
+    "Your years go against 1 clue, but they may still be right. Try another ring,",
   )
   write(tab, 1, 1, 1)
   expect tab.texts(css(".findings li"))

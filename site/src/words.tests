@@ -18,13 +18,13 @@ fn advice_for(level: Level, number: Int, years: [(Int, Int, Int)]) -> Text {
 
 test "a true start that's crossed for want of the other ring isn't called wrong" {
   expect advice_for(:garden, 17, [(-1, 0, 1)])
-    == "Your years go against 1 clue, as even true years can. Try another ring, or moving or rubbing out a start."
+    == "Your years go against 1 clue, but they may still be right. Try another ring, or moving or rubbing out a start."
 }
 
 // Both are true years of the same ring, and they leave the mushrooms between them barren.
 test "two true years inside an arc are offered an earlier one" {
   expect advice_for(:courtyard, 1, [(0, -2, 3), (1, -2, 3)])
-    == "Your years go against 1 clue, as even true years can. Try an earlier year beside a start, or moving or rubbing out a start."
+    == "Your years go against 1 clue, but they may still be right. Try an earlier year beside a start, or moving or rubbing out a start."
 }
 
 test "a lone ring that's crossed is wrong" {
@@ -80,7 +80,7 @@ test "each true start, written alone, is told to try another ring" {
         said = next_step(game, true)
         expect said.contains("another ring")
         if game.theory.count(:broken) == 0 { continue }
-        expect said.contains("as even true years can")
+        expect said.contains("but they may still be right")
         crossed += 1
       }
     }

@@ -30,6 +30,17 @@ test "a clue gets a tick when it's explained, and a cross when it's reached too 
   expect color(tab, 0, -3, 52.0, -65.0) == TestColor { r: 217, g: 41, b: 27, a: 255 }
 }
 
+test "a clue that's reached too late is marked as not yet, except by hand" {
+  tab = open(address: "/?lawn=garden-17")
+  write(tab, -1, 0, 1)
+  wait(1s)
+  expect color(tab, 0, 1, 52.0, -63.0) == TestColor { r: 220, g: 214, b: 247, a: 255 }
+  expect color(tab, 3, 0, 52.0, -63.0).a == 0
+  tab.click("Fill in the years by hand")
+  wait(1s)
+  expect color(tab, 0, 1, 52.0, -63.0).a == 0
+}
+
 test "nothing can be written until a cell is picked, or on a stone" {
   tab = open()
   expect tab.is_disabled("Write year 1")

@@ -2,7 +2,7 @@
 import browser
 import random
 import ./art/marks
-import ./art/pen { hexagon, start_over }
+import ./art/pen { hexagon, shifted, start_over }
 import ./art/sprites
 import ./art/turf
 
@@ -13,6 +13,7 @@ table Sign  | title: Str  | meaning: Str {
   dated     | "Dated"     | "reached in that year"
   stone     | "Paving"    | "rings go around"
   barren    | "Barren"    | "two rings met here"
+  not_yet | "Not yet" | "your ring is late"
 }
 
 pub view Legend() {
@@ -44,5 +45,6 @@ fn paint(canvas: HTMLCanvasElement, sign: Sign) {
     :dated => sprites.clue(pen, :dated(2))
     :stone => turf.stone(pen, edit rng)
     :barren => marks.cracked_earth(pen)
+    :not_yet => shifted(pen, -104.0, 96.0, 2.0, () => marks.not_yet(pen))
   }
 }

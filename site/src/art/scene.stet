@@ -48,7 +48,7 @@ pub fn Scene.new(game: Game, shows_rings: Bool) -> Scene {
     }
   }
 
-  // The clues are about the present, so only that has ticks and crosses.
+  // The clues are about the present, so only that has ticks, crosses and marks of "not yet".
   claim every cell, tile in result.tiles {
     is_marked = shows_rings and not game.is_solved() and game.year == game.puzzle.now
     tile.standing == if is_marked { game.theory.standings[cell] } else { none }

@@ -1,3 +1,4 @@
+import ../rules/helpers { addressed }
 import ../rules/level { LawnName }
 import ../rules/puzzle { Puzzle }
 
@@ -45,4 +46,20 @@ test "the past has no ticks, and no years that were written for later" {
   expect row(game, -3).count(tile => tile.standing == :fits) == 2
   game.go_to_year(2)
   expect Scene(game, true).tiles.all(tile => tile.standing is none and tile.written is none)
+}
+
+fn places_where(scene: Scene, is_wanted: fn(Tile) -> Bool) -> List<Hex> {
+  scene.tiles.filter(is_wanted).map(tile => tile.place)
+}
+
+test "just the clues that a ring reaches with no tick or cross are marked as not yet" {
+  var game = Game(Puzzle(LawnName { level: :garden, number: 17 }))
+  game.select(addressed(5, 4))
+  game.write(1)
+  expect places_where(Scene(game, true), tile => tile.standing == :broken) == [addressed(3, 4)]
+  expect places_where(Scene(game, true), tile => tile.standing == :late)
+    == [addressed(4, 6), addressed(5, 7), addressed(6, 5), addressed(6, 6), addressed(7, 5)]
+  expect places_where(Scene(game, false), tile => tile.standing == :late).is_empty()
+  game.go_to_year(3)
+  expect places_where(Scene(game, true), tile => tile.standing == :late).is_empty()
 }

@@ -68,7 +68,7 @@ pub fn give(puzzle: Puzzle, theory: Theory, shows_rings: Bool) -> Advice {
     :rings_hidden => not shows_rings
     :right => theory.is_solved
     :crossed(count) => count > 0 and count == theory.count(:broken)
-    :misfitting(count) => count > 0 and not fits_what_it_reaches(puzzle, theory)
+    :misfitting(count) => count > 0 and count == theory.count(:late) and not fits_what_it_reaches(puzzle, theory)
     :too_many_rings => clues.all_fit(puzzle.clues, theory.story.history, puzzle.now)
       and theory.ring_count() > puzzle.fungus_count()
     :unfinished => theory.count(:broken) == 0 and not theory.is_solved
@@ -118,21 +118,10 @@ pub fn give(puzzle: Puzzle, theory: Theory, shows_rings: Bool) -> Advice {
   if rings < wanted { remedies.push(:add_ring) }
   remedies.push(:mend_start)
   if crosses > 0 { return Advice { finding: :crossed(crosses), remedies } }
-  misfits = misfit_count(puzzle, theory)
+  misfits = theory.count(:late)
   if misfits > 0 { return Advice { finding: :misfitting(misfits), remedies } }
   all_fit = clues.all_fit(puzzle.clues, theory.story.history, puzzle.now)
   Advice { finding: if all_fit { :too_many_rings } else { :unfinished }, remedies }
-}
-
-// How many clues the rings reach and don't fit. One that they reach too late has no cross.
-fn misfit_count(puzzle: Puzzle, theory: Theory) -> Size {
-  var count: Size = 0
-  for cell, soil in theory.story.history {
-    seen = puzzle.clues[cell] else continue
-    if soil is not :untouched and not seen.fits(soil, puzzle.now) { count += 1 }
-  }
-
-  count
 }
 
 // The first advice is to write last year beside an arc, and there's always such a cell.

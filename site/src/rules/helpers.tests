@@ -20,6 +20,9 @@ pub fn sketch(rows: [Str]) -> (Lawn, Spores) {
   (Lawn(radius, stones: stones), spores)
 }
 
+// The place that the page calls by this address, on a lawn of radius 4.
+pub fn addressed(row: Int, cell: Int) -> Hex { Hex { q: cell - min(row, 5), r: row - 5 } }
+
 // Each cell's year, after a letter for its fungus or an x if it's barren.
 pub fn picture(lawn: Lawn, history: [Soil]) -> List<Text> {
   fungi = growth.starts(history).map(start => start.cell)

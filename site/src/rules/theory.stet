@@ -8,10 +8,10 @@ import ./growth { Soil, Spores, Story, Year }
 import ./lawn { Cell }
 import ./puzzle { Puzzle }
 
-// A clue is open while the rings haven't reached it, or get there too late. It's broken if they get
-// there too soon, or leave its mushrooms barren. That doesn't show that a start is wrong, since a
-// ring that isn't placed yet may get in the way.
-pub type Standing = fits | open | broken
+// A clue is open while the rings haven't reached it, and late if they get there too late. It's
+// broken if they get there too soon, or leave its mushrooms barren. That doesn't show that a start
+// is wrong, since a ring that isn't placed yet may get in the way.
+pub type Standing = fits | open | late | broken
 
 pub type Theory {
   pub readonly written: Spores,
@@ -34,7 +34,8 @@ pub spec fn Theory.is_about(self, puzzle: Puzzle) -> Bool {
 }
 
 // A clue gets a tick just when it fits. One that doesn't gets a cross just when a ring reaches it
-// no later than one really did, unless it's spent, which gives no year.
+// no later than one really did, unless it's spent, which gives no year. Any other that a ring
+// reaches is marked "not yet".
 pub spec fn Theory.marks_each_clue(self, puzzle: Puzzle) -> Bool {
   require @story.history.size == puzzle.lawn.size()
 
@@ -46,6 +47,7 @@ pub spec fn Theory.marks_each_clue(self, puzzle: Puzzle) -> Bool {
       none => none
       some(seen) if seen.fits(soil, puzzle.now) => some(Standing.fits)
       some(seen) if seen is not :spent and is_too_soon => some(Standing.broken)
+      some(_) if soil is not :untouched => some(Standing.late)
       else => some(Standing.open)
     }
   }
@@ -83,13 +85,14 @@ fn standing(clue: Clue, soil: Soil, now: Year) -> Standing {
   claim (result is :fits) == clue.fits(soil, now)
 
   if clue.fits(soil, now) { return :fits }
+  if soil is :untouched { return :open }
   came_too_soon = match clue {
-    :untouched | :mushrooms => soil is not :untouched
+    :untouched | :mushrooms => true
     :dated(year) => soil.is_reached_by(year - 1)
     :spent => false
   }
 
-  if came_too_soon { :broken } else { :open }
+  if came_too_soon { :broken } else { :late }
 }
 
 pub fn Theory.ring_count(self) -> Size { growth.spore_count(@story.starts) }

@@ -5,6 +5,7 @@ import ./growth { History, Spores, Year }
 import ./hex { Heading, Hex }
 import ./hints { Hint }
 import ./lawn { Cell }
+import ./notes { Note, Notes }
 import ./puzzle { Puzzle }
 import ./species { Species }
 import ./theory { Theory }
@@ -14,18 +15,22 @@ const undo_steps = 1000
 // A year that's being dragged. Nothing is kept until it's put down.
 data Carried { from: Cell, before: Spores }
 
+// All that the player has put on a lawn. Undo goes from one of these to another.
+pub data Sheet { years: Spores, notes: Notes }
+
 pub type Game {
   pub readonly puzzle: Puzzle,
   pub readonly theory: Theory,
+  pub readonly notes: Notes = Set(),
   // The species of each ring, by the cell that it starts in.
   pub readonly species: Map<Cell, Species> = Map(),
   pub readonly cursor: Hex? = none,
   // The year that the lawn is shown in. Year 0 is before any fungus.
   pub readonly year: Int,
-  // The hint that made the latest change, if one did.
+  // The hint that made the latest change to the years, if one did.
   pub readonly hint: Hint? = none,
   carried: Carried? = none,
-  edits: undo.History<Spores> = undo.History<Spores>.new(max_steps: undo_steps),
+  edits: undo.History<Sheet> = undo.History<Sheet>.new(max_steps: undo_steps),
 }
   claim @theory.is_about(@puzzle) and 0 <= @year <= @puzzle.now
   claim @edits.max_steps == undo_steps
@@ -40,15 +45,25 @@ pub type Game {
     hint.cell < @puzzle.lawn.size() and @theory.written[hint.cell] == hint.year
   }
   claim every method { identical(@puzzle, old @puzzle) }
-  // Whatever changes the years is one step for Undo, which brings back every year as it was.
-  // Whatever doesn't leaves Undo and Redo alone.
-  claim every method except [undo, redo, show] {
-    if @settled_years() == old @settled_years() {
+  // Whatever changes the years or the notes is one step for Undo, which brings back all of both as
+  // they were. Whatever doesn't leaves Undo and Redo alone.
+  claim every method except [undo, redo, show, restore] {
+    if @sheet() == old @sheet() {
       identical(@edits, old @edits)
     } else {
-      @years_if_undone() == old @settled_years() and @years_if_redone() is none
+      @sheet_if_undone() == old @sheet() and @sheet_if_redone() is none
     }
   }
+  // Writing, drags and hints leave the notes alone.
+  claim every method except [
+    toggle_note,
+    rub_out_notes,
+    start_over,
+    undo,
+    redo,
+    commit_notes,
+    restore,
+  ] { @notes == old @notes }
 
 spec fn is_moved(before: [Year?], after: [Year?], from: Cell, to: Cell) -> Bool {
   before.size == after.size
@@ -83,6 +98,8 @@ pub fn Game.new(puzzle: Puzzle, saved: [Year?] = []) -> Game {
 
 // What's written, apart from a drag that isn't over.
 pub fn Game.settled_years(self) -> Spores { @carried?.before else @theory.written }
+
+pub fn Game.sheet(self) -> Sheet { Sheet { years: @settled_years(), notes: @notes } }
 
 // Dragging a start across the right cell doesn't count.
 pub fn Game.is_solved(self) -> Bool {
@@ -166,6 +183,62 @@ pub fn Game.write(edit self, year: Year?) {
   @commit(written)
 }
 
+// The selected cell's notes, apart from any that its year hides.
+pub fn Game.selected_notes(self) -> List<Note> {
+  cell = @selected() else return []
+  notes.visible(@notes, cell, @theory.written[cell])
+}
+
+pub fn Game.can_note(self, note: Note) -> Bool {
+  @can_write() and note.is_possible_by(@puzzle.now) and not note.is_hidden_by(@selected_year())
+}
+
+// Adds a note to the selected cell, or takes it away if it's there.
+pub fn Game.toggle_note(edit self, note: Note) {
+  spec is_allowed = old @can_note(note) and not old @is_dragging()
+  claim if not is_allowed { identical(self, old self) }
+  claim if is_allowed { @year == @puzzle.now }
+  claim every cell: Cell, other: Note {
+    is_toggled = is_allowed and @selected() == cell and other == note
+    @notes.has((cell, other)) == ((old @notes).has((cell, other)) != is_toggled)
+  }
+
+  claim differs_only_in_notes(self, old self)
+
+  cell = @selected() else return
+  if not @can_note(note) or @is_dragging() { return }
+  var jotted: Notes = copy @notes
+  if not jotted.swap_remove((cell, note)) { jotted.add((cell, note)) }
+  @commit_notes(jotted)
+}
+
+// Clears the notes that show in the selected cell.
+pub fn Game.rub_out_notes(edit self) {
+  spec is_allowed = old @can_write() and not old @is_dragging()
+  claim every cell: Cell, note: Note {
+    is_rubbed_out = is_allowed and @selected() == cell and not note.is_hidden_by(@selected_year())
+    @notes.has((cell, note)) == ((old @notes).has((cell, note)) and not is_rubbed_out)
+  }
+
+  claim if @notes == old @notes { identical(self, old self) } else { @year == @puzzle.now }
+  claim differs_only_in_notes(self, old self)
+
+  cell = @selected() else return
+  if not @can_write() or @is_dragging() { return }
+  written = @selected_year()
+  @commit_notes(@notes.filter(((at, note)) => at != cell or note.is_hidden_by(written)))
+}
+
+// The rings, their colors, the clues' marks, the tallies, the advice, the hints and the win all
+// come from the fields that are left.
+spec fn differs_only_in_notes(one: Game, other: Game) -> Bool {
+  identical(one.theory, other.theory)
+    and identical(one.species, other.species)
+    and one.hint == other.hint
+    and one.cursor == other.cursor
+    and one.carried == other.carried
+}
+
 pub fn Game.take_hint(edit self) {
   // The hint is written in the cell that it names, and that cell is selected.
   claim not @is_dragging()
@@ -197,11 +270,16 @@ pub fn Game.take_hint(edit self) {
 
 pub fn Game.is_blank(self) -> Bool { growth.spore_count(@theory.written) == 0 }
 
+pub fn Game.can_start_over(self) -> Bool { not @is_blank() or not @notes.is_empty() }
+
 pub fn Game.start_over(edit self) {
   claim not @is_dragging() and every year in @theory.written { year is none }
+  claim @notes.is_empty()
 
   @cancel_drag()
-  @commit(growth.no_spores(@puzzle.lawn))
+  blank = Sheet { years: growth.no_spores(@puzzle.lawn), notes: Set() }
+  if blank != @sheet() { @edits.record(@sheet()) }
+  @restore(blank)
 }
 
 pub fn Game.is_dragging(self) -> Bool { @carried is not none }
@@ -242,7 +320,7 @@ pub fn Game.put_down(edit self) {
   claim not @is_dragging() and @theory.written == old @theory.written
 
   Carried { before, .. } = @carried.take() else return
-  if before != @theory.written { @edits.record(before) }
+  if before != @theory.written { @edits.record(Sheet { years: before, notes: @notes }) }
 }
 
 pub fn Game.cancel_drag(edit self) {
@@ -255,60 +333,87 @@ pub fn Game.cancel_drag(edit self) {
 }
 
 pub fn Game.can_undo(self) -> Bool {
-  claim result == (@years_if_undone() is not none)
+  claim result == (@sheet_if_undone() is not none)
 
   @edits.can_undo()
 }
 
 pub fn Game.can_redo(self) -> Bool {
-  claim result == (@years_if_redone() is not none)
+  claim result == (@sheet_if_redone() is not none)
 
   @edits.can_redo()
 }
 
 // These two are for the claims, which can't see the steps that `edits` keeps.
-fn Game.years_if_undone(self) -> Spores? {
-  var edits = copy @edits, years = Spores()
-  if edits.undo(edit years) { years } else { none }
+fn Game.sheet_if_undone(self) -> Sheet? {
+  var edits = copy @edits, sheet = Sheet { years: [], notes: Set() }
+  if edits.undo(edit sheet) { sheet } else { none }
 }
 
-fn Game.years_if_redone(self) -> Spores? {
-  var edits = copy @edits, years = Spores()
-  if edits.redo(edit years) { years } else { none }
+fn Game.sheet_if_redone(self) -> Sheet? {
+  var edits = copy @edits, sheet = Sheet { years: [], notes: Set() }
+  if edits.redo(edit sheet) { sheet } else { none }
 }
 
 pub fn Game.undo(edit self) {
   claim not @is_dragging()
-  claim if old @years_if_undone() is some(years) {
-    @theory.written == years and @years_if_redone() == old @settled_years()
+  claim if old @sheet_if_undone() is some(sheet) {
+    @sheet() == sheet and @sheet_if_redone() == old @sheet() and @year == @puzzle.now
   } else {
-    @theory.written == old @settled_years() and identical(@edits, old @edits)
+    @sheet() == old @sheet() and identical(@edits, old @edits)
+  }
+
+  claim if not old @is_dragging() and @theory.written == old @theory.written {
+    differs_only_in_notes(self, old self)
   }
 
   @cancel_drag()
-  var written: Spores = copy @theory.written
-  if @edits.undo(edit written) { @show(written) }
+  var sheet = @sheet()
+  if @edits.undo(edit sheet) { @restore(sheet) }
 }
 
 pub fn Game.redo(edit self) {
   claim not @is_dragging()
-  claim if old @years_if_redone() is some(years) {
-    @theory.written == years and @years_if_undone() == old @settled_years()
+  claim if old @sheet_if_redone() is some(sheet) {
+    @sheet() == sheet and @sheet_if_undone() == old @sheet() and @year == @puzzle.now
   } else {
-    @theory.written == old @settled_years() and identical(@edits, old @edits)
+    @sheet() == old @sheet() and identical(@edits, old @edits)
+  }
+
+  claim if not old @is_dragging() and @theory.written == old @theory.written {
+    differs_only_in_notes(self, old self)
   }
 
   @cancel_drag()
-  var written: Spores = copy @theory.written
-  if @edits.redo(edit written) { @show(written) }
+  var sheet = @sheet()
+  if @edits.redo(edit sheet) { @restore(sheet) }
 }
 
 // Makes a change that can be undone.
 fn Game.commit(edit self, written: [Year?]) {
   proved require @carried is none
 
-  if written != @theory.written { @edits.record(@theory.written) }
+  if written != @theory.written { @edits.record(@sheet()) }
   @show(written)
+}
+
+// Notes show only in the present, so a change to them goes back there.
+fn Game.commit_notes(edit self, take jotted: Notes) {
+  proved require @carried is none
+
+  if jotted == @notes { return }
+  @edits.record(@sheet())
+  @notes = jotted
+  @year = @puzzle.now
+}
+
+// If just the notes differ, the latest hint is still described.
+fn Game.restore(edit self, sheet: Sheet) {
+  proved require @carried is none
+
+  @year = @puzzle.now
+  @notes = sheet.notes
+  if sheet.years != @theory.written { @show(sheet.years) }
 }
 
 // The clues are about the present, so any change goes back there.

@@ -36,6 +36,8 @@ type Near = Int where -1 <= it <= 1
 type Step =
   | select(Near, Near)
   | write(Year?)
+  | toggle_note(Note)
+  | rub_out_notes
   | pick_up
   | drag_to(Near, Near)
   | put_down
@@ -53,6 +55,8 @@ test "whatever is done, each ring has a species and Undo leads back to a blank l
     match step {
       :select(q, r) => game.select(Hex { q, r })
       :write(year) => game.write(year)
+      :toggle_note(note) => game.toggle_note(note)
+      :rub_out_notes => game.rub_out_notes()
       :pick_up => game.pick_up()
       :drag_to(q, r) => game.drag_to(Hex { q, r })
       :put_down => game.put_down()
@@ -67,7 +71,7 @@ test "whatever is done, each ring has a species and Undo leads back to a blank l
   }
 
   while game.can_undo() { game.undo() }
-  expect game.is_blank()
+  expect game.is_blank() and game.notes.is_empty()
 }
 
 fn years_by_place(game: Game) -> Map<Hex, Year> {
@@ -79,18 +83,22 @@ fn years_by_place(game: Game) -> Map<Hex, Year> {
   years
 }
 
+fn notes_by_place(game: Game) -> Set<(Hex, Note)> {
+  Set.of(game.notes.map(((cell, note)) => (game.puzzle.lawn.places[cell], note)))
+}
+
 // The claims look just one step back or forward, so this goes further. No year here is 1, so the
 // lawn is never solved.
 test "Undo and Redo go through a plain list of the lawn's versions" (seed: u32) {
   var game = courtyard(), rng = random.new(seed)
-  var versions: List<Map<Hex, Year>> = [Map()], at = 0
+  var versions: List<(Map<Hex, Year>, Set<(Hex, Note)>)> = [(Map(), Set())], at = 0
   places = hex.within(1)
-  for _ in 0..60 {
+  for _ in 0..80 {
     (here, there) = (places[rng.below(places.size)], places[rng.below(places.size)])
-    is_free = there != Hex { q: 1, r: 0 } and not versions[at].has(there)
-    var years = copy versions[at]
+    is_free = there != Hex { q: 1, r: 0 } and not versions[at].0.has(there)
+    var years = copy versions[at].0, jotted = copy versions[at].1
     game.select(here)
-    match rng.below(9) {
+    match rng.below(13) {
       0 | 1 => {
         year = Year(rng.between(2, 4))
         game.write(year)
@@ -109,6 +117,24 @@ test "Undo and Redo go through a plain list of the lawn's versions" (seed: u32) 
       4 => {
         game.start_over()
         years.clear()
+        jotted.clear()
+      }
+      5..=7 => {
+        note = [Note.year(1), :year(4), :year(5), :untouched, :barren][rng.below(5)]
+        game.toggle_note(note)
+        is_frozen = years.has(here) and note != :barren
+        if here != (Hex { q: 1, r: 0 }) and note != :year(5) and not is_frozen {
+          if jotted.has((here, note)) {
+            jotted.swap_remove((here, note))
+          } else {
+            jotted.add((here, note))
+          }
+        }
+      }
+      8 => {
+        game.rub_out_notes()
+        jotted.swap_remove((here, :barren))
+        if not years.has(here) { jotted.retain(((place, _)) => place != here) }
       }
       else => {
         // A drag that's under way is canceled first.
@@ -117,17 +143,17 @@ test "Undo and Redo go through a plain list of the lawn's versions" (seed: u32) 
         is_back = rng.chance(0.6)
         if is_back { game.undo() } else { game.redo() }
         at = (if is_back { at - 1 } else { at + 1 }).clamp(0, versions.size - 1)
-        years = versions[at]
+        (years, jotted) = versions[at]
       }
     }
 
-    if years != versions[at] {
+    if (years, jotted) != versions[at] {
       versions.truncate(at + 1)
-      versions.push(years)
+      versions.push((years, jotted))
       at += 1
     }
 
-    expect years_by_place(game) == versions[at]
+    expect (years_by_place(game), notes_by_place(game)) == versions[at]
     expect (game.can_undo(), game.can_redo()) == (at > 0, at < versions.size - 1)
   }
 }
@@ -155,4 +181,29 @@ test "saved years are left out if one is from a year that hasn't come" {
   expect Game(puzzle, saved: saved).settled_years() == saved
   saved[1] = 5
   expect Game(puzzle, saved: saved).is_blank()
+}
+
+test "a hint leaves its cell's notes, and is still described after a note and its Undo" {
+  var game = courtyard()
+  game.select(Hex { q: 0, r: -2 })
+  game.toggle_note(:year(2))
+  game.take_hint()
+  hint = game.hint
+  expect written_at(game, 0, -2) == 3 and game.selected_notes().is_empty()
+  game.toggle_note(:barren)
+  expect game.selected_notes() == [:barren] and game.hint == hint
+  game.undo()
+  expect hint is not none and game.hint == hint
+  game.write(none)
+  expect game.selected_notes() == [:year(2)]
+}
+
+test "no note changes during a drag, or on a solved lawn" {
+  var game = courtyard()
+  game.select(hex.middle)
+  game.toggle_note(:barren)
+  game.write(each(1, 2))
+  game.pick_up()
+  if each(true, false) { game.toggle_note(:barren) } else { game.rub_out_notes() }
+  expect game.selected_notes() == [:barren]
 }

@@ -6,6 +6,7 @@ import ./gardener
 import ./growth { Soil, Story, Year }
 import ./lawn { Cell, Lawn }
 import ./level { LawnName, Level }
+import ./notes { Notes }
 import ./rivals
 
 // A lawn that takes the search more tries than this is dug up and sown again, to keep the wait
@@ -78,6 +79,10 @@ pub fn Puzzle.fungus_count(self) -> Size { growth.spore_count(@truth.starts) }
 // Whether these years could have been written on this lawn.
 pub fn Puzzle.can_hold(self, years: [Year?]) -> Bool {
   years.size == @lawn.size() and years.all(year => (year else 1) <= @now)
+}
+
+pub fn Puzzle.can_hold_notes(self, jotted: Notes) -> Bool {
+  jotted.all(((cell, note)) => cell < @lawn.size() and note.is_possible_by(@now))
 }
 
 // Most of the mushrooms, a scattering of the other cells, and an age for every second fungus.

@@ -10,6 +10,7 @@
   --faint-ink: #adbcae;
   --gold: #f0c05a;
   --alarm: #ff8a7d;
+  --pencil: #a9dcff;
   --line: rgb(220 240 220 / 0.14);
 }
 
@@ -82,7 +83,7 @@ aside {
 
 @keyframes appear { from { opacity: 0 } }
 
-/* On a narrow screen the notes are dealt out above and below the lawn, with the pad nearest. */
+/* On a narrow screen the panel is dealt out above and below the lawn, with the pad nearest. */
 @media (width < 56rem) {
   .app { padding: 0.5rem 0.75rem 1.5rem }
   .app > header { gap: 0.2rem }

@@ -20,9 +20,7 @@ view Page() {
   fn press(event: KeyEvent) {
     game = session.game else return
     action = @listener.press(event, keys.commands(game)) else return
-
-    // A held key would give the whole answer away.
-    if not (event.repeat and action is :hint) { keys.run(action) }
+    if not event.repeat or keys.repeats(action) { keys.run(action) }
   }
 
   <div class="app dark" on.keydown={press(event)}>

@@ -1,4 +1,4 @@
-// The notes beside the lawn: how the puzzle stands, and the means to go on with it.
+// The panel beside the lawn: how the puzzle stands, and the means to go on with it.
 import icons { Icon }
 import ./pad { Pad }
 import ./picker
@@ -61,7 +61,7 @@ view Tools(game: Game) {
     </button>
     <button
       class="ghost"
-      disabled={game.is_blank()}
+      disabled={not game.can_start_over()}
       on.click={session.change((edit it) => it.start_over())}
     >
       "Start over"

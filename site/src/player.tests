@@ -13,6 +13,7 @@
 //         . . . . .
 import test_tabs { BrowserTab, TestColor, css, open_blank_tab, wait }
 import ./art/layout { Point }
+import ./rules/helpers { addressed }
 import ./rules/hex { Hex }
 
 // Painting is slow without a GPU, so the tab has few frames.
@@ -52,6 +53,20 @@ pub fn pick(tab: BrowserTab, q: Int, r: Int) {
 pub fn write(tab: BrowserTab, q: Int, r: Int, year: Int) {
   pick(tab, q, r)
   tab.click("Write year {year}")
+}
+
+// Picks a cell by the address that the page gives it, and presses some keys there.
+pub fn press_at(tab: BrowserTab, row: Int, cell: Int, keys: Str = "") {
+  Hex { q, r } = addressed(row, cell)
+  pick(tab, q, r)
+  for key in keys.words() { tab.press(key) }
+}
+
+// What the description of the picked cell says of its notes.
+pub fn notes_listed(tab: BrowserTab) -> Text {
+  said = tab.texts(css("#about-cell"))[0]
+  start = said.bytes.find_bytes("Pencilled") else said.bytes.find_bytes("Noted") else said.size
+  said[start..]
 }
 
 pub fn color(tab: BrowserTab, q: Int, r: Int, right: F64, down: F64) -> TestColor {

@@ -3,6 +3,7 @@ import router
 import storage
 import worker
 import ./rules/game { Game }
+import ./rules/growth { Year }
 import ./rules/level { LawnName }
 import ./rules/notebook { Notebook }
 import ./rules/puzzle { Puzzle }
@@ -20,6 +21,9 @@ pub live wanted = named_lawn() else LawnName.from_slug(@notebook.last_opened) el
 
 // The last lawn stays here until the next one has been made.
 pub var game: Game? = none
+
+// Whether the digits and year buttons make notes.
+pub var is_pencilling = false
 
 pub live is_sowing = @game?.puzzle.name != @wanted
 pub live is_playing = play.running
@@ -79,6 +83,17 @@ fn catch_up() {
   play.stop()
   @game = fresh
 }
+
+// What a digit or a year's button does.
+pub fn enter_year(year: Year) {
+  change((edit it) => if @is_pencilling { it.toggle_note(:year(year)) } else { it.write(year) })
+}
+
+pub fn rub_out() {
+  change((edit it) => if @is_pencilling { it.rub_out_notes() } else { it.write(none) })
+}
+
+pub fn toggle_pencil() { @is_pencilling = not @is_pencilling }
 
 pub fn set_by_hand(is_by_hand: Bool) { @saved.change(it => it.is_by_hand = is_by_hand) }
 

@@ -6,6 +6,7 @@ import ./rules/growth { Start, Year }
 import ./rules/hex { Hex }
 import ./rules/hints { Hint }
 import ./rules/lawn { Cell }
+import ./rules/notes { Note }
 
 pub fn briefing(game: Game) -> Text {
   (now, fungi) = (game.puzzle.now, game.puzzle.fungus_count())
@@ -53,7 +54,7 @@ fn about_hint(game: Game, hint: Hint) -> Text {
   "A soil test shows that {place} was reached in year {year}."
 }
 
-// What's known about the selected cell, and what the player's years make of it.
+// What's known about the selected cell, what the player's years make of it, and its notes.
 pub fn about_cursor(game: Game, shows_rings: Bool) -> Text {
   if game.cursor is none { return "Pick a cell on the lawn." }
   cell = game.selected() else return "A paving stone. Rings have to go around it."
@@ -63,7 +64,22 @@ pub fn about_cursor(game: Game, shows_rings: Bool) -> Text {
     "Unmarked."
   }
 
-  if shows_rings { "{seen} {about_soil(game, cell)}" } else { seen }
+  var sentences: List<Text> = [seen]
+  if shows_rings { sentences.push(about_soil(game, cell)) }
+  if game.shows_notes() { sentences.append(about_notes(game.selected_notes())) }
+  sentences.join(" ")
+}
+
+fn about_notes(jotted: [Note]) -> List<Text> {
+  var options = List<Text>(), sentences = List<Text>()
+  for note in jotted {
+    if note is :year(year) { options.push("{year}") }
+    if note is :untouched { options.push("untouched") }
+  }
+
+  if not options.is_empty() { sentences.push("Pencilled: {options.join(" or ")}.") }
+  if jotted.has(:barren) { sentences.push("Noted barren.") }
+  sentences
 }
 
 fn about_clue(clue: Clue, now: Year) -> Text {

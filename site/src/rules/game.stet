@@ -183,6 +183,8 @@ pub fn Game.write(edit self, year: Year?) {
   @commit(written)
 }
 
+pub fn Game.shows_notes(self) -> Bool { @year == @puzzle.now and not @is_solved() }
+
 // The selected cell's notes, apart from any that its year hides.
 pub fn Game.selected_notes(self) -> List<Note> {
   cell = @selected() else return []

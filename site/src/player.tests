@@ -74,6 +74,17 @@ pub fn color(tab: BrowserTab, q: Int, r: Int, right: F64, down: F64) -> TestColo
   tab.color_at(lawn(), x, y)
 }
 
+// The marks that are painted on a cell of a lawn of radius 4, by the names in the legend.
+pub fn marks_at(tab: BrowserTab, row: Int, cell: Int) -> List<Text> {
+  wait(1s)
+  Hex { q, r } = addressed(row, cell)
+  slate = TestColor { r: 20, g: 40, b: 58, a: 255 }
+  var found = List<Text>()
+  if color(tab, q, r, 0.0, 24.0) == slate { found.push("Pencilled") }
+  if color(tab, q, r, -55.0, 73.0) == slate { found.push("Noted barren") }
+  found
+}
+
 // The ground along one row, once it has settled: . for grass or stone, x for barren, and a or b
 // for the first or second ring's color.
 pub fn ground_in_row(tab: BrowserTab, r: Int) -> Text {

@@ -1,8 +1,8 @@
-// Draws what the player's years add to a cell. Each is drawn round the origin, to fit a hexagon.
+// Draws what the player's years and notes add to a cell. Each is drawn round the origin, to fit a hexagon.
 import browser
 import math { tau }
 import ./layout
-import ./pen { Pen, dot, fill, hexagon, numeral, stroke, trace_hexagon, trace_line }
+import ./pen { Pen, dot, fill, hexagon, numeral, shifted, stroke, trace_hexagon, trace_line }
 import ./scene { Patch }
 import ../rules/hex { Hex }
 import ../rules/species { Species }
@@ -10,6 +10,8 @@ import ../rules/species { Species }
 const alarm = "#ff5a4d"
 const paper = "#fffaf0"
 const ink = "#1d2420"
+const pencil = "#a9dcff"
+const slate = "#14283a"
 
 pub fn cap_color(species: Species) -> Text { "oklch(0.8 0.15 {species.hue})" }
 
@@ -64,6 +66,32 @@ pub fn written_year(pen: Pen, year: Int, is_overrun: Bool) {
     trace_line(pen, [(-32.0, 32.0), (32.0, -32.0)])
     stroke(pen, 9.0, "#d9291b")
   }
+}
+
+// What a cell may be, in a row on a slate. The more letters there are, the smaller they get.
+pub fn pencilled(pen: Pen, letters: [Text]) {
+  step = min(48.0, 150.0 / F64(letters.size))
+  width = step * F64(letters.size)
+  pen.begin_path()
+  pen.round_rect(-width / 2.0 - 8.0, -26, width + 16.0, 54, 12)
+  fill(pen, slate)
+  for at, letter in letters {
+    pencil_letter(pen, letter, step * (F64(at) + 0.5) - width / 2.0, min(50.0, step * 1.55))
+  }
+}
+
+pub fn barren_note(pen: Pen) {
+  shifted(pen, -55.0, 52.0, 1.0, () => {
+    hexagon(pen, 30.0, 5.0, slate)
+    stroke(pen, 4.0, pencil)
+    pencil_letter(pen, "B", 0.0, 40.0)
+  })
+}
+
+fn pencil_letter(pen: Pen, letter: Str, x: F64, size: F64) {
+  pen.font = "italic 500 {size}px system-ui, sans-serif"
+  pen.fill_style = pencil
+  pen.fill_text(letter, x - size * 0.04, size * 0.07)
 }
 
 // The rays round a start.

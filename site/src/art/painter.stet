@@ -62,17 +62,36 @@ fn things_standing(pen: Pen, scene: Scene, tile: Tile, fade: Fade) {
   if tile.written is some(year) {
     at_year(pen, tile.clue is not none, () => marks.written_year(pen, year, tile.is_overrun))
   }
+
+  letters = pencilled_letters(tile)
+  if not letters.is_empty() { marks.pencilled(pen, letters) }
+  if tile.notes.has(:barren) { marks.barren_note(pen) }
+}
+
+fn pencilled_letters(tile: Tile) -> List<Text> {
+  tile.notes.filter_map(note => match note {
+    :year(year) => some("{year}")
+    :untouched => some("U")
+    :barren => none
+  })
+}
+
+fn is_pencilled(tile: Tile) -> Bool { tile.notes.any(note => note is not :barren) }
+
+// Pencilled years take the middle of a cell, so whatever stood there moves to the top.
+fn clear_of_notes(pen: Pen, tile: Tile, draw: fn()) {
+  if is_pencilled(tile) { shifted(pen, 0.0, -50.0, 0.6, draw) } else { draw() }
 }
 
 // Mushrooms take the color of the ring that explains them.
 fn clue(pen: Pen, tile: Tile, seen: Clue) {
-  shifted(pen, 0.0, -8.0, 1.0, () => {
+  clear_of_notes(pen, tile, () => shifted(pen, 0.0, -8.0, 1.0, () => {
     if seen is :mushrooms and tile.standing == :fits and tile.patch?.species is some(species) {
       sprites.mushrooms(pen, marks.cap_color(species))
     } else {
       sprites.clue(pen, seen)
     }
-  })
+  }))
 
   if tile.standing == :broken { marks.cross(pen) }
   if tile.standing == :late { marks.not_yet(pen) }
@@ -86,20 +105,13 @@ fn growth(pen: Pen, scene: Scene, tile: Tile, patch: Patch, shown: F64) {
   has_sprouts = patch.is_fruiting and (tile.clue is none or scene.is_past) and tile.written is none
   if has_sprouts and patch.species is some(species) {
     size = springy(shown) * if scene.is_solved { 1.0 } else { 0.55 }
-    shifted(
-      pen,
-      0.0,
-      30.0 - 38.0 * shown,
-      size,
-      () => sprites.mushrooms(pen, marks.cap_color(species)),
-    )
+    clear_of_notes(pen, tile, () => {
+      shifted(pen, 0.0, 30.0 - 38.0 * shown, size, () => sprites.mushrooms(pen, marks.cap_color(species)))
+    })
   }
 
-  faded(
-    pen,
-    shown,
-    () => at_year(pen, has_sprouts or tile.clue is not none, () => year_reached(pen, patch)),
-  )
+  is_crowded = has_sprouts or tile.clue is not none or is_pencilled(tile)
+  faded(pen, shown, () => at_year(pen, is_crowded, () => year_reached(pen, patch)))
 }
 
 fn year_reached(pen: Pen, patch: Patch) {

@@ -4,6 +4,7 @@ import ../rules/game { Game }
 import ../rules/growth { Soil, Year }
 import ../rules/hex { Hex }
 import ../rules/lawn { Cell }
+import ../rules/notes { Note }
 import ../rules/species { Species }
 import ../rules/theory { Standing }
 
@@ -26,6 +27,7 @@ pub data Tile {
   standing: Standing? = none,
   written: Year? = none,
   is_overrun: Bool = false,
+  notes: List<Note> = [],
 }
 
 pub data Scene { radius: Int, tiles: List<Tile>, cursor: Hex?, is_past: Bool, is_solved: Bool }
@@ -54,6 +56,17 @@ pub fn Scene.new(game: Game, shows_rings: Bool) -> Scene {
     tile.standing == if is_marked { game.theory.standings[cell] } else { none }
   }
 
+  // Notes show only in the present of an unsolved lawn, and only Barren shows with a written year.
+  claim every cell, tile in result.tiles {
+    every note: Note {
+      tile.notes.has(note)
+        == (game.notes.has((Size(cell), note))
+          and game.year == game.puzzle.now
+          and not game.is_solved()
+          and (note is :barren or game.theory.written[cell] is none))
+    }
+  }
+
   // By hand, nothing gives the rings away.
   claim if not shows_rings {
     every tile in result.tiles { tile.patch is none and not tile.is_overrun }
@@ -67,7 +80,7 @@ pub fn Scene.new(game: Game, shows_rings: Bool) -> Scene {
       if shows_rings {
         tile
       } else {
-        Tile { place: tile.place, clue: tile.clue, written: tile.written }
+        Tile { place: tile.place, clue: tile.clue, written: tile.written, notes: tile.notes }
       }
     }),
     cursor: game.cursor,
@@ -119,6 +132,7 @@ fn tile_in(game: Game, cell: Cell, soil: Soil) -> Tile {
     standing: if game.year == game.puzzle.now { game.theory.standings[cell] } else { none },
     written: if written is some(year) and year <= game.year { year } else { none },
     is_overrun: game.theory.is_overrun(cell),
+    notes: if game.shows_notes() { notes.visible(game.notes, cell, written) } else { [] },
   }
 }
 

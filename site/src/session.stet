@@ -2,7 +2,7 @@
 import router
 import storage
 import worker
-import ./rules/game { Game }
+import ./rules/game { Game, Sheet }
 import ./rules/growth { Year }
 import ./rules/level { LawnName }
 import ./rules/notebook { Notebook }
@@ -40,7 +40,11 @@ task sow {
   name = @wanted
   puzzle = await worker.run(() => Puzzle(name)) else Puzzle(name)
   play.stop()
-  @game = Game(puzzle, saved: @notebook.years.get(name.slug()) else [])
+  @game = Game(
+    puzzle,
+    saved: @notebook.years.get(name.slug()) else [],
+    saved_notes: @notebook.notes.get(name.slug()) else Set(),
+  )
   @saved.change(it => it.last_opened = name.slug())
 }
 
@@ -63,25 +67,46 @@ pub fn change(act: fn(edit Game)) {
   act(edit after)
   @game = after
 
-  if after.settled_years() != before.settled_years() { save(after) }
+  if after.sheet() != before.sheet() { save(after) }
   if after.year != before.year or after.is_solved() != before.is_solved() { play.stop() }
   if after.is_solved() and not before.is_solved() { play(after: pause_after_winning) }
 }
 
 fn save(played: Game) {
-  @saved.change(it => it.note(played.puzzle.name, played.settled_years(), played.is_solved()))
+  @saved.change(
+    it => it.keep(played.puzzle.name, played.settled_years(), played.notes, played.is_solved())
+  )
 }
 
-// Takes up what another tab has written on this lawn, so that the next save doesn't erase it. The
-// game begins afresh, or Undo would erase it too.
+// Takes up what another tab has put on this lawn, so that the next save doesn't erase it. Undo
+// begins afresh, or it would erase that too.
 fn catch_up() {
   stale = @game else return
-  years = @notebook.years.get(stale.puzzle.name.slug()) else return
-  if years == stale.settled_years() or not stale.puzzle.can_hold(years) { return }
-  var fresh = Game(stale.puzzle, saved: years)
-  fresh.select(stale.cursor)
+  latest = saved_sheet(stale)
+  if latest == stale.sheet() { return }
   play.stop()
-  @game = fresh
+  if latest.years == stale.settled_years() {
+    @game = stale.with_notes(latest.notes)
+  } else {
+    var fresh = Game(stale.puzzle, saved: latest.years, saved_notes: latest.notes)
+    fresh.select(stale.cursor)
+    @game = fresh
+  }
+}
+
+// The game's own years or notes stand in for any that have been erased or spoiled.
+fn saved_sheet(played: Game) -> Sheet {
+  slug = played.puzzle.name.slug()
+  var sheet = played.sheet()
+  if @notebook.years.get(slug) is some(years) and played.puzzle.can_hold(years) {
+    sheet.years = years
+  }
+
+  if @notebook.notes.get(slug) is some(notes) and played.puzzle.can_hold_notes(notes) {
+    sheet.notes = notes
+  }
+
+  sheet
 }
 
 // What a digit or a year's button does.

@@ -1,7 +1,9 @@
 import json
 import random
 import test_tabs { BrowserTab, css, wait }
-import ./player { ground_in_row, lawn, open, pick, point_at, reload, write }
+import ./player {
+  ground_in_row, lawn, marks_at, notes_listed, open, pick, point_at, press_at, reload, write,
+}
 
 with test_tabs
 
@@ -156,4 +158,107 @@ test "saved years that can't be this lawn's are left out" {
   expect tab.is_disabled("Start over")
   write(tab, 0, 0, 1)
   expect tab.is_visible("Solved")
+}
+
+fn notes_at(tab: BrowserTab, row: Int, cell: Int) -> Text {
+  press_at(tab, row, cell)
+  notes_listed(tab)
+}
+
+test "notes are there after a reload and in a second tab, and only on their own lawn" {
+  tab = open()
+  press_at(tab, 5, 5, keys: "n 1 2 3 3")
+  reload(tab)
+  expect notes_at(tab, 5, 5) == "Pencilled: 1 or 2." and not tab.is_checked("Pencil")
+  second = open()
+  expect marks_at(second, 5, 5) == ["Pencilled"] and notes_at(second, 5, 5) == "Pencilled: 1 or 2."
+  second.visit("/?lawn=garden-17")
+  wait(1s)
+  expect notes_at(second, 5, 5) == ""
+}
+
+test "what Undo or Start over leaves of the notes is saved, even under a year" {
+  tab = open()
+  press_at(tab, 4, 4, keys: "u b 2")
+  (buttons, left) = each(
+    (List<Text>(), "Pencilled: untouched. Noted barren."),
+    (["Undo", "Undo"], "Pencilled: untouched."),
+    (["Start over"], ""),
+  )
+  for button in buttons { tab.click(button) }
+  reload(tab)
+  press_at(tab, 4, 4, keys: "delete")
+  expect notes_listed(tab) == left
+}
+
+test "two tabs share their notes and years, and neither can undo the other's" {
+  (first, second) = (open(), open())
+  press_at(first, 4, 4, keys: "u")
+  press_at(second, 4, 4, keys: "b")
+  expect notes_listed(first) == "Pencilled: untouched. Noted barren." and first.is_disabled("Undo")
+  write(first, -2, -1, 3)
+  expect notes_listed(second) == "Pencilled: untouched. Noted barren."
+  press_at(second, 4, 4, keys: "n delete")
+  expect notes_at(first, 4, 4) == "" and ground_in_row(first, -1) == "aaa....."
+  second.click("Undo")
+  expect notes_listed(first) == "Pencilled: untouched. Noted barren." and second.is_disabled("Undo")
+}
+
+// Begun afresh, the game would give the first color to the ring on the left.
+test "another tab's note changes neither the rings' colors nor the advice" {
+  (first, second) = (open(), open())
+  write(first, 2, -1, 3)
+  write(first, -2, -1, 3)
+  press_at(second, 9, 1, keys: "u")
+  expect ground_in_row(first, -1) == "bbb.aaa."
+  first.click("Hint")
+  advice = first.texts(css(".advice"))
+  second.press("b")
+  expect first.texts(css(".advice")) == advice and notes_at(first, 9, 1).ends_with("Noted barren.")
+}
+
+test "a tab that was asleep while another made a note doesn't write over that" {
+  tab = open()
+  press_at(tab, 4, 4, keys: "u")
+  noted = tab.stored(:local, "notebook")
+  tab.click("Start over")
+  tab.hide()
+  tab.store(:local, "notebook", noted, is_heard: false)
+  tab.show()
+  tab.press("b")
+  reload(tab)
+  expect notes_at(tab, 4, 4) == "Pencilled: untouched. Noted barren."
+}
+
+test "the lawn keeps its notes if they couldn't be saved, or what's saved is erased or spoiled" {
+  tab = open()
+  press_at(tab, 4, 4, keys: "n 2")
+  tab.set_storage_full(true)
+  tab.press("3")
+  tab.set_storage_full(false)
+  tab.press("u")
+  tab.store(:local, "notebook", each(none, some(`{"notes":{"courtyard-1":[[99,"barren"]]}}`)))
+  tab.press("b")
+  reload(tab)
+  expect notes_at(tab, 4, 4) == "Pencilled: 2 or 3 or untouched. Noted barren."
+}
+
+// Cell 19 is at row 4, cell 2.
+test "saved progress opens with no notes, or without those that can't be this lawn's" {
+  (notes, listed) = each(
+    ("", ""),
+    (`,"notes":{"courtyard-1":[[0,"barren"],[0,{"year":4}]]}`, "Pencilled: 4. Noted barren."),
+    (`,"notes":{"courtyard-1":[[0,"barren"],[0,{"year":5}]]}`, ""),
+    (`,"notes":{"courtyard-1":[[0,"barren"],[55,"barren"]]}`, ""),
+  )
+  years = "[{"null,".repeat(19)}3{",null".repeat(35)}]"
+  tab = open()
+  tab.store(
+    :local,
+    "notebook",
+    `{"solved":["garden-2"],"years":{"courtyard-1":` + "{years}}{notes}}",
+  )
+  reload(tab)
+  expect ground_in_row(tab, -1) == "aaa....." and tab.has_text(css(".levels"), "1 solved")
+  expect notes_at(tab, 1, 1) == listed
 }

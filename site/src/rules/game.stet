@@ -75,8 +75,8 @@ spec fn is_moved(before: [Year?], after: [Year?], from: Cell, to: Cell) -> Bool 
     and every cell, year in before { cell == from or cell == to or after[cell] == year }
 }
 
-// The saved years come from the browser's storage, so any that can't be this lawn's are left out.
-pub fn Game.new(puzzle: Puzzle, saved: [Year?] = []) -> Game {
+// What's saved comes from the browser's storage, so years or notes that can't be this lawn's are left out.
+pub fn Game.new(puzzle: Puzzle, saved: [Year?] = [], saved_notes: Notes = Set()) -> Game {
   claim identical(result.puzzle, puzzle) and result.year == puzzle.now
   claim not result.is_dragging() and not result.can_undo() and not result.can_redo()
   claim if saved.size == puzzle.lawn.size()
@@ -86,6 +86,8 @@ pub fn Game.new(puzzle: Puzzle, saved: [Year?] = []) -> Game {
     every year in result.theory.written { year is none }
   }
 
+  claim if puzzle.can_hold_notes(saved_notes) { result.notes == saved_notes } else { result.notes.is_empty() }
+
   var game = Game {
     puzzle,
     theory: Theory(puzzle, growth.no_spores(puzzle.lawn)),
@@ -93,6 +95,18 @@ pub fn Game.new(puzzle: Puzzle, saved: [Year?] = []) -> Game {
   }
 
   if puzzle.can_hold(saved) { game.show(saved) }
+  if puzzle.can_hold_notes(saved_notes) { game.notes = saved_notes }
+  game
+}
+
+// This game with notes that were made elsewhere. Undo begins afresh, or it would erase them.
+pub fn Game.with_notes(self, jotted: Notes) -> Game {
+  claim result.notes == jotted and result.year == @puzzle.now
+  claim not result.can_undo() and not result.can_redo()
+  claim identical(result.puzzle, @puzzle) and differs_only_in_notes(result, self)
+
+  var game = Game { ..self, notes: jotted, year: @puzzle.now }
+  game.edits.clear()
   game
 }
 

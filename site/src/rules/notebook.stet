@@ -2,12 +2,15 @@
 import json { Json }
 import ./growth { Spores, Year }
 import ./level { LawnName, LawnNumber, Level }
+import ./notes { Notes }
 
 pub data Notebook {
   // The slug of the lawn that was open last.
   last_opened: Text = "",
   // What's written on each lawn, by its slug.
   years: Map<Text, Spores> = Map(),
+  // The notes on each lawn, by its slug.
+  notes: Map<Text, Notes> = Map(),
   // The slugs of the lawns that have ever been solved.
   solved: Set<Text> = Set(),
   // Whether the player would rather fill in every year by hand.
@@ -16,19 +19,22 @@ pub data Notebook {
 
 Notebook is Json
 
-pub fn Notebook.note(edit self, name: LawnName, written: [Year?], is_solved: Bool) {
+pub fn Notebook.keep(edit self, name: LawnName, written: [Year?], jotted: Notes, is_solved: Bool) {
   // A lawn that has been solved stays solved, even if it's started again.
   claim every slug in old @solved { @solved.has(slug) }
 
-  // This lawn's years are kept, and no other lawn's are touched or counted as solved.
+  // This lawn's years and notes are kept, and no other lawn's are touched or counted as solved.
   claim @years.get(name.slug()) == written
   claim every slug, years in old @years { slug == name.slug() or @years.get(slug) == years }
+  claim @notes.get(name.slug()) == jotted
+  claim every slug, kept in old @notes { slug == name.slug() or @notes.get(slug) == kept }
   claim if is_solved { @has_solved(name) }
   claim every slug in @solved {
     (old @solved).has(slug) or (is_solved and slug == name.slug())
   }
 
   @years[name.slug()] = written
+  @notes[name.slug()] = jotted
   if is_solved { @solved.add(name.slug()) }
 }
 
@@ -51,8 +57,11 @@ pub fn Notebook.first_unsolved(self, level: Level) -> LawnName {
 
 test "solved lawns are counted by level, and passed over" {
   var notebook = Notebook {}
-  for number in [1, 2, 4] { notebook.note(LawnName { level: :garden, number }, [], true) }
-  notebook.note(LawnName { level: :garden, number: 3 }, [], false)
+  for number in [1, 2, 4] {
+    notebook.keep(LawnName { level: :garden, number }, [], Set(), true)
+  }
+
+  notebook.keep(LawnName { level: :garden, number: 3 }, [], Set(), false)
   expect (notebook.solved_count(:garden), notebook.solved_count(:meadow)) == (3, 0)
   expect notebook.first_unsolved(:garden).number == 3
   expect notebook.unsolved_from(LawnName { level: :garden, number: 4 }).number == 5

@@ -1,6 +1,7 @@
 // One lawn in play: what's written on it, and what the player is looking at.
 import extra/undo
 import ./causality
+import ./clashes { Clash, Sight }
 import ./growth { History, Spores, Year }
 import ./hex { Heading, Hex }
 import ./hints { Hint }
@@ -253,6 +254,18 @@ spec fn differs_only_in_notes(one: Game, other: Game) -> Bool {
     and one.hint == other.hint
     and one.cursor == other.cursor
     and one.carried == other.carried
+}
+
+// What the player can see in each cell, in the present year.
+pub fn Game.sights(self) -> List<Sight> {
+  List.filled_by(@puzzle.lawn.size(), cell => {
+    written = @theory.written[cell]
+    Sight { clue: @puzzle.clues[cell], written, notes: notes.visible(@notes, cell, written) }
+  })
+}
+
+pub fn Game.clashes(self) -> List<Clash?> {
+  clashes.find(@puzzle.lawn, @puzzle.now, @puzzle.fungus_count(), @sights())
 }
 
 pub fn Game.take_hint(edit self) {

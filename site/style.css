@@ -11,6 +11,7 @@
   --gold: #f0c05a;
   --alarm: #ff8a7d;
   --pencil: #a9dcff;
+  --clash: #ffb020;
   --line: rgb(220 240 220 / 0.14);
 }
 
@@ -103,5 +104,6 @@ aside {
   .heading, .briefing { order: -1 }
   .stage, .pad { order: 0 }
   .advice, .tools, .findings { order: 1 }
-  .tallies, .about-cell, .by-hand, .legend { order: 2 }
+  .details { order: 2 }
+  .tallies, .by-hand, .legend { order: 3 }
 }

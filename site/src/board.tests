@@ -43,17 +43,17 @@ test "a clue that's reached too late is marked as not yet, except by hand" {
   expect color(tab, 0, 1, 52.0, -63.0).a == 0
 }
 
-test "notes are painted in the present of an unsolved lawn, and a year hides all but Barren" {
+test "notes and clashes are painted in an unsolved present, and a year hides all but Barren" {
   tab = open()
   if each(false, true) { tab.click("Fill in the years by hand") }
   press_at(tab, 4, 4, keys: "n 1 2")
   expect marks_at(tab, 4, 4) == ["Pencilled"] and marks_at(tab, 4, 5).is_empty()
   tab.press("b")
-  expect marks_at(tab, 4, 4) == ["Pencilled", "Noted barren"]
+  expect marks_at(tab, 4, 4) == ["Pencilled", "Noted barren", "Clash"]
   tab.type("Year shown", "3")
   expect marks_at(tab, 4, 4).is_empty()
   press_at(tab, 4, 4, keys: "n 2")
-  expect marks_at(tab, 4, 4) == ["Noted barren"]
+  expect marks_at(tab, 4, 4) == ["Noted barren", "Clash"]
   press_at(tab, 5, 5, keys: "1")
   expect marks_at(tab, 4, 4).is_empty() and tab.value("Year shown") == "4"
 }

@@ -17,7 +17,11 @@ dd { margin: 0; font: 600 1.45rem/1.2 var(--font-heading); font-variant-numeric:
 
 /* These keep their height, so that the buttons don't move as the words change. */
 .advice { min-height: 3lh }
-.about-cell { min-height: 2lh; color: var(--faint-ink) }
+.details { min-height: 6lh; color: var(--faint-ink) }
+
+.clashes.some { color: var(--ink) }
+.clashes.some #clash-count, .clashes :global(svg) { color: var(--clash); font-weight: 600 }
+.clashes :global(svg) { margin-right: 0.3rem }
 
 .findings h3 { color: var(--gold); font-size: 1.5rem }
 .findings ul { display: grid; gap: 0.5rem; margin: 0; padding: 0; list-style: none }

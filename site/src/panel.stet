@@ -20,12 +20,15 @@ view Workings(game: Game) {
     <Tallies game={game}/>
     <p class="advice" role="status">{words.next_step(game, session.shows_rings)}</p>
     <Pad game={game}/>
-    <p class="about-cell" aria-live="polite">
-      if game.cursor is some(place) {
-        <span class="sr-only">"At {words.address(place, game.puzzle.lawn.radius)}. "</span>
-      }
-      <span id="about-cell">{words.about_cursor(game, session.shows_rings)}</span>
-    </p>
+    <div class="details" aria-live="polite">
+      <p class="about-cell">
+        if game.cursor is some(place) {
+          <span class="sr-only">"At {words.address(place, game.puzzle.lawn.radius)}. "</span>
+        }
+        <span id="about-cell">{words.about_cursor(game, session.shows_rings)}</span>
+      </p>
+      <Clashes game={game}/>
+    </div>
     <Tools game={game}/>
     <label class="by-hand">
       <input
@@ -37,6 +40,20 @@ view Workings(game: Game) {
       "Fill in the years by hand"
     </label>
   </section>
+}
+
+view Clashes(game: Game) {
+  live clashes = game.clashes()
+  live count = @clashes.count(clash => clash is not none)
+
+  <p class="clashes" class.some={@count > 0}>
+    if @count > 0 { <Icon name={icons.triangle_alert}/> }
+    <span id="clash-count">{words.clash_count(@count)}</span>
+    if game.selected() is some(cell) and @clashes[cell] is some(clash) {
+      " "
+      <span id="clash-reason">{words.about_clash(game, clash)}</span>
+    }
+  </p>
 }
 
 view Tools(game: Game) {

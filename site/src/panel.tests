@@ -1,5 +1,5 @@
 import test_tabs { BrowserTab, css, wait }
-import ./player { color, ground_in_row, open, pick, reload, write }
+import ./player { color, ground_in_row, marks_at, open, pick, press_at, reload, write }
 
 with test_tabs
 
@@ -118,4 +118,46 @@ test "explaining every clue with an extra ring doesn't win, until that ring is r
   pick(tab, 3, 1)
   tab.click("Rub out")
   expect tab.is_visible("That’s how it happened")
+}
+
+fn clashes(tab: BrowserTab) -> List<Text> { tab.texts(css(".clashes span")) }
+
+test "a pencilled list that clashes is marked, counted and explained" {
+  tab = open()
+  press_at(tab, 5, 5, keys: "n 1 2")
+  expect clashes(tab) == ["Nothing clashes."]
+  press_at(tab, 3, 3, keys: "1 2")
+  expect marks_at(tab, 3, 3) == ["Pencilled", "Clash"] and marks_at(tab, 2, 2).is_empty()
+  expect clashes(tab)
+    == ["1 cell clashes.", "A ring here would spread too soon for the mushrooms at row 2, cell 2."]
+  tab.press("3")
+  expect clashes(tab) == ["Nothing clashes."] and marks_at(tab, 3, 3) == ["Pencilled"]
+  tab.press("b")
+  expect clashes(tab) == [
+    "1 cell clashes.",
+    "It takes two rings to leave a cell barren, and this lawn has only one fungus.",
+  ]
+}
+
+test "by hand, years clash too, and only a clashing cell gives a reason" {
+  tab = open(address: "/?lawn=garden-17")
+  tab.click("Fill in the years by hand")
+  for cell in 4..=6 { press_at(tab, 5, cell, keys: "1") }
+  expect clashes(tab)[0] == "3 cells clash." and marks_at(tab, 5, 4) == ["Clash"]
+  tab.press("4")
+  expect [4, 5, 6].map(cell => marks_at(tab, 5, cell).size) == [0, 1, 1]
+  expect clashes(tab).size == 2
+  press_at(tab, 5, 4)
+  expect clashes(tab) == ["2 cells clash."]
+}
+
+test "a clash doesn't stop a win, and doesn't show after it" {
+  tab = open()
+  press_at(tab, 7, 3, keys: "4")
+  expect marks_at(tab, 7, 3) == ["Clash"]
+  expect clashes(tab)
+    == ["1 cell clashes.", "What you have here doesn’t fit the label, which says year 3."]
+  press_at(tab, 5, 5, keys: "1")
+  expect tab.is_visible("That’s how it happened") and clashes(tab).is_empty()
+  expect marks_at(tab, 7, 3).is_empty() and tab.value("Year shown") == "4"
 }

@@ -1,5 +1,6 @@
 // The sentences that describe a game.
 import ./rules/advice { Advice, Remedy }
+import ./rules/clashes { Clash, Sight }
 import ./rules/clues { Clue }
 import ./rules/game { Game }
 import ./rules/growth { Start, Year }
@@ -101,6 +102,58 @@ fn about_soil(game: Game, cell: Cell) -> Text {
       "Your {game.species[fungus].title} {verb} here in year {year}{aside}."
     }
   }
+}
+
+pub fn clash_count(count: Int) -> Text {
+  if count == 0 { "Nothing clashes." } else { "{count.with_noun("cell clashes", "cells clash")}." }
+}
+
+// Why the selected cell clashes.
+pub fn about_clash(game: Game, clash: Clash) -> Text {
+  fungi = game.puzzle.fungus_count()
+  (unless_this, unless_that) = if fungi == 1 {
+    ("", "")
+  } else {
+    (", unless this cell is barren", ", unless that cell is barren")
+  }
+
+  match clash {
+    :against(clue) => "What you have here doesn’t fit the {clue_name(clue)}, which {demand(clue)}."
+    :too_early_for(other) =>
+      "A ring here would spread too soon for {neighbor(game, other)}{unless_this}."
+    :too_late_for(other) =>
+      "A ring would spread here sooner than you have it, from {neighbor(game, other)}{unless_that}."
+    :barren_on(clue) => "A cell with {clue_name(clue)} can’t be barren."
+    :barren_with_one_fungus =>
+      "It takes two rings to leave a cell barren, and this lawn has only one fungus."
+    :barren_with_no_meeting => "Two rings can’t have met here, since it takes two neighbors that may be one year earlier and aren’t barren."
+    :too_many_starts(count) => "No neighbor may be a year earlier, so this must be a start. That makes {count} starts, and the lawn has only {fungi.with_noun("fungus", "fungi")}."
+  }
+}
+
+table clue_name(clue: Clue) -> Str {
+  :mushrooms => "mushrooms"
+  :spent     => "spent soil"
+  :untouched => "untouched soil"
+  :dated(_)  => "label"
+}
+
+fn demand(clue: Clue) -> Text {
+  match clue {
+    :mushrooms => "stand on this year’s ground"
+    :spent => "was reached before this year, or this year if it’s noted barren"
+    :untouched => "was never reached"
+    :dated(year) => "says year {year}"
+  }
+}
+
+// Names a cell by whatever gives it its options.
+fn neighbor(game: Game, cell: Cell) -> Text {
+  Sight { clue, written, notes } = game.sights()[cell]
+  place = address(game.puzzle.lawn.places[cell], game.puzzle.lawn.radius)
+  if written is some(year) { return "your {year} at {place}" }
+  if notes.any(note => note is not :barren) { return "what you’ve pencilled at {place}" }
+  "the {clue_name(clue else panic("a cell that may be anything clashes with no neighbor"))} at {place}"
 }
 
 // What the lawn looks like in the year that's shown.

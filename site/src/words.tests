@@ -1,3 +1,4 @@
+import ./rules/helpers { addressed }
 import ./rules/level { LawnName, Level }
 import ./rules/puzzle { Puzzle }
 
@@ -87,4 +88,42 @@ test "each true start, written alone, is told to try another ring" {
   }
 
   expect crossed > 0
+}
+
+// The reason for the last of these cells of Garden 17, each given as (row, cell, year, notes).
+fn reason(cells: [(Int, Int, Year?, List<Note>)]) -> Text? {
+  var game = played(:garden, 17, [])
+  for (row, cell, year, jotted) in cells {
+    game.select(addressed(row, cell))
+    for note in jotted { game.toggle_note(note) }
+    game.write(year)
+  }
+
+  about_clash(game, try game.clashes()[try game.selected()])
+}
+
+test "a clash with a clue says what the clue asks for" {
+  expect reason([(5, 9, 3, [])])
+    == "What you have here doesn’t fit the mushrooms, which stand on this year’s ground."
+  expect reason([(5, 7, none, [:year(4), :untouched])])
+    == "What you have here doesn’t fit the spent soil, which was reached before this year, or this year if it’s noted barren."
+  expect reason([(1, 1, 4, [:barren])])
+    == "What you have here doesn’t fit the untouched soil, which was never reached."
+}
+
+test "a clash with a neighbor names it by its year, or else its notes, or else its clue" {
+  expect reason([(5, 6, 4, [:year(2)]), (5, 5, 1, [])])
+    == "A ring here would spread too soon for your 4 at row 5, cell 6, unless this cell is barren."
+  expect reason([(4, 6, none, [:year(1), :year(2)]), (5, 6, 4, [])])
+    == "A ring would spread here sooner than you have it, from what you’ve pencilled at row 4, cell 6, unless that cell is barren."
+  expect reason([(3, 4, none, [:barren]), (4, 5, 3, [])])
+    == "A ring here would spread too soon for the untouched soil at row 3, cell 4, unless this cell is barren."
+}
+
+test "a false Barren note, and a start too many, are explained" {
+  expect reason([(5, 9, none, [:barren])]) == "A cell with mushrooms can’t be barren."
+  expect reason([(5, 5, 1, [:barren])])
+    == "Two rings can’t have met here, since it takes two neighbors that may be one year earlier and aren’t barren."
+  expect reason([(5, 4, 1, []), (5, 5, 1, []), (5, 6, 1, [])])
+    == "No neighbor may be a year earlier, so this must be a start. That makes 3 starts, and the lawn has only 2 fungi."
 }

@@ -127,6 +127,17 @@ pub fn not_yet(pen: Pen) {
   for x in [39.0, 52.0, 65.0] { dot(pen, x, -48.0, 5.0, ink) }
 }
 
+// A warning triangle, across the cell from where a tick or a cross goes.
+pub fn clash(pen: Pen) {
+  trace_line(pen, [(-50.0, -80.0), (-20.0, -28.0), (-80.0, -28.0)])
+  pen.close_path()
+  stroke(pen, 12.0, ink)
+  fill(pen, "#ffb020")
+  trace_line(pen, [(-50.0, -61.0), (-50.0, -48.0)])
+  stroke(pen, 8.0, ink)
+  dot(pen, -50.0, -36.0, 4.5, ink)
+}
+
 pub fn cursor(pen: Pen) {
   trace_hexagon(pen, 102.0, 16.0)
   stroke(pen, 20.0, "rgb(0 0 0 / 0.4)")

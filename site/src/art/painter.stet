@@ -66,6 +66,7 @@ fn things_standing(pen: Pen, scene: Scene, tile: Tile, fade: Fade) {
   letters = pencilled_letters(tile)
   if not letters.is_empty() { marks.pencilled(pen, letters) }
   if tile.notes.has(:barren) { marks.barren_note(pen) }
+  if tile.is_clashing { marks.clash(pen) }
 }
 
 fn pencilled_letters(tile: Tile) -> List<Text> {

@@ -28,6 +28,7 @@ pub data Tile {
   written: Year? = none,
   is_overrun: Bool = false,
   notes: List<Note> = [],
+  is_clashing: Bool = false,
 }
 
 pub data Scene { radius: Int, tiles: List<Tile>, cursor: Hex?, is_past: Bool, is_solved: Bool }
@@ -67,20 +68,27 @@ pub fn Scene.new(game: Game, shows_rings: Bool) -> Scene {
     }
   }
 
+  // A clash is marked whenever notes show, with rings shown or by hand.
+  claim every cell, clash in game.clashes() {
+    result.tiles[cell].is_clashing
+      == (clash is not none and game.year == game.puzzle.now and not game.is_solved())
+  }
+
   // By hand, nothing gives the rings away.
   claim if not shows_rings {
     every tile in result.tiles { tile.patch is none and not tile.is_overrun }
   }
 
-  shown = game.shown()
+  (shown, clashes) = (game.shown(), game.clashes())
   Scene {
     radius: game.puzzle.lawn.radius,
     tiles: List.filled_by(game.puzzle.lawn.size(), cell => {
       tile = tile_in(game, cell, shown[cell])
+      is_clashing = game.shows_notes() and clashes[cell] is not none
       if shows_rings {
-        tile
+        Tile { ..tile, is_clashing }
       } else {
-        Tile { place: tile.place, clue: tile.clue, written: tile.written, notes: tile.notes }
+        Tile { place: tile.place, clue: tile.clue, written: tile.written, notes: tile.notes, is_clashing }
       }
     }),
     cursor: game.cursor,

@@ -49,8 +49,39 @@ pub view Help() {
           "For a sterner test, fill in the years by hand. You get no rings, ticks or crosses until your starts are right."
         </li>
       </ul>
+      <h2>"Notes"</h2>
+      <ul>
+        <li>
+          "With Pencil on, a digit pencils in a year that the cell may be, or takes it off again, and Rub out clears the notes that show there. No ring grows from a note."
+        </li>
+        <li>
+          "Untouched (U) adds to that list. Barren (B) says that two rings met there. Both work with Pencil on or off."
+        </li>
+        <li>
+          "A written year hides the list until it’s rubbed out or dragged away, but Barren still shows. Notes show only in the present year."
+        </li>
+      </ul>
+      <h2>"Clashes"</h2>
+      <p>
+        "A triangle marks a cell where what you’ve put down breaks the rules, even by hand. Pick it to see why. A cell clashes if:"
+      </p>
+      <ol>
+        <li>
+          "Nothing that you have for it fits its clue. Spent soil fits this year only if it’s noted Barren."
+        </li>
+        <li>
+          "It has to be two or more years from a neighbor, and the earlier of them isn’t noted Barren. Untouched counts as next year."
+        </li>
+        <li>"It’s noted Barren, but two rings can’t have met there."</li>
+        <li>
+          "Its year has to be a start, since no neighbor may be one year earlier, and there are more such years than fungi."
+        </li>
+      </ol>
+      <p>
+        "Clashes go only by what you can see, so a wrong year may not clash. A true one can, until you’ve noted which cells are barren."
+      </p>
       <h2>"Keys"</h2>
-      <p>"On the lawn, the arrow keys pick a cell and a digit writes its year."</p>
+      <p>"On the lawn, the arrow keys pick a cell and a digit writes or pencils its year."</p>
       <shortcuts.Sheet commands={keys.listed}/>
       <footer>
         <button class="primary" on.click={@is_open = false}>"Back to the lawn"</button>

@@ -30,3 +30,11 @@ test "the help names just the kinds of clue that fit barren soil" {
     expect marks.contains(word) == clue.fits(:barren(4), 4)
   }
 }
+
+test "the help and the legend explain notes and clashes" {
+  tab = open()
+  expect tab.texts(css(".legend strong"))[6..] == ["Not yet", "Pencilled", "Noted barren", "Clash"]
+  tab.click("How to play")
+  expect tab.texts(css(".help h2"))[2..] == ["Notes", "Clashes", "Keys"]
+  expect tab.count(css(".help ol li")) == 4 and tab.is_visible("Turn Pencil on or off")
+}

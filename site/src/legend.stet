@@ -14,6 +14,9 @@ table Sign  | title: Str  | meaning: Str {
   stone     | "Paving"    | "rings go around"
   barren    | "Barren"    | "two rings met here"
   not_yet | "Not yet" | "your ring is late"
+  pencilled | "Pencilled" | "2, or untouched"
+  noted | "Noted barren" | "you think rings met"
+  clash | "Clash" | "pick it to see why"
 }
 
 pub view Legend() {
@@ -46,5 +49,8 @@ fn paint(canvas: HTMLCanvasElement, sign: Sign) {
     :stone => turf.stone(pen, edit rng)
     :barren => marks.cracked_earth(pen)
     :not_yet => shifted(pen, -104.0, 96.0, 2.0, () => marks.not_yet(pen))
+    :pencilled => shifted(pen, 0.0, 0.0, 1.4, () => marks.pencilled(pen, ["2", "U"]))
+    :noted => shifted(pen, 110.0, -104.0, 2.0, () => marks.barren_note(pen))
+    :clash => shifted(pen, 100.0, 96.0, 2.0, () => marks.clash(pen))
   }
 }

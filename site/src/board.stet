@@ -10,6 +10,7 @@ import ./fireflies { Fireflies }
 import ./rules/game { Game }
 import ./rules/hex { Hex }
 import ./session
+import ./words
 
 // There are enough pixels for a large, sharp screen, and the style sheet scales them to fit.
 const pixels_across = 1500
@@ -99,7 +100,27 @@ pub view Board(game: Game) {
       on.pointerup={if event.id == @pointer { session.change((edit it) => it.put_down()) }}
       on.pointercancel={session.change((edit it) => it.cancel_drag())}
     ></canvas>
+    <Labels radius={game.puzzle.lawn.radius} cursor={game.cursor}/>
     if game.is_solved() { <Fireflies/> }
+  </div>
+}
+
+// These are text, so that they can be read however small the lawn is. A screen reader gets the
+// address from the cell's description.
+view Labels(radius: Int, cursor: Hex?) {
+  <div class="labels" aria-hidden="true">
+    for r in -radius..=radius {
+      Point { x, y } = layout.row_start(r, radius)
+      <span
+        class="row-number"
+        class.picked={cursor?.r == r}
+        style.left="{100.0 * x / layout.width}%"
+        style.top="{100.0 * y / layout.height}%"
+      >
+        "{words.row_number(r, radius)}"
+      </span>
+    }
+    if cursor is some(place) { <span id="address">{words.address(place, radius)}</span> }
   </div>
 }
 

@@ -1,4 +1,4 @@
-import test_tabs { BrowserTab, TestColor, wait }
+import test_tabs { BrowserTab, TestColor, css, wait }
 import ./player {
   color, ground_in_row, lawn, marks_at, open, pick, point_at, press_at, spot, write,
 }
@@ -169,4 +169,21 @@ test "a cell that a ring fills in shows the right numeral" {
   })
 
   expect likeness.find(likeness.max() else 0) == 2
+}
+
+test "each row has its number just to its left, and the picked cell's address shows" {
+  tab = open()
+  expect tab.texts(css(".row-number")).join(" ") == "1 2 3 4 5 6 7 8 9"
+  picture = tab.bounding_box(lawn())
+  for (row, q) in [(1, 0), (5, -4), (9, -4)] {
+    number = tab.bounding_box(css(".row-number", text: "{row}"))
+    edge = spot(tab, q, row - 5, right: -87.0)
+    expect (number.y + number.height / 2.0 - picture.y - edge.y).abs() < 1.0
+    expect 0.0 < picture.x + edge.x - number.x - number.width < 12.0
+  }
+
+  expect not tab.is_visible(css("#address"))
+  pick(tab, 3, -1)
+  expect tab.is_visible(css("#address")) and tab.texts(css("#address")) == ["Row 4, cell 7"]
+  expect tab.texts(css(".row-number.picked")) == ["4"]
 }

@@ -170,8 +170,10 @@ pub fn about_year(game: Game, shows_rings: Bool) -> Text {
 
 // Rows are counted from the top, and the cells of a row from the left, along with its stones.
 pub fn address(place: Hex, radius: Int) -> Text {
-  "row {place.r + radius + 1}, cell {place.q + radius + 1 + min(place.r, 0)}"
+  "row {row_number(place.r, radius)}, cell {place.q + radius + 1 + min(place.r, 0)}"
 }
+
+pub fn row_number(r: Int, radius: Int) -> Int { r + radius + 1 }
 
 pub fn about_start(game: Game, start: Start) -> Text {
   lawn = game.puzzle.lawn

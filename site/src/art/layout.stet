@@ -30,6 +30,12 @@ pub fn position(place: Hex, radius: Int) -> Point {
   Point { x: center.x + x * scale(radius), y: center.y + y * scale(radius) }
 }
 
+// The middle of the left side of a row's first hexagon.
+pub fn row_start(r: Int, radius: Int) -> Point {
+  Point { x, y } = position(Hex { q: -radius - min(r, 0), r }, radius)
+  Point { x: x - unit * root_three / 2.0 * scale(radius), y }
+}
+
 // The hexagon that a point of the picture is in. It's none beyond the lawn's edge.
 pub fn place_at(point: Point, radius: Int) -> Hex? {
   nearest = try hex.within(radius + 1).min_by(place => {

@@ -63,12 +63,17 @@ main {
 aside {
   display: flex;
   flex-direction: column;
-  min-height: 39rem;
+  min-height: 54rem;
   gap: 1rem;
   padding: 1.25rem;
   border: 1px solid var(--line);
   border-radius: 16px;
   background: rgb(6 14 12 / 0.55);
+}
+
+/* A panel that's taller than the window mustn't take the lawn down with it. */
+@media (height < 60rem) {
+  main { align-items: start }
 }
 
 /* Most lawns are made at once, so the wait only shows if it goes on. */
@@ -106,4 +111,25 @@ aside {
   .advice, .tools, .findings { order: 1 }
   .details { order: 2 }
   .tallies, .by-hand, .legend { order: 3 }
+}
+
+/* On a short screen the lawn takes all the height under one row of header, with the pad beside it. */
+@media (height < 32rem) and (width >= 35rem) {
+  .app { gap: 0.25rem; padding: 0.25rem 0.75rem 1rem }
+  .app > header { flex-wrap: nowrap; gap: 0.5rem }
+  .app > header nav { order: 0; width: auto }
+  h1 { font-size: 1rem; white-space: nowrap }
+
+  main {
+    grid-template-columns: minmax(0, 1fr) min(22rem, 46%);
+    gap: 1rem;
+    width: 100%;
+  }
+
+  .stage { width: min(100%, (100dvh - 3rem) * 1000 / 920) }
+  aside { display: flex; min-height: 0; gap: 0.5rem; padding: 0; border: 0; background: none }
+  .heading { order: -1 }
+  .pad, .tools, .details { order: 0 }
+  .briefing, .advice, .findings { order: 1 }
+  .tallies, .by-hand, .legend { order: 2 }
 }

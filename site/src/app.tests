@@ -1,4 +1,4 @@
-import test_tabs { css, role }
+import test_tabs { BrowserTab, css, role }
 import ./player { open, pick, write }
 
 with test_tabs
@@ -18,6 +18,33 @@ test "the lawn and its pad fit on a phone's first screen" {
   tab.resize(360, 740)
   pad = tab.bounding_box(css(".pad"))
   expect not tab.overflows_horizontally(css("html")) and pad.y + pad.height < 740.0
+}
+
+fn is_on_screen(tab: BrowserTab, selector: Str, width: Int, height: Int) -> Bool {
+  box = tab.bounding_box(css(selector))
+  box.x >= 0.0
+    and box.y >= 0.0
+    and box.x + box.width <= F64(width)
+    and box.y + box.height <= F64(height)
+}
+
+test "the lawn, its numbers and its pad fit together on a short screen" {
+  tab = open(address: each("/?lawn=courtyard-1", "/?lawn=common-1"))
+  for (width, height) in [(800, 360), (640, 360), (568, 320), (932, 430)] {
+    tab.resize(width, height)
+    expect ["#lawn", ".pad", ".row-number:nth-child(5)"].all(
+      it => is_on_screen(tab, it, width, height)
+    )
+    (lawn, pad) = (tab.bounding_box(css("#lawn")), tab.bounding_box(css(".pad")))
+    expect lawn.x + lawn.width <= pad.x and lawn.height > 0.75 * F64(height)
+    expect not tab.overflows_horizontally(css("html"))
+  }
+}
+
+test "a panel that's taller than a laptop's window leaves the timeline in view" {
+  tab = open()
+  tab.resize(1280, 720)
+  expect ["#lawn", ".timeline", ".pad", ".tools"].all(it => is_on_screen(tab, it, 1280, 720))
 }
 
 test "random use breaks nothing" {

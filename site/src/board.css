@@ -24,5 +24,5 @@ canvas:focus-visible { border-radius: 16px }
 .labels span { position: absolute; font-size: clamp(0.7rem, 2.2cqw, 0.95rem) }
 .row-number { translate: calc(-100% - 1.2cqw) -50% }
 .picked, #address { color: var(--gold); font-weight: 700 }
-#address { top: 1%; right: 0 }
+#address { top: 1%; right: 0; max-width: 22%; text-align: right; text-wrap: balance }
 #address::first-letter { text-transform: uppercase }

@@ -17,7 +17,7 @@ dd { margin: 0; font: 600 1.45rem/1.2 var(--font-heading); font-variant-numeric:
 
 /* These keep their height, so that the buttons don't move as the words change. */
 .advice { min-height: 3lh }
-.details { min-height: 6lh; color: var(--faint-ink) }
+.details { min-height: 7lh; color: var(--faint-ink) }
 
 .clashes.some { color: var(--ink) }
 .clashes.some #clash-count, .clashes :global(svg) { color: var(--clash); font-weight: 600 }
@@ -32,6 +32,6 @@ dd { margin: 0; font: 600 1.45rem/1.2 var(--font-heading); font-variant-numeric:
 .tools .end { margin-left: auto }
 .by-hand { color: var(--faint-ink); font-size: 0.85rem; font-weight: 400 }
 
-@media (width < 56rem) {
+@media (width < 56rem) or (height < 32rem) {
   .workings { display: contents }
 }

@@ -28,3 +28,11 @@ h2 { margin-right: 0.4rem; font-size: 1.5rem }
   .levels { gap: 0 }
   .levels a { flex: 1 1 auto; padding-inline: 0.25rem; font-size: 0.85rem }
 }
+
+@media (height < 32rem) and (width >= 35rem) {
+  h2 { font-size: 1.15rem }
+  .heading { margin-bottom: -0.3rem }
+  .levels { gap: 0 }
+  .levels a { padding-inline: 0.4rem; font-size: 0.85rem }
+  .levels small { display: none }
+}

@@ -6,17 +6,17 @@ import ./art/pen { hexagon, shifted, start_over }
 import ./art/sprites
 import ./art/turf
 
-table Sign  | title: Str  | meaning: Str {
-  mushrooms | "Mushrooms" | "reached this year"
-  spent     | "Spent"     | "used, but bare"
-  untouched | "Untouched" | "never reached"
-  dated     | "Dated"     | "reached in that year"
-  stone     | "Paving"    | "rings go around"
-  barren    | "Barren"    | "two rings met here"
-  not_yet | "Not yet" | "your ring is late"
-  pencilled | "Pencilled" | "2, or untouched"
-  noted | "Noted barren" | "you think rings met"
-  clash | "Clash" | "pick it to see why"
+table Sign  | title: Str     | meaning: Str {
+  mushrooms | "Mushrooms"    | "reached this year"
+  spent     | "Spent"        | "used, but bare"
+  untouched | "Untouched"    | "never reached"
+  dated     | "Dated"        | "reached in that year"
+  stone     | "Paving"       | "rings go around"
+  barren    | "Barren"       | "two rings met here"
+  not_yet   | "Not yet"      | "your ring is late"
+  pencilled | "Pencilled"    | "2, or untouched"
+  noted     | "Noted barren" | "you think rings met"
+  clash     | "Clash"        | "pick it to see why"
 }
 
 pub view Legend() {

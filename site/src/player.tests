@@ -82,7 +82,10 @@ pub fn marks_at(tab: BrowserTab, row: Int, cell: Int) -> List<Text> {
   var found = List<Text>()
   if color(tab, q, r, 0.0, 24.0) == slate { found.push("Pencilled") }
   if color(tab, q, r, -55.0, 73.0) == slate { found.push("Noted barren") }
-  if color(tab, q, r, -65.0, -37.0) == (TestColor { r: 255, g: 176, b: 32, a: 255 }) { found.push("Clash") }
+  if color(tab, q, r, -65.0, -37.0) == (TestColor { r: 255, g: 176, b: 32, a: 255 }) {
+    found.push("Clash")
+  }
+
   found
 }
 

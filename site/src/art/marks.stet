@@ -1,4 +1,5 @@
-// Draws what the player's years and notes add to a cell. Each is drawn round the origin, to fit a hexagon.
+// Draws what the player's years and notes add to a cell. Each is drawn round the origin, to fit a
+// hexagon.
 import browser
 import math { tau }
 import ./layout

@@ -107,7 +107,13 @@ fn growth(pen: Pen, scene: Scene, tile: Tile, patch: Patch, shown: F64) {
   if has_sprouts and patch.species is some(species) {
     size = springy(shown) * if scene.is_solved { 1.0 } else { 0.55 }
     clear_of_notes(pen, tile, () => {
-      shifted(pen, 0.0, 30.0 - 38.0 * shown, size, () => sprites.mushrooms(pen, marks.cap_color(species)))
+      shifted(
+        pen,
+        0.0,
+        30.0 - 38.0 * shown,
+        size,
+        () => sprites.mushrooms(pen, marks.cap_color(species)),
+      )
     })
   }
 

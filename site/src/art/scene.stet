@@ -88,7 +88,13 @@ pub fn Scene.new(game: Game, shows_rings: Bool) -> Scene {
       if shows_rings {
         Tile { ..tile, is_clashing }
       } else {
-        Tile { place: tile.place, clue: tile.clue, written: tile.written, notes: tile.notes, is_clashing }
+        Tile {
+          place: tile.place,
+          clue: tile.clue,
+          written: tile.written,
+          notes: tile.notes,
+          is_clashing,
+        }
       }
     }),
     cursor: game.cursor,

@@ -68,7 +68,8 @@ pub fn give(puzzle: Puzzle, theory: Theory, shows_rings: Bool) -> Advice {
     :rings_hidden => not shows_rings
     :right => theory.is_solved
     :crossed(count) => count > 0 and count == theory.count(:broken)
-    :misfitting(count) => count > 0 and count == theory.count(:late) and not fits_what_it_reaches(puzzle, theory)
+    :misfitting(count) =>
+      count > 0 and count == theory.count(:late) and not fits_what_it_reaches(puzzle, theory)
     :too_many_rings => clues.all_fit(puzzle.clues, theory.story.history, puzzle.now)
       and theory.ring_count() > puzzle.fungus_count()
     :unfinished => theory.count(:broken) == 0 and not theory.is_solved

@@ -76,7 +76,8 @@ spec fn is_moved(before: [Year?], after: [Year?], from: Cell, to: Cell) -> Bool 
     and every cell, year in before { cell == from or cell == to or after[cell] == year }
 }
 
-// What's saved comes from the browser's storage, so years or notes that can't be this lawn's are left out.
+// What's saved comes from the browser's storage, so years or notes that can't be this lawn's are
+// left out.
 pub fn Game.new(puzzle: Puzzle, saved: [Year?] = [], saved_notes: Notes = Set()) -> Game {
   claim identical(result.puzzle, puzzle) and result.year == puzzle.now
   claim not result.is_dragging() and not result.can_undo() and not result.can_redo()
@@ -87,7 +88,11 @@ pub fn Game.new(puzzle: Puzzle, saved: [Year?] = [], saved_notes: Notes = Set())
     every year in result.theory.written { year is none }
   }
 
-  claim if puzzle.can_hold_notes(saved_notes) { result.notes == saved_notes } else { result.notes.is_empty() }
+  claim if puzzle.can_hold_notes(saved_notes) {
+    result.notes == saved_notes
+  } else {
+    result.notes.is_empty()
+  }
 
   var game = Game {
     puzzle,

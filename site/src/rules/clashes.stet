@@ -1,4 +1,5 @@
 // Finds the years and notes that break the rules. It's given only what the player can see.
+import ./clashes_spec { Seen }
 import ./clues { Clue }
 import ./growth { Year }
 import ./lawn { Cell, Lawn }
@@ -17,51 +18,84 @@ pub type Clash =
   | barren_with_no_meeting
   | too_many_starts(count: Size)
 
-// The years in which a cell may have been reached. Untouched counts as next year.
-data Options { years: List<Int>, are_players: Bool, is_barren: Bool }
+// The years in which a cell may have been reached, going by this sight of it in the year `now`.
+// Untouched counts as next year.
+type Options { sight: Sight, now: Year, years: List<Int>, are_players: Bool }
+  claim every year in @years { clashes_spec.may_be(@sight, @now, year) }
+  claim every year: Int {
+    if clashes_spec.may_be(@sight, @now, year) { @years.has(year) }
+  }
+  claim @are_players == clashes_spec.has_players_options(@sight, @now)
 
 // Each cell's lowest-numbered clash, if it has one.
 pub fn find(lawn: Lawn, now: Year, fungi: Size, sights: [Sight]) -> List<Clash?> {
   require sights.size == lawn.size()
+  spec seen = Seen { lawn, now, fungi, sights }
   claim result.size == lawn.size()
+  claim every cell, clash in result { clashes_spec.is_lowest_clash(seen, cell, clash) }
 
-  options = sights.map(sight => options_in(sight, now))
+  options = List.filled_by(lawn.size(), cell => Options(sights[cell], now))
+  prove every cell, it in options { it.sight == sights[cell] and it.now == now }
   are_starts = List.filled_by(lawn.size(), cell => {
     sights[cell].written is some(year)
-      and not options[cell].is_barren
-      and sources(lawn.neighbors[cell], options, year).is_empty()
+      and not options[cell].is_barren()
+      and not lawn.neighbors[cell].any(other => options[other].may_lead_to(year))
   })
 
+  prove are_starts == clashes_spec.needed_starts(seen)
   start_count: Size = are_starts.count(it => it)
   List.filled_by(lawn.size(), cell => {
-    (sight, around) = (sights[cell], lawn.neighbors[cell])
-    if with_clue(sight, options[cell], now) is some(clash) { return clash }
-    if with_neighbor(options[cell], around, options) is some(clash) { return clash }
-    if options[cell].is_barren {
-      if sight.clue is some(clue) and clue is :mushrooms | :untouched { return :barren_on(clue) }
+    (own, around) = (options[cell], lawn.neighbors[cell])
+    if own.sight.clue is some(clue) and own.misses(clue) { return :against(clue) }
+    if first_far(own, around, options) is some(other) {
+      return if own.is_long_before(options[other]) {
+        :too_early_for(other)
+      } else {
+        :too_late_for(other)
+      }
+    }
+
+    if own.is_barren() {
+      if own.sight.clue is some(clue) and clue is :mushrooms | :untouched {
+        return :barren_on(clue)
+      }
+
       if fungi == 1 { return :barren_with_one_fungus }
-      if not can_meet(options[cell], around, options, now) { return :barren_with_no_meeting }
+      if not may_be_a_meeting(lawn, sights, options, cell) { return :barren_with_no_meeting }
     }
 
     if are_starts[cell] and start_count > fungi { :too_many_starts(start_count) } else { none }
   })
 }
 
-fn options_in(sight: Sight, now: Year) -> Options {
-  is_barren = sight.notes.has(:barren)
+fn Options.new(sight: Sight, now: Year) -> Options {
+  claim result.sight == sight and result.now == now
+
   if sight.written is some(year) {
-    return Options { years: [year], are_players: true, is_barren }
+    return Options { sight, now, years: [year], are_players: true }
   }
 
   var pencilled = List<Int>(), allowed = List<Int>()
   for year in 1..=now + 1 {
+    invariant every it: Int {
+      pencilled.has(it) == (it < year and clashes_spec.lists(sight, now, it))
+    }
+
+    invariant every it: Int {
+      allowed.has(it) == (1 <= it < year and clashes_spec.fits_clue(sight, now, it))
+    }
+
     note = if year <= now { Note.year(Year(year)) } else { Note.untouched }
     if sight.notes.has(note) { pencilled.push(year) }
-    if sight.clue is not some(clue) or allows(clue, year, is_barren, now) { allowed.push(year) }
+    if sight.clue is not some(clue) or allows(clue, year, sight.notes.has(:barren), now) {
+      allowed.push(year)
+    }
   }
 
   are_players = not pencilled.is_empty()
-  Options { years: if are_players { pencilled } else { allowed }, are_players, is_barren }
+  prove if are_players { clashes_spec.lists(sight, now, pencilled[0]) }
+  prove are_players == clashes_spec.has_a_list(sight, now)
+  Options { sight, now, years: if are_players { pencilled } else { allowed }, are_players }
 }
 
 fn allows(clue: Clue, year: Int, is_barren: Bool, now: Year) -> Bool {
@@ -73,33 +107,68 @@ fn allows(clue: Clue, year: Int, is_barren: Bool, now: Year) -> Bool {
   }
 }
 
-fn with_clue(sight: Sight, own: Options, now: Year) -> Clash? {
-  clue = try sight.clue
-  if not own.are_players or own.years.any(year => allows(clue, year, own.is_barren, now)) {
-    return none
+fn Options.is_barren(self) -> Bool { @sight.notes.has(:barren) }
+
+fn Options.misses(self, clue: Clue) -> Bool {
+  claim if @sight.clue == clue { result == clashes_spec.misses_its_clue(@sight, @now) }
+
+  @are_players and not @years.any(year => allows(clue, year, @is_barren(), @now))
+}
+
+fn Options.is_long_before(self, later: Options) -> Bool {
+  claim if @now == later.now {
+    result == clashes_spec.is_long_before(@sight, later.sight, @now)
   }
 
-  :against(clue)
+  not @is_barren() and @years.all(early => later.years.all(late => early + 2 <= late))
+}
+
+// Whether a ring may have spread from this cell in that year.
+fn Options.may_lead_to(self, year: Int) -> Bool {
+  claim result == clashes_spec.may_lead_to(@sight, @now, year)
+
+  not @is_barren() and @years.has(year - 1)
 }
 
 // Cells are numbered in reading order, so the lowest is the first.
-fn with_neighbor(own: Options, around: [Cell], options: [Options]) -> Clash? {
+fn first_far(own: Options, around: [Cell], options: [Options]) -> Cell? {
+  proved require every other in around { other < options.size and options[other].now == own.now }
+  claim if result is some(first) {
+    around.has(first) and clashes_spec.is_far_from(own.sight, options[first].sight, own.now)
+  }
+
+  claim every other in around {
+    if clashes_spec.is_far_from(own.sight, options[other].sight, own.now) {
+      result is some(first) and first <= other
+    }
+  }
+
   if not own.are_players { return none }
-  first = try around
-    .filter(other => is_too_early(own, options[other]) or is_too_early(options[other], own))
+  around
+    .filter(other => own.is_long_before(options[other]) or options[other].is_long_before(own))
     .min()
-  if is_too_early(own, options[first]) { :too_early_for(first) } else { :too_late_for(first) }
 }
 
-fn is_too_early(earlier: Options, later: Options) -> Bool {
-  not earlier.is_barren and earlier.years.all(early => later.years.all(late => early + 2 <= late))
-}
+fn may_be_a_meeting(lawn: Lawn, sights: [Sight], options: [Options], cell: Cell) -> Bool {
+  proved require cell < lawn.size() == sights.size and sights.size == options.size
+  proved require every at, it in options { it.sight == sights[at] and it.now == options[cell].now }
+  claim result == clashes_spec.has_a_meeting(lawn, options[cell].now, sights, cell)
 
-// The neighbors from which a ring may have come in this year.
-fn sources(around: [Cell], options: [Options], year: Int) -> List<Cell> {
-  around.filter(other => not options[other].is_barren and options[other].years.has(year - 1))
-}
+  (own, around) = (options[cell], lawn.neighbors[cell])
+  for at, year in own.years {
+    invariant every tried in own.years[..at] {
+      tried > own.now or not clashes_spec.has_two_sources(lawn, own.now, sights, cell, tried)
+    }
 
-fn can_meet(own: Options, around: [Cell], options: [Options], now: Year) -> Bool {
-  own.years.any(year => year <= now and sources(around, options, year).size >= 2)
+    sources = around.filter(other => options[other].may_lead_to(year))
+    has_two = sources.any(other => other != sources[0])
+    prove every other in around {
+      sources.has(other) == clashes_spec.may_lead_to(sights[other], own.now, year)
+    }
+
+    prove has_two == clashes_spec.has_two_sources(lawn, own.now, sights, cell, year)
+    if year <= own.now and has_two { return true }
+  }
+
+  false
 }

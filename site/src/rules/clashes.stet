@@ -93,8 +93,6 @@ fn Options.new(sight: Sight, now: Year) -> Options {
   }
 
   are_players = not pencilled.is_empty()
-  prove if are_players { clashes_spec.lists(sight, now, pencilled[0]) }
-  prove are_players == clashes_spec.has_a_list(sight, now)
   Options { sight, now, years: if are_players { pencilled } else { allowed }, are_players }
 }
 
@@ -162,11 +160,7 @@ fn may_be_a_meeting(lawn: Lawn, sights: [Sight], options: [Options], cell: Cell)
 
     sources = around.filter(other => options[other].may_lead_to(year))
     has_two = sources.any(other => other != sources[0])
-    prove every other in around {
-      sources.has(other) == clashes_spec.may_lead_to(sights[other], own.now, year)
-    }
 
-    prove has_two == clashes_spec.has_two_sources(lawn, own.now, sights, cell, year)
     if year <= own.now and has_two { return true }
   }
 

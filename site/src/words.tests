@@ -1,3 +1,4 @@
+import random
 import ./rules/helpers { addressed }
 import ./rules/level { LawnName, Level }
 import ./rules/puzzle { Puzzle }
@@ -126,4 +127,21 @@ test "a false Barren note, and a start too many, are explained" {
     == "Two rings can’t have met here, since it takes two neighbors that may be one year earlier and aren’t barren."
   expect reason([(5, 4, 1, []), (5, 5, 1, []), (5, 6, 1, [])])
     == "No neighbor may be a year earlier, so this must be a start. That makes 3 starts, and the lawn has only 2 fungi."
+}
+
+test "every clash has a sentence, whatever is put on the lawn" (seed: u32) {
+  var game = played(:garden, 17, []), rng = random.new(seed)
+  for _ in 0..40 {
+    game.select(game.puzzle.lawn.places[rng.below(game.puzzle.lawn.size())])
+    year = Year(rng.between(1, 4))
+    if rng.chance(0.3) {
+      game.write(year)
+    } else {
+      game.toggle_note([Note.year(year), :untouched, :barren][rng.below(3)])
+    }
+  }
+
+  for clash in game.clashes() {
+    if clash is some(why) { expect about_clash(game, why).ends_with(".") }
+  }
 }

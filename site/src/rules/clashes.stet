@@ -147,6 +147,7 @@ fn first_far(own: Options, around: [Cell], options: [Options]) -> Cell? {
     .min()
 }
 
+// Whether the cell has a year, up to this one, in which rings may have come from two neighbors.
 fn may_be_a_meeting(lawn: Lawn, sights: [Sight], options: [Options], cell: Cell) -> Bool {
   proved require cell < lawn.size() == sights.size and sights.size == options.size
   proved require every at, it in options { it.sight == sights[at] and it.now == options[cell].now }
@@ -160,7 +161,6 @@ fn may_be_a_meeting(lawn: Lawn, sights: [Sight], options: [Options], cell: Cell)
 
     sources = around.filter(other => options[other].may_lead_to(year))
     has_two = sources.any(other => other != sources[0])
-
     if year <= own.now and has_two { return true }
   }
 

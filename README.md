@@ -13,9 +13,9 @@ It's a web page, written in Stet and drawn on a 2D canvas. Stet's pages are expe
 
 Pick a cell, and write the year that it was reached. A ring grows from there and fills in the later years, and the clues that it reaches get ticks and crosses. Write an earlier year beside a start to trace its ring back, or drag a year to move it. You've won when every clue fits with no extra rings. The slider shows any earlier year, of your own guess or of the true history.
 
-"Fill in the years by hand" hides the rings, ticks and crosses until your starts are right. There's also Undo, a Hint that goes one step at a time, and keys for playing without a mouse.
+"Fill in the years by hand" hides the rings, ticks and crosses until your starts are right. Either way, you can pencil in what a cell may be, or note it as barren, and a cell where you've broken the rules gets a triangle and a reason. There's also Undo, a Hint that goes one step at a time, and keys for playing without a mouse.
 
-There are five levels, with one to five fungi, and 9,999 lawns in each. A lawn's address, such as `?lawn=orchard-12`, gives everyone the same puzzle. Your years are kept in the browser.
+There are five levels, with one to five fungi, and 9,999 lawns in each. A lawn's address, such as `?lawn=orchard-12`, gives everyone the same puzzle. Your years and notes are kept in the browser.
 
 ## The rules
 
@@ -83,13 +83,22 @@ These hold for every lawn and every input, whenever the code returns.
 **The game**
 
 - **The game is won just when the years give the true starts,** and no year is being dragged. They then give the true history too (`game.stet`, `theory.stet`).
-- **A clue is ticked just when it fits,** and crossed just when the rings get there too soon or leave its mushrooms barren. Spent soil is never crossed (`theory.stet`). The tick of untouched soil is counted, but isn't painted.
-- **The advice is sound.** While the rings are shown and aren't right, at least one thing that it offers is what the lawn needs. If it offers only to move or rub out a start, then a start really has a false year. It says that no clue is against you only if your rings fit every clue that they reach. It never offers more rings than the lawn has, and by hand it says only whether the lawn is blank (`advice.stet`). Putting it into words, and counting the clues that are reached and don't fit, are only tested.
+- **A clue is ticked just when it fits,** and crossed just when the rings get there too soon or leave its mushrooms barren. Spent soil is never crossed. Any other clue that a ring reaches, and no clue that none does, is "not yet" (`theory.stet`). The tick of untouched soil is counted, but isn't painted.
+- **The advice is sound.** While the rings are shown and aren't right, at least one thing that it offers is what the lawn needs. If it offers only to move or rub out a start, then a start really has a false year. It says that no clue is against you only if your rings fit every clue that they reach. It never offers more rings than the lawn has, and by hand it says only whether the lawn is blank (`advice.stet`). Putting it into words is only tested.
 - **Hints lead to the answer,** from any years at all, in at most two for each cell. A hint is written in the cell that it names, and changes no other. It never names a false year, and never changes a true one (`hints.stet`, `game.stet`).
 - **Writing changes just the selected cell, and a drag moves just one year,** to a blank cell. A drag that's canceled leaves every year as it was, and a year can be lifted just when it shows (`game.stet`, `art/scene.stet`).
-- **Undo brings back all of the years from before the latest change,** whatever made it in this tab. Redo reverses an Undo, and Undo a Redo. The proof looks one step each way, and takes extra/undo as Stet supplies it. Longer runs are only tested.
-- **The slider's year is the lawn as it stood then,** which is the only one that the rules allow from what's written. Its mushrooms are on that year's ground alone, which is rule 3. By hand, there are no rings, ticks or crosses (`game.stet`, `art/scene.stet`). That's proved of the list of what to draw, and painting it is only tested.
-- **Noting one lawn's years leaves the others' alone,** and a solved lawn stays solved (`notebook.stet`). A game begins with the saved years, if they can be that lawn's, and otherwise blank (`game.stet`).
+- **Undo brings back all of the years and notes from before the latest change,** whatever made it in this tab. Redo reverses an Undo, and Undo a Redo. The proof looks one step each way, and takes extra/undo as Stet supplies it. Longer runs are only tested.
+- **The slider's year is the lawn as it stood then,** which is the only one that the rules allow from what's written. Its mushrooms are on that year's ground alone, which is rule 3. By hand, there are no rings, ticks, crosses or marks of "not yet" (`game.stet`, `art/scene.stet`). That's proved of the list of what to draw, and painting it is only tested.
+- **Keeping one lawn's years and notes leaves the others' alone,** and a solved lawn stays solved (`notebook.stet`). A game begins with the saved years, if they can be that lawn's, and otherwise with none, and likewise with the saved notes (`game.stet`). Telling which notes can be a lawn's is only tested.
+
+**Notes and clashes**
+
+- **Toggling changes just that note in the picked cell, and rubbing out clears just those that its year doesn't hide.** A written year freezes all but Barren, and a change returns to the present. Writing, drags and hints leave every note alone, and Start over clears them all (`game.stet`).
+- **A change of notes leaves alone all that the rings, ticks, crosses, tallies, advice, hints and win come from.** So does undoing or redoing one outside a drag, or taking up another tab's (`game.stet`). That the page draws those from nothing else is only tested.
+- **A cell clashes just when one of the four rules says so,** and its reason is the lowest-numbered, with the first such neighbor for 2 (`clashes.stet`, against the rules as `clashes_spec.stet` words them).
+- **Clashes go only by what the player can see:** the lawn, the year, the level's number of fungi, the clues, the written years and the notes that those don't hide (`game.stet`).
+- **The truth never clashes.** If just the barren cells are noted Barren, written years are true, and each list that shows includes the truth, no cell clashes (`clashes_proof.stet`).
+- **Notes and clashes show just in the present of an unsolved lawn,** with rings shown or by hand (`art/scene.stet`). That too is proved of the list of what to draw.
 
 The claims and the code share a few small definitions, which are only tested: the year of a soil, which soil each kind of clue fits, and the counting of rings and crosses.
 
@@ -97,10 +106,10 @@ The claims and the code share a few small definitions, which are only tested: th
 
 - That making a puzzle ends, with only a few ages. The tests try a sample, and all 49,995 lawns have been made once, as native code. On the hardest level it usually takes under a second, and now and then a few.
 - That an address gives everyone the same puzzle. The stones, clues and starts of 269 lawns are pinned, from every level, both as native code and as the JavaScript that players get (`addresses.tests`).
-- Several Undos and Redos in a row, against a plain list of the lawn's versions.
+- Several Undos and Redos in a row, against a plain list of the versions of the lawn's years and notes.
 - Where the arrow keys move the selection.
-- The sentences, the tallies and the slider's caption, and that each ring has a species.
-- All of the page: the painting, which change each button, key and drag makes, when the rings are hidden, the address bar, the browser's storage and the sharing of years between tabs. The tests read back its words, and some of the canvas's pixels.
+- The sentences, including a clash's reason, the tallies, the count of clashes and the slider's caption, and that each ring has a species.
+- All of the page: the painting, the row numbers, the fit on small screens, which change each button, key and drag makes with Pencil on or off, when the rings are hidden, the address bar, the browser's storage, that progress from before notes still opens, and the sharing of years and notes between tabs. The tests read back its words, and some of the canvas's pixels.
 
 The search is also compared with trying every way to plant some small lawns.
 
@@ -110,7 +119,7 @@ Indexes and arithmetic that aren't proved safe are checked at run time. Only cho
 
 | In site/src | What it holds |
 |-|-|
-| rules/ | The lawn, growth, clues, the making and judging of puzzles, hints, advice and a game's state. It has no vars or views. |
+| rules/ | The lawn, growth, clues, the making and judging of puzzles, hints, advice, notes, clashes and a game's state. It has no vars or views. |
 | art/ | What's drawn on the canvas, and how it moves. |
 | session.stet | The page's state, and what it saves. |
 | The other files | The views, each with its styles and tests. |

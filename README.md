@@ -38,7 +38,7 @@ The brief leaves some things open, and they're settled like this.
 - The advice goes only by what the player can see. When it can't tell what's amiss, it offers each thing that might be: an earlier year, another ring, or moving or rubbing out a start.
 - The clues are about the present. Until the lawn is solved, an earlier year shows them faintly, marks of mushrooms included, with no ticks or crosses.
 - Rows are numbered from the top, and a row's cells are counted from the left, stones included. The picked cell's address shows beside the lawn.
-- The lawn and the writing buttons fit together on a screen of 800 by 360.
+- The lawn and the writing buttons fit together on a screen of 800 by 360. On one of 390 by 800, so does the reason for a clash.
 - Undo goes back up to 1,000 steps, and a drag or a hint is one step. It ends on leaving a lawn.
 - Progress is kept in the browser's plain storage. Tabs that are open on the same lawn share its years and notes. When one changes them, the others' Undo starts afresh.
 
@@ -66,6 +66,20 @@ These must always hold.
 - If every barren cell, and no other, is noted Barren, written years are true, and each pencilled list includes the truth, nothing clashes.
 - Clashes go only by what the player can see, never by the answer.
 - Notes and clashes never change the rings, ticks, crosses, tallies, advice, hints or win, and progress that was saved before there were notes still opens.
+
+### Hiding the ages
+
+- "Hide the ages" turns as many of a lawn's labels into spent soil as can be, while every start stays deducible. Rule 6 outranks hiding them all, so some lawns keep a label or more, and a few keep every one. The panel says how many are hidden.
+- If there are several ways to hide that many, the choice goes by where the labels are, so it's the same for everyone.
+- A hidden label is spent soil in every way, with rings shown or by hand.
+- The switch is off at first, and applies to every lawn. It's saved and shared between tabs, and isn't part of the address. A lawn that's solved with it on counts as solved.
+- Flipping it keeps the years, the notes, the picked cell, the slider's year, Undo and Redo, and isn't an Undo step.
+- Finding which labels can go may take a while on a large lawn. One that's opened with the switch on doesn't show until that's done. One that's already in play keeps its labels meanwhile, and the panel says "Hiding the ages…".
+
+These must always hold.
+
+- The switch moves no stone or start, and changes no clue but a label. With it off, every lawn is as it was before there was a switch, and progress that was saved then still opens.
+- Until the lawn is solved, only a hint can give away a hidden label's year.
 
 ## What's proved
 

@@ -86,3 +86,33 @@ test "the page's JavaScript makes the same lawns" with test_tabs {
   level = each(Level.all)
   expect fingerprint(level) == pinned(level)
 }
+
+// A digest of the clues that those lawns have with their ages hidden.
+fn ageless_fingerprint(level: Level) -> Text {
+  var digest = sha256.Sha256()
+  for number in List.filled_by(sample_size(level), at => at + 1) + [9999] {
+    digest.add("{clue_rows(Puzzle(LawnName { level, number }).with_ages_hidden()).join("\n")}\n")
+  }
+
+  codec.hex(digest.digest()[..8])
+}
+
+table pinned_ageless(level: Level) -> Str {
+  :courtyard => "e4e2ed79475ec74a"
+  :garden    => "9e7c9e4f4d4aa2a2"
+  :orchard   => "6f67332db3dac6d7"
+  :meadow    => "5155fdf05cdca8ea"
+  :common    => "5db45da5241178e5"
+}
+
+test "each level's lawns hide the ages that they have always hidden" {
+  set_time_limit(120s)
+  level = each(Level.all)
+  expect ageless_fingerprint(level) == pinned_ageless(level)
+}
+
+test "the page's JavaScript hides the same ages" with test_tabs {
+  set_time_limit(120s)
+  level = each(Level.all)
+  expect ageless_fingerprint(level) == pinned_ageless(level)
+}

@@ -1,5 +1,6 @@
 // Makes a puzzle, by adding clues to a lawn until they have only one explanation.
 import random { Rng }
+import ./ages
 import ./causality
 import ./clues { Clue, Clues }
 import ./gardener
@@ -25,6 +26,10 @@ pub type Puzzle {
 }
   // The true story keeps the rules of growth, and no clue lies about it.
   claim clues.explains(@truth, @lawn, @now, @clues)
+  // Only spent soil has its age given.
+  claim every cell, clue in @clues {
+    if clue is some(:dated(_)) { Clue.spent.fits(@truth.history[cell], @now) }
+  }
   // Every start is deducible.
   claim clues.is_deducible(@truth.starts, @lawn, @now, @clues)
   // It's a lawn of the level that it's named for.
@@ -72,6 +77,23 @@ fn attempt(name: LawnName, edit rng: Rng) -> Puzzle? {
       }
     }
   }
+}
+
+// The same lawn, with as many of its labels turned to spent soil as leave it just one answer.
+pub fn Puzzle.with_ages_hidden(self) -> Puzzle {
+  claim result.differs_only_in_clues(self) and ages.only_hides_ages(@clues, result.clues)
+  claim every other: Clues {
+    if ages.only_hides_ages(@clues, other)
+        and clues.is_deducible(@truth.starts, @lawn, @now, other) {
+      ages.count(result.clues) <= ages.count(other)
+    }
+  }
+
+  Puzzle { ..self, clues: ages.hide_most(@lawn, @now, @clues, @truth.starts) }
+}
+
+pub fn Puzzle.differs_only_in_clues(self, other: Puzzle) -> Bool {
+  @name == other.name and @lawn == other.lawn and @now == other.now and @truth == other.truth
 }
 
 pub fn Puzzle.fungus_count(self) -> Size { growth.spore_count(@truth.starts) }

@@ -117,6 +117,16 @@ pub fn Game.with_notes(self, jotted: Notes) -> Game {
   game
 }
 
+// This game with its lawn's ages hidden, or shown again. It isn't a step for Undo.
+pub fn Game.with_clues_of(self, puzzle: Puzzle) -> Game {
+  require puzzle.differs_only_in_clues(@puzzle)
+  claim identical(result, Game { ..self, puzzle, theory: result.theory })
+  claim result.sheet() == @sheet() and result.theory.written == @theory.written
+  claim result.theory.story == @theory.story and result.is_solved() == @is_solved()
+
+  Game { ..self, puzzle, theory: Theory(puzzle, @theory.written) }
+}
+
 // What's written, apart from a drag that isn't over.
 pub fn Game.settled_years(self) -> Spores { @carried?.before else @theory.written }
 

@@ -46,6 +46,8 @@ type Step =
   | redo
   | start_over
   | hint
+  | hide_ages
+  | show_ages
 
 test "whatever is done, each ring has a species and Undo leads back to a blank lawn" (
   steps: List<Step>,
@@ -65,6 +67,8 @@ test "whatever is done, each ring has a species and Undo leads back to a blank l
       :redo => game.redo()
       :start_over => game.start_over()
       :hint => game.take_hint()
+      :hide_ages => game = game.with_clues_of(game.puzzle.with_ages_hidden())
+      :show_ages => game = game.with_clues_of(courtyard().puzzle)
     }
 
     expect game.species.size == game.theory.ring_count()
@@ -206,4 +210,32 @@ test "no note changes during a drag, or on a solved lawn" {
   game.pick_up()
   if each(true, false) { game.toggle_note(:barren) } else { game.rub_out_notes() }
   expect game.selected_notes() == [:barren]
+}
+
+test "hiding the ages and showing them again leaves a game as it was, even during a drag" {
+  var game = courtyard()
+  game.take_hint()
+  game.toggle_note(:barren)
+  write_at(edit game, -2, 2, 2)
+  game.undo()
+  game.go_to_year(3)
+  if each(false, true) {
+    write_at(edit game, 0, 1, 2)
+    game.pick_up()
+    game.drag_to(hex.middle)
+  }
+
+  ageless = game.with_clues_of(game.puzzle.with_ages_hidden())
+  expect ageless.puzzle.clues != game.puzzle.clues and ageless.sheet() == game.sheet()
+  expect ageless.with_clues_of(game.puzzle) == game
+}
+
+test "the hints are the same with the ages hidden, and they still solve the lawn" {
+  var game = Game(Puzzle(LawnName { level: each(Level.courtyard, :garden, :orchard), number: 2 }))
+  var ageless = Game(game.puzzle.with_ages_hidden())
+  while not game.is_solved() {
+    game.take_hint()
+    ageless.take_hint()
+    expect ageless.hint == game.hint and ageless.is_solved() == game.is_solved()
+  }
 }

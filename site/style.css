@@ -63,7 +63,7 @@ main {
 aside {
   display: flex;
   flex-direction: column;
-  min-height: 54rem;
+  min-height: 56rem;
   gap: 1rem;
   padding: 1.25rem;
   border: 1px solid var(--line);
@@ -72,7 +72,7 @@ aside {
 }
 
 /* A panel that's taller than the window mustn't take the lawn down with it. */
-@media (height < 60rem) {
+@media (height < 62rem) {
   main { align-items: start }
 }
 
@@ -110,7 +110,7 @@ aside {
   .stage, .pad { order: 0 }
   .advice, .tools, .findings { order: 1 }
   .details { order: 2 }
-  .tallies, .by-hand, .legend { order: 3 }
+  .tallies, .switches, .legend { order: 3 }
 }
 
 /* On a short screen the lawn takes all the height under one row of header, with the pad beside it. */
@@ -131,5 +131,5 @@ aside {
   .heading { order: -1 }
   .pad, .tools, .details { order: 0 }
   .briefing, .advice, .findings { order: 1 }
-  .tallies, .by-hand, .legend { order: 2 }
+  .tallies, .switches, .legend { order: 2 }
 }

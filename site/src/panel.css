@@ -30,7 +30,10 @@ dd { margin: 0; font: 600 1.45rem/1.2 var(--font-heading); font-variant-numeric:
 
 .tools { display: flex; gap: 0.25rem }
 .tools .end { margin-left: auto }
-.by-hand { color: var(--faint-ink); font-size: 0.85rem; font-weight: 400 }
+.switches { display: grid; grid-template-columns: auto 1fr; align-items: center; gap: 0.5rem 1rem }
+.switches label:first-child { grid-column: 1 / -1 }
+.switches :is(label, p) { color: var(--faint-ink); font-size: 0.85rem; font-weight: 400 }
+#ages-hidden { text-align: right }
 
 @media (width < 56rem) or (height < 32rem) {
   .workings { display: contents }

@@ -30,7 +30,13 @@ view Workings(game: Game) {
       <Clashes game={game}/>
     </div>
     <Tools game={game}/>
-    <label class="by-hand">
+    <Switches/>
+  </section>
+}
+
+view Switches() {
+  <div class="switches">
+    <label>
       <input
         type="checkbox"
         role="switch"
@@ -39,7 +45,21 @@ view Workings(game: Game) {
       />
       "Fill in the years by hand"
     </label>
-  </section>
+    <label>
+      <input
+        type="checkbox"
+        role="switch"
+        checked={session.hides_ages}
+        on.change={session.set_hides_ages(checked)}
+      />
+      "Hide the ages"
+    </label>
+    <p id="ages-hidden" role="status">
+      if session.hides_ages and session.sown is some(sown) {
+        {words.ages_hidden(sown.labelled, sown.ageless)}
+      }
+    </p>
+  </div>
 }
 
 view Clashes(game: Game) {

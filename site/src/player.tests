@@ -89,6 +89,15 @@ pub fn marks_at(tab: BrowserTab, row: Int, cell: Int) -> List<Text> {
   found
 }
 
+// Whether a label or spent soil is painted on a cell of a lawn of radius 4, in the present year.
+pub fn soil_at(tab: BrowserTab, row: Int, cell: Int) -> Text {
+  wait(1s)
+  Hex { q, r } = addressed(row, cell)
+  (wood, earth) = (TestColor { r: 240, g: 217, b: 164, a: 255 }, TestColor { r: 125, g: 92, b: 52, a: 255 })
+  if color(tab, q, r, -32.0, -20.0) == wood { return "label" }
+  if color(tab, q, r, 38.0, 18.0) == earth { "spent" } else { "neither" }
+}
+
 // The ground along one row, once it has settled: . for grass or stone, x for barren, and a or b
 // for the first or second ring's color.
 pub fn ground_in_row(tab: BrowserTab, r: Int) -> Text {

@@ -13,6 +13,9 @@ const year_length = 900ms
 // How long the finished lawn is left in view, before its history is played.
 const pause_after_winning = 1200ms
 
+// A lawn as it was made, and with its ages hidden, once that has been asked for.
+pub data Sown { labelled: Puzzle, ageless: Puzzle? = none }
+
 live saved = storage.slot("notebook", Notebook {}, on.outside_change: catch_up())
 pub live notebook = @saved.value
 
@@ -22,23 +25,54 @@ pub live wanted = named_lawn() else LawnName.from_slug(@notebook.last_opened) el
 // The last lawn stays here until the next one has been made.
 pub var game: Game? = none
 
+// The game's puzzle is one of these two.
+pub var sown: Sown? = none
+
 // Whether the digits and year buttons make notes.
 pub var is_pencilling = false
 
 pub live is_sowing = @game?.puzzle.name != @wanted
 pub live is_playing = play.running
+pub live hides_ages = @notebook.hides_ages
 
 // By hand, the player's rings are hidden until they're right.
 pub live shows_rings = not @notebook.is_by_hand or @game?.is_solved() == true
 
-// A large puzzle can take a second to make, so that's done off the page's thread.
+// A large puzzle can take a second to make, and as long again to hide its ages, so both are done
+// off the page's thread.
 task sow {
-  restart on @wanted
+  restart on @wanted, @hides_ages
 
-  // The player may have gone back to the lawn that's still here.
-  if not @is_sowing { return }
+  // The player may have only flipped the switch, or gone back to the lawn that's still here.
   name = @wanted
-  puzzle = await worker.run(() => Puzzle(name)) else Puzzle(name)
+  var made = if @sown is some(here) and here.labelled.name == name {
+    copy here
+  } else {
+    Sown { labelled: await worker.run(() => Puzzle(name)) else Puzzle(name) }
+  }
+
+  // A new lawn mustn't show its labels just because this tab slept through the switch.
+  @saved.read_again()
+  var puzzle = copy made.labelled
+  if @hides_ages {
+    puzzle = made.ageless else await hide_ages(made.labelled)
+    made.ageless = puzzle
+  }
+
+  @sown = made
+  if @game is some(current) and not @is_sowing {
+    @game = current.with_clues_of(puzzle)
+  } else {
+    begin(puzzle)
+  }
+}
+
+fn hide_ages(puzzle: Puzzle) -> Puzzle {
+  await worker.run(() => puzzle.with_ages_hidden()) else puzzle.with_ages_hidden()
+}
+
+fn begin(puzzle: Puzzle) {
+  name = puzzle.name
   play.stop()
   @game = Game(
     puzzle,
@@ -121,6 +155,8 @@ pub fn rub_out() {
 pub fn toggle_pencil() { @is_pencilling = not @is_pencilling }
 
 pub fn set_by_hand(is_by_hand: Bool) { @saved.change(it => it.is_by_hand = is_by_hand) }
+
+pub fn set_hides_ages(is_on: Bool) { @saved.change(it => it.hides_ages = is_on) }
 
 pub fn play_or_pause() {
   if play.running { play.stop() } else { play() }

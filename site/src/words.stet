@@ -1,5 +1,6 @@
 // The sentences that describe a game.
 import ./rules/advice { Advice, Remedy }
+import ./rules/ages
 import ./rules/clashes { Clash, Sight }
 import ./rules/clues { Clue }
 import ./rules/game { Game }
@@ -8,6 +9,7 @@ import ./rules/hex { Hex }
 import ./rules/hints { Hint }
 import ./rules/lawn { Cell }
 import ./rules/notes { Note }
+import ./rules/puzzle { Puzzle }
 
 pub fn briefing(game: Game) -> Text {
   (now, fungi) = (game.puzzle.now, game.puzzle.fungus_count())
@@ -102,6 +104,13 @@ fn about_soil(game: Game, cell: Cell) -> Text {
       "Your {game.species[fungus].title} {verb} here in year {year}{aside}."
     }
   }
+}
+
+// There's no ageless lawn until the search for one is over.
+pub fn ages_hidden(labelled: Puzzle, ageless: Puzzle?) -> Text {
+  left = ageless else return "Hiding the ages…"
+  labels = ages.count(labelled.clues)
+  "Ages hidden: {labels - ages.count(left.clues)} of {labels}"
 }
 
 pub fn clash_count(count: Int) -> Text {

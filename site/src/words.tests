@@ -145,3 +145,9 @@ test "every clash has a sentence, whatever is put on the lawn" (seed: u32) {
     if clash is some(why) { expect about_clash(game, why).ends_with(".") }
   }
 }
+
+test "the hidden ages are counted once they're known" {
+  puzzle = Puzzle(LawnName { level: :orchard, number: 1 })
+  expect ages_hidden(puzzle, none) == "Hiding the ages…"
+  expect ages_hidden(puzzle, puzzle.with_ages_hidden()) == "Ages hidden: 2 of 3"
+}

@@ -15,6 +15,8 @@ pub data Notebook {
   solved: Set<Text> = Set(),
   // Whether the player would rather fill in every year by hand.
   is_by_hand: Bool = false,
+  // Whether the player would rather do without the labels.
+  hides_ages: Bool = false,
 }
 
 Notebook is Json

@@ -48,6 +48,9 @@ pub view Help() {
         <li>
           "For a sterner test, fill in the years by hand. You get no rings, ticks or crosses until your starts are right."
         </li>
+        <li>
+          "“Hide the ages” turns the labels into plain spent soil, on every lawn, and you can flip it as you play. A label stays only if the lawn needs it to have just one answer. The panel says how many are hidden."
+        </li>
       </ul>
       <h2>"Notes"</h2>
       <ul>

@@ -38,3 +38,10 @@ test "the help and the legend explain notes and clashes" {
   expect tab.texts(css(".help h2"))[2..] == ["Notes", "Clashes", "Keys"]
   expect tab.count(css(".help ol li")) == 4 and tab.is_visible("Turn Pencil on or off")
 }
+
+test "the help says what hiding the ages does, and why a label may stay" {
+  tab = open()
+  tab.click("How to play")
+  about = tab.texts(css(".help li", showing: "Hide the ages"))[0]
+  expect about.contains("spent soil") and about.contains("just one answer")
+}

@@ -1,5 +1,5 @@
 import test_tabs { BrowserTab, css, role }
-import ./player { open, pick, write }
+import ./player { open, pick, press_at, write }
 
 with test_tabs
 
@@ -39,6 +39,30 @@ test "the lawn, its numbers and its pad fit together on a short screen" {
     expect lawn.x + lawn.width <= pad.x and lawn.height > 0.75 * F64(height)
     expect not tab.overflows_horizontally(css("html"))
   }
+}
+
+fn shows_on_a_phone(tab: BrowserTab, selectors: [Str]) -> Bool {
+  selectors.all(it => is_on_screen(tab, it, 390, 800))
+}
+
+test "on a phone, a clash's reason shows with the lawn and the pad, and no button moves for it" {
+  tab = open(address: "/?lawn=garden-17")
+  tab.resize(390, 800)
+  buttons = [".pad", ".tools", ".switches"].map(it => tab.bounding_box(css(it)))
+  press_at(tab, 4, 5, keys: "3")
+  expect tab.has_text(css("#clash-reason"), "the untouched soil at row 3, cell 4")
+  expect shows_on_a_phone(tab, ["header", "#lawn", ".pad", "#clash-reason", ".tools"])
+  expect [".pad", ".tools", ".switches"].map(it => tab.bounding_box(css(it))) == buttons
+  press_at(tab, 5, 5)
+  expect shows_on_a_phone(tab, ["header", "#lawn", ".pad", ".advice", ".tools"])
+}
+
+test "on a phone, the longest reason shows on the largest lawn" {
+  tab = open(address: "/?lawn=common-1")
+  tab.resize(390, 800)
+  for key in "down down down down n 1 right 5 u".words() { tab.press_in(css("#lawn"), key) }
+  expect tab.has_text(css("#clash-reason"), "sooner than you have it, from what you’ve pencilled")
+  expect shows_on_a_phone(tab, ["header", "#lawn", ".pad", "#clash-reason"])
 }
 
 test "a panel that's taller than a laptop's window leaves the timeline in view" {

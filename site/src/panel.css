@@ -38,3 +38,12 @@ dd { margin: 0; font: 600 1.45rem/1.2 var(--font-heading); font-variant-numeric:
 @media (width < 56rem) or (height < 32rem) {
   .workings { display: contents }
 }
+
+/* With the panel under the lawn, a clash's reason changes places with the advice, to be on the first
+   screen. They're as tall as each other, so no button moves. */
+@media (width < 35rem) or ((width < 56rem) and (height >= 32rem)) {
+  .details { display: contents }
+  .about-cell, .clashes { order: 2; min-height: 3lh }
+  .clashes:has(#clash-reason) { order: 1 }
+  .workings:has(#clash-reason) .advice { order: 2 }
+}

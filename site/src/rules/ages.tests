@@ -14,7 +14,12 @@ test "a lawn that needs none of its labels loses them all" {
   expect [tally(:courtyard, 1), tally(:garden, 17), tally(:orchard, 3)] == [(1, 1), (1, 1), (2, 2)]
 }
 
-// The ticket's words, with no search: each set of labels is tried against every way to plant.
+// Going through these labels in order, and hiding each that can go, would hide one fewer.
+test "a label is kept if that lets two others go" {
+  expect [tally(:meadow, 3007), tally(:meadow, 7843)] == [(4, 6), (2, 5)]
+}
+
+// With no search, each set of labels is tried against every way to plant.
 fn most_that_can_go(lawn: Lawn, now: Year, seen: [Clue?], fungi: Int, first: Int = 0) -> Int? {
   var most: Int? = none
   if explanations(lawn, now, seen, growth.no_spores(lawn), fungi).size == 1 { most = 0 }

@@ -93,7 +93,8 @@ pub fn marks_at(tab: BrowserTab, row: Int, cell: Int) -> List<Text> {
 pub fn soil_at(tab: BrowserTab, row: Int, cell: Int) -> Text {
   wait(1s)
   Hex { q, r } = addressed(row, cell)
-  (wood, earth) = (TestColor { r: 240, g: 217, b: 164, a: 255 }, TestColor { r: 125, g: 92, b: 52, a: 255 })
+  (wood, earth) =
+    (TestColor { r: 240, g: 217, b: 164, a: 255 }, TestColor { r: 125, g: 92, b: 52, a: 255 })
   if color(tab, q, r, -32.0, -20.0) == wood { return "label" }
   if color(tab, q, r, 38.0, 18.0) == earth { "spent" } else { "neither" }
 }

@@ -1,6 +1,7 @@
 // Hides as many of a lawn's ages as it can do without.
+import ./causality
 import ./clues { Clue, Clues, explains, is_deducible }
-import ./growth { History, Story, Year }
+import ./growth { Story, Year }
 import ./lawn { Lawn }
 import ./rivals
 
@@ -28,13 +29,34 @@ pub fn hide_most(lawn: Lawn, now: Year, seen: [Clue?], answer: [Year?]) -> Clues
   }
 
   // A rival that has been found rules out most of the other ways too, with no search.
-  var found = List<History>()
-  for way in ways_to_hide(seen).sorted_by(way => count(way)) {
+  var found = List<Story>()
+  ways = ways_to_hide(seen).sorted_by(way => count(way))
+  for at, way in ways {
+    invariant every story in found { is_other_story(story, answer, lawn, now) }
+    invariant every tried in 0..at { not is_deducible(answer, lawn, now, ways[tried]) }
+
     if way == seen { return way }
-    if found.any(history => clues.all_fit(way, history, now)) { continue }
+    if found.any(story => clues.all_fit(way, story.history, now)) { continue }
     match rivals.search(lawn, now, way, answer, endless_budget) {
       :no_rival => return way
-      :rival(spores) => found.push(growth.grow(lawn, spores, now))
+      :rival(spores) => {
+        story = growth.tell(lawn, spores, now)
+        proof {
+          causality.every_fungus_has_a_start(lawn, spores, now, story.history)
+          causality.more_starts_count_for_more(spores, story.starts)
+          causality.spores_decide_history(
+            lawn,
+            spores,
+            now,
+            story.history,
+            growth.grow(lawn, spores, now),
+            now,
+          )
+        }
+
+        prove is_other_story(story, answer, lawn, now) and explains(story, lawn, now, way)
+        found.push(story)
+      }
       :gave_up => panic("no search lasts for its whole budget")
     }
   }
@@ -42,14 +64,45 @@ pub fn hide_most(lawn: Lawn, now: Year, seen: [Clue?], answer: [Year?]) -> Clues
   panic("one of the ways is to hide nothing")
 }
 
+// It would be a second answer to any clues that it fits.
+spec fn is_other_story(story: Story, answer: [Year?], lawn: Lawn, now: Year) -> Bool {
+  story.is_possible(lawn, now)
+    and story.starts != answer
+    and growth.spore_count(story.starts) <= growth.spore_count(answer)
+}
+
 // Their order settles ties, so changing it would change the clues behind shared addresses.
 fn ways_to_hide(seen: [Clue?]) -> List<Clues> {
+  claim every way in result { only_hides_ages(seen, way) }
+  claim every way: Clues {
+    if only_hides_ages(seen, way) { result.has(way) }
+  }
+
   var ways: List<Clues> = [seen]
   for cell, clue in seen {
-    if clue is some(:dated(_)) { ways.append(ways.map(way => with_spent(way, cell))) }
+    invariant every way in ways { only_hides_ages(seen, way) }
+    invariant every way: Clues {
+      if hides_before(cell, seen, way) { ways.has(way) }
+    }
+
+    if clue is not some(:dated(_)) { continue }
+    spec earlier = ways
+    ways.append(ways.map(way => with_spent(way, cell)))
+    prove every way: Clues {
+      if hides_before(cell + 1, seen, way) { ways.has(way) }
+    } by {
+      shown = way.with_item_at(cell, clue)
+      prove hides_before(cell, seen, shown)
+      prove earlier.has(shown)
+      prove way == shown or way == shown.with_item_at(cell, some(Clue.spent))
+    }
   }
 
   ways
+}
+
+spec fn hides_before(end: Int, seen: [Clue?], way: [Clue?]) -> Bool {
+  only_hides_ages(seen, way) and every cell, clue in seen { cell < end or way[cell] == clue }
 }
 
 fn with_spent(take way: Clues, cell: Size) -> Clues {

@@ -124,7 +124,17 @@ pub fn Game.with_clues_of(self, puzzle: Puzzle) -> Game {
   claim result.sheet() == @sheet() and result.theory.written == @theory.written
   claim result.theory.story == @theory.story and result.is_solved() == @is_solved()
 
-  Game { ..self, puzzle, theory: Theory(puzzle, @theory.written) }
+  theory = Theory(puzzle, @theory.written)
+  proof {
+    causality.spores_decide_history(
+      puzzle.lawn, theory.written, puzzle.now, theory.story.history, @theory.story.history,
+      puzzle.now,
+    )
+    causality.history_decides_starts(puzzle.lawn, puzzle.now, theory.story)
+    causality.history_decides_starts(puzzle.lawn, puzzle.now, @theory.story)
+  }
+
+  Game { ..self, puzzle, theory }
 }
 
 // What's written, apart from a drag that isn't over.

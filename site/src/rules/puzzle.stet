@@ -27,9 +27,7 @@ pub type Puzzle {
   // The true story keeps the rules of growth, and no clue lies about it.
   claim clues.explains(@truth, @lawn, @now, @clues)
   // Only spent soil has its age given.
-  claim every cell, clue in @clues {
-    if clue is some(:dated(_)) { Clue.spent.fits(@truth.history[cell], @now) }
-  }
+  claim dates_only_spent_soil(@clues, @truth.history, @now)
   // Every start is deducible.
   claim clues.is_deducible(@truth.starts, @lawn, @now, @clues)
   // It's a lawn of the level that it's named for.
@@ -43,6 +41,12 @@ pub type Puzzle {
       clue == :mushrooms and @truth.history[at] == :used(@now, cell)
     }
   }
+
+spec fn dates_only_spent_soil(seen: [Clue?], history: [Soil], now: Year) -> Bool {
+  seen.size == history.size and every cell, clue in seen {
+    if clue is some(:dated(_)) { Clue.spent.fits(history[cell], now) }
+  }
+}
 
 // The same name always gives the same puzzle.
 pub fn Puzzle.new(name: LawnName) -> Puzzle {
@@ -110,6 +114,7 @@ pub fn Puzzle.can_hold_notes(self, jotted: Notes) -> Bool {
 // Most of the mushrooms, a scattering of the other cells, and an age for every second fungus.
 fn first_clues(level: Level, history: [Soil], edit rng: Rng) -> Clues {
   claim clues.all_fit(result, history, level.now)
+  claim dates_only_spent_soil(result, history, level.now)
 
   var seen = List<Clue?>(), datable = List<Cell>()
   for cell, soil in history {
@@ -147,10 +152,14 @@ fn has_marked_arc(seen: [Clue?], history: [Soil], now: Year, fungus: Cell) -> Bo
 fn clue_against(rival: [Soil], history: [Soil], now: Year, edit rng: Rng) -> (Cell, Clue) {
   require rival.size == history.size
   claim result.0 < history.size and result.1.fits(history[result.0], now)
+  claim if result.1 is :dated(_) { Clue.spent.fits(history[result.0], now) }
 
   var choices = List<(Cell, Clue)>()
   for cell, soil in history {
     invariant every (at, clue) in choices { at < history.size and clue.fits(history[at], now) }
+    invariant every (at, clue) in choices {
+      clue is not :dated(_) or Clue.spent.fits(history[at], now)
+    }
 
     look = clues.appearance(soil, now)
     clue = if look.fits(rival[cell], now) { exact_clue(soil, now) } else { look }

@@ -4,7 +4,7 @@
 // still to come has to land near enough and early enough to change that cell, so only those are
 // tried.
 import ./causality { includes }
-import ./clues { Clue, explains, is_deducible }
+import ./clues { Clue, all_fit, explains, is_deducible }
 import ./growth { Soil, Spores, Story, Year }
 import ./lawn { Cell, Lawn }
 
@@ -29,6 +29,12 @@ type Inquiry {
 pub fn search(lawn: Lawn, now: Year, clues: [Clue?], answer: [Year?], budget: Size) -> Verdict {
   require clues.size == lawn.size() and answer.size == lawn.size()
   claim if result is :no_rival { is_deducible(answer, lawn, now, clues) }
+  claim if result is :rival(spores) {
+    spores.size == lawn.size()
+      and spores != answer
+      and growth.spore_count(spores) <= growth.spore_count(answer)
+      and all_fit(clues, growth.grow(lawn, spores, now), now)
+  }
 
   steps = List.filled_by(lawn.size(), cell => lawn.steps_from(cell))
   earliest = List.filled_by(lawn.size(), cell => earliest_start(lawn, now, clues, cell))
@@ -60,6 +66,13 @@ fn explore(
     every story: Story {
       if is_rival(inquiry, story) { not is_within(story.starts, planted, earliest) }
     }
+  }
+
+  claim if result is :rival(spores) {
+    spores.size == inquiry.lawn.size()
+      and spores != inquiry.answer
+      and growth.spore_count(spores) <= growth.spore_count(inquiry.answer)
+      and clues.all_fit(inquiry.clues, growth.grow(inquiry.lawn, spores, inquiry.now), inquiry.now)
   }
 
   if tries_left == 0 { return :gave_up }

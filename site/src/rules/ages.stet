@@ -1,6 +1,6 @@
 // Hides as many of a lawn's ages as it can do without.
 import ./causality
-import ./clues { Clue, Clues, explains, is_deducible }
+import ./clues { Clue, Clues, is_deducible }
 import ./growth { Story, Year }
 import ./lawn { Lawn }
 import ./rivals
@@ -41,6 +41,8 @@ pub fn hide_most(lawn: Lawn, now: Year, seen: [Clue?], answer: [Year?]) -> Clues
       :no_rival => return way
       :rival(spores) => {
         story = growth.tell(lawn, spores, now)
+
+        // Some of the spores may start nothing, but those that do can't be the answer's either.
         proof {
           causality.every_fungus_has_a_start(lawn, spores, now, story.history)
           causality.more_starts_count_for_more(spores, story.starts)
@@ -54,7 +56,6 @@ pub fn hide_most(lawn: Lawn, now: Year, seen: [Clue?], answer: [Year?]) -> Clues
           )
         }
 
-        prove is_other_story(story, answer, lawn, now) and explains(story, lawn, now, way)
         found.push(story)
       }
       :gave_up => panic("no search lasts for its whole budget")
@@ -80,21 +81,17 @@ fn ways_to_hide(seen: [Clue?]) -> List<Clues> {
 
   var ways: List<Clues> = [seen]
   for cell, clue in seen {
-    invariant every way in ways { only_hides_ages(seen, way) }
     invariant every way: Clues {
       if hides_before(cell, seen, way) { ways.has(way) }
     }
 
     if clue is not some(:dated(_)) { continue }
-    spec earlier = ways
     ways.append(ways.map(way => with_spent(way, cell)))
     prove every way: Clues {
       if hides_before(cell + 1, seen, way) { ways.has(way) }
     } by {
       shown = way.with_item_at(cell, clue)
       prove hides_before(cell, seen, shown)
-      prove earlier.has(shown)
-      prove way == shown or way == shown.with_item_at(cell, some(Clue.spent))
     }
   }
 

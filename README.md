@@ -13,7 +13,7 @@ It's a web page, written in Stet and drawn on a 2D canvas. Stet's pages are expe
 
 Pick a cell, and write the year that it was reached. A ring grows from there and fills in the later years, and the clues that it reaches get ticks and crosses. Write an earlier year beside a start to trace its ring back, or drag a year to move it. You've won when every clue fits with no extra rings. The slider shows any earlier year, of your own guess or of the true history.
 
-"Fill in the years by hand" hides the rings, ticks and crosses until your starts are right. Either way, you can pencil in what a cell may be, or note it as barren, and a cell where you've broken the rules gets a triangle and a reason. There's also Undo, a Hint that goes one step at a time, and keys for playing without a mouse.
+"Fill in the years by hand" hides the rings, ticks and crosses until your starts are right, and "Hide the ages" turns labels into plain spent soil. In any case, you can pencil in what a cell may be, or note it as barren, and a cell where you've broken the rules gets a triangle and a reason. There's also Undo, a Hint that goes one step at a time, and keys for playing without a mouse.
 
 There are five levels, with one to five fungi, and 9,999 lawns in each. A lawn's address, such as `?lawn=orchard-12`, gives everyone the same puzzle. Your years and notes are kept in the browser.
 
@@ -38,7 +38,7 @@ The brief leaves some things open, and they're settled like this.
 - The advice goes only by what the player can see. When it can't tell what's amiss, it offers each thing that might be: an earlier year, another ring, or moving or rubbing out a start.
 - The clues are about the present. Until the lawn is solved, an earlier year shows them faintly, marks of mushrooms included, with no ticks or crosses.
 - Rows are numbered from the top, and a row's cells are counted from the left, stones included. The picked cell's address shows beside the lawn.
-- The lawn and the writing buttons fit together on a screen of 800 by 360. On one of 390 by 800, so does the reason for a clash.
+- The lawn and the writing buttons fit together on a screen of 800 by 360. On one of 390 by 800, so does the reason for a clash, which changes places with the advice while that cell is picked.
 - Undo goes back up to 1,000 steps, and a drag or a hint is one step. It ends on leaving a lawn.
 - Progress is kept in the browser's plain storage. Tabs that are open on the same lawn share its years and notes. When one changes them, the others' Undo starts afresh.
 
@@ -92,6 +92,8 @@ These hold for every lawn and every input, whenever the code returns.
 - **Every clue is true** of the lawn's history, so a mark of mushrooms is always on this year's ground, and never on barren ground (`puzzle.stet`, `clues.stet`).
 - **Every puzzle has just one answer.** No other starts explain its clues with as many fungi or fewer. The search for a rival answer skips most of the possibilities, and it's proved to miss none (`rivals.stet`).
 - **A puzzle has its level's size, year and number of fungi,** and each fungus has at least one cell of marked mushrooms (`puzzle.stet`).
+- **Hiding the ages changes no stone, start or history, and no clue but a label,** which turns to spent soil. What's left is a puzzle, so all that's said of puzzles and games here holds of it, including that it has just one answer (`puzzle.stet`).
+- **As many ages are hidden as can be.** No way of turning more labels to spent soil leaves just one answer (`ages.stet`).
 - **A lawn's address reads back as that lawn's name** (`level.stet`). That a name goes on giving the same puzzle is only tested.
 
 **The game**
@@ -103,6 +105,7 @@ These hold for every lawn and every input, whenever the code returns.
 - **Writing changes just the selected cell, and a drag moves just one year,** to a blank cell. A drag that's canceled leaves every year as it was, and a year can be lifted just when it shows (`game.stet`, `art/scene.stet`).
 - **Undo brings back all of the years and notes from before the latest change,** whatever made it in this tab. Redo reverses an Undo, and Undo a Redo. The proof looks one step each way, and takes extra/undo as Stet supplies it. Longer runs are only tested.
 - **The slider's year is the lawn as it stood then,** which is the only one that the rules allow from what's written. Its mushrooms are on that year's ground alone, which is rule 3. By hand, there are no rings, ticks, crosses or marks of "not yet" (`game.stet`, `art/scene.stet`). That's proved of the list of what to draw, and painting it is only tested.
+- **Giving a game its lawn's other clues keeps all that the player has done:** the years, notes, picked cell, slider's year, Undo and Redo, and also the rings and the win. The marks, clashes and list of what to draw then go by the new clues, as above (`game.stet`). That the switch gives it the right ones is only tested.
 - **Keeping one lawn's years and notes leaves the others' alone,** and a solved lawn stays solved (`notebook.stet`). A game begins with the saved years, if they can be that lawn's, and otherwise with none, and likewise with the saved notes (`game.stet`). Telling which notes can be a lawn's is only tested.
 
 **Notes and clashes**
@@ -114,18 +117,19 @@ These hold for every lawn and every input, whenever the code returns.
 - **The truth never clashes.** If just the barren cells are noted Barren, written years are true, and each list that shows includes the truth, no cell clashes (`clashes_proof.stet`).
 - **Notes and clashes show just in the present of an unsolved lawn,** with rings shown or by hand (`art/scene.stet`). That too is proved of the list of what to draw.
 
-The claims and the code share a few small definitions, which are only tested: the year of a soil, which soil each kind of clue fits, and the counting of rings and crosses.
+The claims and the code share a few small definitions, which are only tested: the year of a soil, which soil each kind of clue fits, and the counting of rings, crosses and labels.
 
 ## What's only tested
 
 - That making a puzzle ends, with only a few ages. The tests try a sample, and all 49,995 lawns have been made once, as native code. On the hardest level it usually takes under a second, and now and then a few.
-- That an address gives everyone the same puzzle. The stones, clues and starts of 269 lawns are pinned, from every level, both as native code and as the JavaScript that players get (`addresses.tests`).
+- That hiding the ages ends. It too has been done once for every lawn, as native code. On the hardest level that usually takes a tenth of a second, and under one for 99 lawns in 100. The slowest, Common 1471, takes under four seconds, or about twenty in the tests' Chromium.
+- That an address gives everyone the same puzzle. The stones, clues and starts of 269 lawns are pinned, from every level, with their ages shown and hidden, both as native code and as the JavaScript that players get (`addresses.tests`).
 - Several Undos and Redos in a row, against a plain list of the versions of the lawn's years and notes.
 - Where the arrow keys move the selection.
-- The sentences, including a clash's reason, the tallies, the count of clashes and the slider's caption, and that each ring has a species.
-- All of the page: the painting, the row numbers, the fit on small screens, which change each button, key and drag makes with Pencil on or off, when the rings are hidden, the address bar, the browser's storage, that progress from before notes still opens, and the sharing of years and notes between tabs. The tests read back its words, and some of the canvas's pixels.
+- The sentences, including a clash's reason, the tallies, the counts of clashes and hidden ages and the slider's caption, and that each ring has a species.
+- All of the page: the painting, the row numbers, the fit on small screens, which change each button, key and drag makes with Pencil on or off, when the rings are hidden, the address bar, the browser's storage, that progress from before notes or the ages' switch still opens, that a new lawn never shows its hidden labels, and the sharing of years, notes and switches between tabs. The tests read back its words, and some of the canvas's pixels.
 
-The search is also compared with trying every way to plant some small lawns.
+The search, and the number of ages that are hidden, are also compared with trying every way to plant some small lawns.
 
 Indexes and arithmetic that aren't proved safe are checked at run time. Only choosing a hint is proved never to panic.
 
@@ -133,7 +137,7 @@ Indexes and arithmetic that aren't proved safe are checked at run time. Only cho
 
 | In site/src | What it holds |
 |-|-|
-| rules/ | The lawn, growth, clues, the making and judging of puzzles, hints, advice, notes, clashes and a game's state. It has no vars or views. |
+| rules/ | The lawn, growth, clues, the making and judging of puzzles, hiding ages, hints, advice, notes, clashes and a game's state. It has no vars or views. |
 | art/ | What's drawn on the canvas, and how it moves. |
 | session.stet | The page's state, and what it saves. |
 | The other files | The views, each with its styles and tests. |

@@ -38,7 +38,7 @@ pub live hides_ages = @notebook.hides_ages
 // By hand, the player's rings are hidden until they're right.
 pub live shows_rings = not @notebook.is_by_hand or @game?.is_solved() == true
 
-// A large puzzle can take a second to make, and as long again to hide its ages, so both are done
+// A large puzzle can take a second to make, and longer to hide its ages, so both are done
 // off the page's thread.
 task sow {
   restart on @wanted, @hides_ages

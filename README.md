@@ -83,7 +83,7 @@ These must always hold.
 
 ## What's proved
 
-These hold for every lawn and every input, whenever the code returns.
+These hold for every lawn and every input, whenever the code returns. They're proved of the rules, and of the list of what to draw in each cell. The page around them is only tested: what each button, key and switch does, the painting, the sentences, and the browser's storage.
 
 **The puzzle**
 
@@ -100,24 +100,25 @@ These hold for every lawn and every input, whenever the code returns.
 
 - **The game is won just when the years give the true starts,** and no year is being dragged. They then give the true history too (`game.stet`, `theory.stet`).
 - **A clue is ticked just when it fits,** and crossed just when the rings get there too soon or leave its mushrooms barren. Spent soil is never crossed. Any other clue that a ring reaches, and no clue that none does, is "not yet" (`theory.stet`). The tick of untouched soil is counted, but isn't painted.
-- **The advice is sound.** While the rings are shown and aren't right, at least one thing that it offers is what the lawn needs. If it offers only to move or rub out a start, then a start really has a false year. It says that no clue is against you only if your rings fit every clue that they reach. It never offers more rings than the lawn has, and by hand it says only whether the lawn is blank (`advice.stet`). Putting it into words is only tested.
+- **At least one thing that the advice offers is what the lawn needs,** while your rings are shown and aren't right. The other things that it offers may not help. If it offers only to move or rub out a start, then a start really has a false year. It says that no clue is against you only if your rings fit every clue that they reach. It never offers more rings than the lawn has, and by hand it says only whether the lawn is blank (`advice.stet`). Nothing proves its remark that crossed years "may still be right", and they may be plainly wrong.
 - **Hints lead to the answer,** from any years at all, in at most two for each cell. A hint is written in the cell that it names, and changes no other. It never names a false year, and never changes a true one (`hints.stet`, `game.stet`).
 - **Writing changes just the selected cell, and a drag moves just one year,** to a blank cell. A drag that's canceled leaves every year as it was, and a year can be lifted just when it shows (`game.stet`, `art/scene.stet`).
 - **Undo brings back all of the years and notes from before the latest change,** whatever made it in this tab. Redo reverses an Undo, and Undo a Redo. The proof looks one step each way, and takes extra/undo as Stet supplies it. Longer runs are only tested.
-- **The slider's year is the lawn as it stood then,** which is the only one that the rules allow from what's written. Its mushrooms are on that year's ground alone, which is rule 3. By hand, there are no rings, ticks, crosses or marks of "not yet" (`game.stet`, `art/scene.stet`). That's proved of the list of what to draw, and painting it is only tested.
-- **Giving a game its lawn's other clues keeps all that the player has done:** the years, notes, picked cell, slider's year, Undo and Redo, and also the rings and the win. The marks, clashes and list of what to draw then go by the new clues, as above (`game.stet`). That the switch gives it the right ones is only tested.
-- **Keeping one lawn's years and notes leaves the others' alone,** and a solved lawn stays solved (`notebook.stet`). A game begins with the saved years, if they can be that lawn's, and otherwise with none, and likewise with the saved notes (`game.stet`). Telling which notes can be a lawn's is only tested.
+- **The slider shows the lawn as it stood in that year,** grown by the rules from what's written. The rings' mushrooms are on that year's ground alone, which is rule 3. By hand, there are no rings, ticks, crosses or marks of "not yet" (`game.stet`, `art/scene.stet`). Which color a cell gets, and which cells are drawn as starts, aren't proved.
+- **Hiding or showing the ages keeps all that the player has done:** the years, notes, picked cell, slider's year, Undo and Redo, and also the rings and the win. The ticks, crosses and clashes then go by the new clues (`game.stet`). That the page picks the clues that match the switch is only tested.
+- **Saving one lawn's years and notes leaves the others' alone,** and a solved lawn stays solved (`notebook.stet`). That's proved of what's handed to the browser, which can lose recent saves if it's killed, or if two tabs save at the same moment.
+- **A lawn opens with its saved years and notes,** leaving out all of the years, or all of the notes, if they can't be that lawn's (`game.stet`). Telling which notes can be a lawn's is only tested.
 
 **Notes and clashes**
 
-- **Toggling changes just that note in the picked cell, and rubbing out clears just those that its year doesn't hide.** A written year freezes all but Barren, and a change returns to the present. Writing, drags and hints leave every note alone, and Start over clears them all (`game.stet`).
-- **A change of notes leaves alone all that the rings, ticks, crosses, tallies, advice, hints and win come from.** So does undoing or redoing one outside a drag, or taking up another tab's (`game.stet`). That the page draws those from nothing else is only tested.
+- **Making or removing a note changes just that note, in the picked cell.** Rubbing out clears just the cell's notes that aren't hidden by a written year, which freezes all but Barren. A change returns to the present. Writing, drags and hints leave every note alone, and Start over clears them all (`game.stet`).
+- **Changing a note never changes the years, the rings or the win,** or any clue's tick or cross. The same goes for another tab's note, and for undoing or redoing a note while no year is being dragged (`game.stet`). That the tallies, advice and hints take no notice of notes is only tested.
 - **A cell clashes just when one of the four rules says so,** and its reason is the lowest-numbered, with the first such neighbor for 2 (`clashes.stet`, against the rules as `clashes_spec.stet` words them).
 - **Clashes go only by what the player can see:** the lawn, the year, the level's number of fungi, the clues, the written years and the notes that those don't hide (`game.stet`).
 - **The truth never clashes.** If just the barren cells are noted Barren, written years are true, and each list that shows includes the truth, no cell clashes (`clashes_proof.stet`).
-- **Notes and clashes show just in the present of an unsolved lawn,** with rings shown or by hand (`art/scene.stet`). That too is proved of the list of what to draw.
+- **Notes and clashes show just in the present of an unsolved lawn,** with rings shown or by hand (`art/scene.stet`).
 
-The claims and the code share a few small definitions, which are only tested: the year of a soil, which soil each kind of clue fits, and the counting of rings, crosses and labels.
+The claims and the code share a few small definitions, which are only tested: the year in which a cell was reached, the year in which it has mushrooms, which soil each kind of clue fits, and the counting of rings, crosses and labels.
 
 ## What's only tested
 

@@ -37,3 +37,26 @@ README.md names each of these, or the choice behind it. I tried them, and they c
 - **Saved work:** full storage, a frozen tab, a tab brought back by Back, a switch flipped in a tab that had missed a save, and 3,000 saved lawns.
 - **The slow hiding:** writing, noting and dragging while it ran, nine quick flips, and leaving for another lawn.
 - **The controls:** keys with the help open or after a button was disabled, a drag that ends off the lawn, a second finger, going from one solved lawn to another, odd addresses, and fourteen screen sizes. At 320 wide the page overflows by 10 pixels.
+
+## 2027-01-09, a second review, at fac9516
+
+This one looked where the first didn't, in the built site. **It found no new bug.** The code hasn't changed, so the two above are still open.
+
+### For the owner to decide
+
+1. **"Not yet" can call a ring late when it's exactly on time.** On Garden 1, write the true start, 1 at (5, 4). The spent soil at (5, 7) gets the mark, which the key explains as "your ring is late". But that ring really did get there in year 4, when the other ring met it. The help warns that a true year can draw a cross, and says nothing like that of this mark. Spent soil that went barren in the present year is on 39% of Gardens and 49% of Orchards.
+2. **A save that can't be read empties every lawn, with no message.** I cut five characters off what was saved, and another time changed one year to 0. Each time, the page opened with no years and nothing solved, and saved that at once. The old text stays in storage as `notebook.unread`, but the page doesn't offer it. I found no way for the page to spoil a save by itself.
+3. **"Play it again" appears just where the winning button was.** On Garden 17 at 1400 by 1050, write 1 at (5, 4), pick (6, 6), click the 1 button, and click again 0.6 seconds later. The solved lawn is cleared, though it still counts as solved, and Undo is offered. A true double click is harmless. On a phone, one tap too many on Hint leaves Meadow 1 for Meadow 2 in the same way.
+4. **With the ages hidden, the label that stays may be on a start.** Courtyard 2489 keeps the 1 at (6, 5), and copying it solves the lawn. One Garden (8653) and 30 Orchards, such as 41, keep a label on a start too.
+5. **On a touch screen of 390 by 800, Undo and Hint are just off the bottom.** Touch gets larger text and buttons than the tests' window of that size, where they fit. The lawn, the pad and a clash's reason do fit, as README.md promises, with 12 pixels to spare.
+6. **Smaller things.** Another tab's year can rename and recolor the rings in this one. In a dark high-contrast theme, the slider's knob can't be seen. With a Russian keyboard layout, the B key does nothing, though Ctrl+Z works.
+
+### What I tried, and found right
+
+- **Meadows and Commons, which the first review couldn't solve.** I ran the built site's worker script in Node, and gave 150 of each, and 100 of each smaller level, to a SAT solver of my own. Each had one answer with the ages shown and hidden, only labels changed, and no more could be hidden.
+- **All 29,997 Courtyards, Gardens and Orchards, in that JavaScript.** Each was made and had its ages hidden with no panic, and its history matched my own model of the rules. No two are the same.
+- **Touch:** a tap on each of Common 1's 169 places, a tap when zoomed in, a drag, 800 by 360, and the longest reasons for a clash on 390 by 800.
+- **A failing browser or network:** storage that's blocked (the page says so, and plays on), a worker script that's missing or is the wrong file, and going offline in play.
+- **Leaving and coming back:** Back with no page cache after another tab flipped a switch, leaving Common 1471 in the middle of hiding its ages while another tab wrote on it, and the site in a subfolder.
+- **Long play:** after 1,001 changes, just 1,000 Undos and 1,000 Redos. The page's elements and heap barely grew over 150 lawns in one tab.
+- **Keys:** with a switch or the slider in focus, the number pad, Caps Lock, digits that need Shift, Escape in the help, and Enter held on Hint.

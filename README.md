@@ -6,6 +6,7 @@ It's a web page, written in Stet and drawn on a 2D canvas. Stet's pages are expe
 
     stet run --watch    # serves it at http://127.0.0.1:8080 (needs Node 22.15 or later)
     stet test           # runs the tests, most of the page's in Chromium
+    stet test --scripts # also kills a Chromium that's playing the built site
     stet prove          # proves the claims
     stet release        # writes the site to site/dist
 
@@ -40,7 +41,17 @@ The brief leaves some things open, and they're settled like this.
 - Rows are numbered from the top, and a row's cells are counted from the left, stones included. The picked cell's address shows beside the lawn.
 - The lawn and the writing buttons fit together on a screen of 800 by 360. On one of 390 by 800, so does the reason for a clash, which changes places with the advice while that cell is picked.
 - Undo goes back up to 1,000 steps, and a drag or a hint is one step. It ends on leaving a lawn.
-- Progress is kept in the browser's plain storage. Tabs that are open on the same lawn share its years and notes. When one changes them, the others' Undo starts afresh.
+- Tabs that are open on the same lawn share its years and notes. When one changes them, the others' Undo starts afresh.
+
+### Saving
+
+- Years, notes, solved lawns and both switches outlast a browser that's killed two seconds after the change. They come back a moment after the page opens, in place of anything that was done in that moment.
+- Earlier versions saved in the browser's plain storage. That's still read, and is never changed. A lawn or a switch goes by it until it's changed in this version.
+
+These must always hold.
+
+- Progress that any earlier version saved still opens.
+- Work on one lawn never undoes another's, unless two tabs save at the same moment.
 
 ### Notes
 
@@ -106,7 +117,7 @@ These hold for every lawn and every input, whenever the code returns. They're pr
 - **Undo brings back all of the years and notes from before the latest change,** whatever made it in this tab. Redo reverses an Undo, and Undo a Redo. The proof looks one step each way, and takes extra/undo as Stet supplies it. Longer runs are only tested.
 - **The slider shows the lawn as it stood in that year,** grown by the rules from what's written. The rings' mushrooms are on that year's ground alone, which is rule 3. By hand, there are no rings, ticks, crosses or marks of "not yet" (`game.stet`, `art/scene.stet`). Which color a cell gets, and which cells are drawn as starts, aren't proved.
 - **Hiding or showing the ages keeps all that the player has done:** the years, notes, picked cell, slider's year, Undo and Redo, and also the rings and the win. The ticks, crosses and clashes then go by the new clues (`game.stet`). That the page picks the clues that match the switch is only tested.
-- **Saving one lawn's years and notes leaves the others' alone,** and a solved lawn stays solved (`notebook.stet`). That's proved of what's handed to the browser, which can lose recent saves if it's killed, or if two tabs save at the same moment.
+- **Saving one lawn's years and notes leaves the others' alone,** and a solved lawn stays solved (`notebook.stet`). That's proved of what's handed to the browser, which can lose a save if two tabs make one at the same moment.
 - **A lawn opens with its saved years and notes,** leaving out all of the years, or all of the notes, if they can't be that lawn's (`game.stet`). Telling which notes can be a lawn's is only tested.
 
 **Notes and clashes**

@@ -187,7 +187,7 @@ test "a new lawn never shows its labels, even in a tab that slept through the sw
   tab = open()
   if each(false, true) {
     tab.hide()
-    tab.store(:local, "notebook", `{"hides_ages":true}`, is_heard: false)
+    tab.store(:unsent, "changes", `{"hides_ages":true}`, is_heard: false)
     tab.show()
   } else {
     flip(tab)

@@ -5,7 +5,7 @@ import worker
 import ./rules/game { Game, Sheet }
 import ./rules/growth { Year }
 import ./rules/level { LawnName }
-import ./rules/notebook { Notebook }
+import ./rules/notebook { Changes, Notebook }
 import ./rules/puzzle { Puzzle }
 
 const year_length = 900ms
@@ -16,8 +16,11 @@ const pause_after_winning = 1200ms
 // A lawn as it was made, and with its ages hidden, once that has been asked for.
 pub data Sown { labelled: Puzzle, ageless: Puzzle? = none }
 
-live saved = storage.slot("notebook", Notebook {}, on.outside_change: catch_up())
-pub live notebook = @saved.value
+// Earlier versions saved here, and a tab that's still running one may yet. This one only reads it,
+// since a killed browser loses the latest of what's in plain storage.
+live plain = storage.slot("notebook", Notebook {}, on.outside_change: catch_up())
+live saved = storage.slot("changes", Changes {}, area: :unsent, on.outside_change: catch_up())
+pub live notebook = @plain.value.after(@saved.value)
 
 // The lawn that the address names, or else the one that was open last.
 pub live wanted = named_lawn() else LawnName.from_slug(@notebook.last_opened) else level.first_lawn
@@ -52,7 +55,7 @@ task sow {
   }
 
   // A new lawn mustn't show its labels just because this tab slept through the switch.
-  @saved.read_again()
+  read_again()
   var puzzle = copy made.labelled
   if @hides_ages {
     puzzle = made.ageless else await hide_ages(made.labelled)
@@ -93,8 +96,7 @@ fn named_lawn() -> LawnName? { LawnName.from_slug(try router.query("lawn")) }
 
 // Every change that the player makes goes through here.
 pub fn change(act: fn(edit Game)) {
-  // A tab that the browser has put to sleep misses what the others save.
-  @saved.read_again()
+  read_again()
   before = @game else return
   if @is_sowing { return }
   var after = copy before
@@ -107,9 +109,13 @@ pub fn change(act: fn(edit Game)) {
 }
 
 fn save(played: Game) {
-  @saved.change(
-    it => it.keep(played.puzzle.name, played.settled_years(), played.notes, played.is_solved())
-  )
+  @saved.change(it => it.keep(played.puzzle.name, played.sheet(), played.is_solved()))
+}
+
+// A tab that the browser has put to sleep misses what the others save.
+fn read_again() {
+  @plain.read_again()
+  @saved.read_again()
 }
 
 // Takes up what another tab has put on this lawn, so that the next save doesn't erase it. Undo

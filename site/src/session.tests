@@ -1,6 +1,6 @@
 import json
 import random
-import test_tabs { BrowserTab, css, wait }
+import test_tabs { BrowserTab, css, open_blank_tab, wait }
 import ./player {
   ground_in_row, lawn, marks_at, notes_listed, open, pick, point_at, press_at, reload, write,
 }
@@ -25,9 +25,9 @@ test "a drag is saved only once it's over" {
   point_at(tab, -2, -1)
   tab.pointer_down()
   point_at(tab, 2, -1)
-  before = tab.stored(:local, "notebook")
+  before = tab.stored(:unsent, "changes")
   point_at(tab, 0, -1)
-  expect tab.stored(:local, "notebook") == before
+  expect tab.stored(:unsent, "changes") == before
   tab.pointer_up()
   reload(tab)
   expect ground_in_row(tab, -1) == "..aaa..."
@@ -68,8 +68,8 @@ test "if two tabs write on the same lawn, the years of both are kept" {
 
 // What's saved for the first five cells of Courtyard 1's middle row, with 0 for a blank.
 fn saved_row(tab: BrowserTab) -> List<Int> {
-  kept = json.decode<Notebook>(tab.stored(:local, "notebook") else panic("opening a lawn saves"))
-  years = kept.years.get("courtyard-1") else return [0, 0, 0, 0, 0]
+  kept = json.decode<Changes>(tab.stored(:unsent, "changes") else panic("opening a lawn saves"))
+  years = kept.sheets.get("courtyard-1")?.years else return [0, 0, 0, 0, 0]
   years[26..31].map(year => year.map(it => Int(it)) else 0)
 }
 
@@ -106,11 +106,11 @@ test "tabs that take turns on a lawn share its years, and each undoes only its o
 test "a tab that was asleep while another wrote doesn't write over that" {
   tab = open()
   write(tab, -2, -1, 3)
-  written = tab.stored(:local, "notebook")
+  written = tab.stored(:unsent, "changes")
   tab.click("Start over")
   pick(tab, 2, -1)
   tab.hide()
-  tab.store(:local, "notebook", written, is_heard: false)
+  tab.store(:unsent, "changes", written, is_heard: false)
   tab.show()
   tab.press("3")
   reload(tab)
@@ -128,10 +128,15 @@ test "years that couldn't be saved stay on the lawn, and are saved with the next
   expect ground_in_row(tab, -1) == "aaa.bbb."
 }
 
+// What's saved once Courtyard 1 has been given these years and notes.
+fn changed(years: Str, notes: Str) -> Text {
+  `{"sheets":{"courtyard-1":{"years":` + years + `,"notes":` + notes + "}}}"
+}
+
 test "the lawn keeps its years if what's saved is erased or spoiled" {
   tab = open()
   write(tab, -2, -1, 3)
-  tab.store(:local, "notebook", each(none, some("?"), some(`{"years":{"courtyard-1":[1,2]}}`)))
+  tab.store(:unsent, "changes", each(none, some("?"), some(changed("[1,2]", "[]"))))
   write(tab, 2, -1, 3)
   reload(tab)
   expect ground_in_row(tab, -1) == "aaa.bbb."
@@ -149,11 +154,13 @@ test "what a hint, Undo or Redo leaves is saved" {
 
 test "saved years that can't be this lawn's are left out" {
   tab = open()
-  tab.store(
-    :local,
-    "notebook",
-    each(`{"years":{"courtyard-1":[1,2]}}`, `{"years":{"courtyard-1":[0]}}`, "?"),
-  )
+  years = each("[1,2]", "[0]", "?")
+  if each(false, true) {
+    tab.store(:local, "notebook", `{"years":{"courtyard-1":` + years + "}}")
+  } else {
+    tab.store(:unsent, "changes", changed(years, "[]"))
+  }
+
   reload(tab)
   expect tab.is_disabled("Start over")
   write(tab, 0, 0, 1)
@@ -220,10 +227,10 @@ test "another tab's note changes neither the rings' colors nor the advice" {
 test "a tab that was asleep while another made a note doesn't write over that" {
   tab = open()
   press_at(tab, 4, 4, keys: "u")
-  noted = tab.stored(:local, "notebook")
+  noted = tab.stored(:unsent, "changes")
   tab.click("Start over")
   tab.hide()
-  tab.store(:local, "notebook", noted, is_heard: false)
+  tab.store(:unsent, "changes", noted, is_heard: false)
   tab.show()
   tab.press("b")
   reload(tab)
@@ -237,7 +244,7 @@ test "the lawn keeps its notes if they couldn't be saved, or what's saved is era
   tab.press("3")
   tab.set_storage_full(false)
   tab.press("u")
-  tab.store(:local, "notebook", each(none, some(`{"notes":{"courtyard-1":[[99,"barren"]]}}`)))
+  tab.store(:unsent, "changes", each(none, some(changed("[]", `[[99,"barren"]]`))))
   tab.press("b")
   reload(tab)
   expect notes_at(tab, 4, 4) == "Pencilled: 2 or 3 or untouched. Noted barren."
@@ -261,4 +268,51 @@ test "saved progress opens with no notes, or without those that can't be this la
   reload(tab)
   expect ground_in_row(tab, -1) == "aaa....." and tab.has_text(css(".levels"), "1 solved")
   expect notes_at(tab, 1, 1) == listed
+}
+
+// Garden 17 is solved, and Garden 1 has 1 at row 5, cell 4 and a Barren note at row 5, cell 7.
+fn gardens_in_plain_storage() -> Text {
+  (solved, begun) = (
+    "[{"null,".repeat(25)}1,{"null,".repeat(10)}1{",null".repeat(20)}]",
+    "[{"null,".repeat(27)}1{",null".repeat(29)}]",
+  )
+  `{"last_opened":"garden-1","years":{"garden-17":`
+    + solved
+    + `,"garden-1":`
+    + begun
+    + "},"
+    + `"notes":{"garden-17":[],"garden-1":[[30,"barren"]]},"solved":["garden-17"],`
+    + `"is_by_hand":true,"hides_ages":false}`
+}
+
+test "progress in plain storage opens, even with no room, and what's taken back stays so" {
+  tab = open_blank_tab()
+  tab.store(:local, "notebook", gardens_in_plain_storage())
+  tab.set_frame_rate(2)
+  tab.set_storage_full(each(false, true))
+  tab.visit("/")
+  wait(50ms)
+  expect tab.address() == "/?lawn=garden-1" and tab.is_checked("Fill in the years by hand")
+  expect notes_at(tab, 5, 7) == "Noted barren."
+  press_at(tab, 5, 4)
+  expect tab.attribute("Write year 1", "aria-pressed") == "true"
+
+  tab.set_storage_full(false)
+  tab.click("Rub out")
+  tab.click("Fill in the years by hand")
+  reload(tab)
+  expect tab.texts(css(".tallies dd"))[0] == "0 of 2" and notes_at(tab, 5, 7) == "Noted barren."
+  tab.visit("/?lawn=garden-17")
+  wait(50ms)
+  expect tab.is_visible("Solved") and tab.is_visible("That’s how it happened")
+}
+
+test "what an earlier version's tab goes on saving shows here, and undoes nothing" {
+  tab = open()
+  write(tab, -2, -1, 3)
+  tab.store(:local, "notebook", gardens_in_plain_storage())
+  expect tab.has_text(css(".levels"), "1 solved") and tab.is_enabled("Undo")
+  reload(tab)
+  tab.click("Fill in the years by hand")
+  expect ground_in_row(tab, -1) == "aaa....."
 }

@@ -1,4 +1,5 @@
 // One lawn in play: what's written on it, and what the player is looking at.
+import json { Json }
 import extra/undo
 import ./causality
 import ./clashes { Clash, Sight }
@@ -19,6 +20,8 @@ data Carried { from: Cell, before: Spores }
 
 // All that the player has put on a lawn. Undo goes from one of these to another.
 pub data Sheet { years: Spores, notes: Notes }
+
+Sheet is Json
 
 pub type Game {
   pub readonly puzzle: Puzzle,

@@ -1,6 +1,7 @@
 // What the browser keeps between visits.
 import json { Json }
-import ./growth { Spores, Year }
+import ./game { Sheet }
+import ./growth { Spores }
 import ./level { LawnName, LawnNumber, Level }
 import ./notes { Notes }
 
@@ -21,23 +22,61 @@ pub data Notebook {
 
 Notebook is Json
 
-pub fn Notebook.keep(edit self, name: LawnName, written: [Year?], jotted: Notes, is_solved: Bool) {
+// What has been put in a notebook since some moment. What isn't here is as it was.
+pub data Changes {
+  last_opened: Text? = none,
+  sheets: Map<Text, Sheet> = Map(),
+  solved: Set<Text> = Set(),
+  is_by_hand: Bool? = none,
+  hides_ages: Bool? = none,
+}
+
+Changes is Json
+
+pub fn Changes.keep(edit self, name: LawnName, sheet: Sheet, is_solved: Bool) {
   // A lawn that has been solved stays solved, even if it's started again.
   claim every slug in old @solved { @solved.has(slug) }
 
   // This lawn's years and notes are kept, and no other lawn's are touched or counted as solved.
-  claim @years.get(name.slug()) == written
-  claim every slug, years in old @years { slug == name.slug() or @years.get(slug) == years }
-  claim @notes.get(name.slug()) == jotted
-  claim every slug, kept in old @notes { slug == name.slug() or @notes.get(slug) == kept }
-  claim if is_solved { @has_solved(name) }
+  claim @sheets.get(name.slug()) == sheet
+  claim every slug, kept in old @sheets { slug == name.slug() or @sheets.get(slug) == kept }
+  claim if is_solved { @solved.has(name.slug()) }
   claim every slug in @solved {
     (old @solved).has(slug) or (is_solved and slug == name.slug())
   }
 
-  @years[name.slug()] = written
-  @notes[name.slug()] = jotted
+  @sheets[name.slug()] = sheet
   if is_solved { @solved.add(name.slug()) }
+}
+
+pub fn Notebook.after(self, changes: Changes) -> Notebook {
+  // A lawn that was changed has just its new years and notes, and any other has its old ones.
+  claim every slug: Text {
+    if changes.sheets.get(slug) is some(sheet) {
+      result.years.get(slug) == sheet.years and result.notes.get(slug) == sheet.notes
+    } else {
+      result.years.get(slug) == @years.get(slug) and result.notes.get(slug) == @notes.get(slug)
+    }
+  }
+
+  claim every slug: Text {
+    result.solved.has(slug) == (@solved.has(slug) or changes.solved.has(slug))
+  }
+
+  var notebook = Notebook {
+    ..self,
+    last_opened: changes.last_opened else @last_opened,
+    is_by_hand: changes.is_by_hand else @is_by_hand,
+    hides_ages: changes.hides_ages else @hides_ages,
+  }
+
+  for slug, sheet in changes.sheets {
+    notebook.years[slug] = sheet.years
+    notebook.notes[slug] = sheet.notes
+  }
+
+  for slug in changes.solved { notebook.solved.add(slug) }
+  notebook
 }
 
 pub fn Notebook.has_solved(self, name: LawnName) -> Bool { @solved.has(name.slug()) }
@@ -58,12 +97,16 @@ pub fn Notebook.first_unsolved(self, level: Level) -> LawnName {
 }
 
 test "solved lawns are counted by level, and passed over" {
-  var notebook = Notebook {}
-  for number in [1, 2, 4] {
-    notebook.keep(LawnName { level: :garden, number }, [], Set(), true)
+  var changes = Changes {}
+  for number in [1, 2, 3, 4] {
+    changes.keep(
+      LawnName { level: :garden, number },
+      Sheet { years: [], notes: Set() },
+      number != 3,
+    )
   }
 
-  notebook.keep(LawnName { level: :garden, number: 3 }, [], Set(), false)
+  notebook = (Notebook {}).after(changes)
   expect (notebook.solved_count(:garden), notebook.solved_count(:meadow)) == (3, 0)
   expect notebook.first_unsolved(:garden).number == 3
   expect notebook.unsolved_from(LawnName { level: :garden, number: 4 }).number == 5

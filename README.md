@@ -46,6 +46,8 @@ The brief leaves some things open, and they're settled like this.
 ### Saving
 
 - Years, notes, solved lawns and both switches outlast a browser that's killed two seconds after the change. They come back a moment after the page opens, in place of anything that was done in that moment.
+- If there's no room to save, a notice says so, and the tab keeps its work. Its first change once there's room saves all of that, and the notice goes.
+- If two tabs changed the same lawn meanwhile, **the first to save wins.** The other tab takes up that lawn's years and notes in place of its own unsaved ones, though a lawn that it solved still counts. The same goes for a switch.
 - Earlier versions saved in the browser's plain storage. That's still read, and is never changed. A lawn or a switch goes by it until it's changed in this version.
 
 These must always hold.

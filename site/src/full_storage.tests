@@ -24,6 +24,32 @@ test "the first change once there's room saves the whole lawn, though another ta
   expect garden.texts(css(".tallies dd")) == ["1 of 2", "7 of 21"]
 }
 
+test "of two tabs' work on one lawn, what's saved first stands, but a win is never lost" {
+  (first, second) = (open(), open())
+  first.set_storage_full(true)
+  press_at(first, 5, 5, keys: "1")
+  first.click("Play it again")
+  press_at(first, 4, 4, keys: "u")
+  first.set_storage_full(false)
+  press_at(second, 4, 2, keys: "3")
+  expect notes_listed(first) == "" and first.is_disabled("Undo")
+  press_at(first, 4, 6, keys: "3")
+  reload(second)
+  expect second.texts(css(".tallies dd")) == ["2 of 1", "7 of 18"] and second.is_visible("Solved")
+}
+
+test "a switch that couldn't be saved stays on, and is saved with the next change" {
+  (first, second) = (open(), open(address: "/?lawn=garden-2"))
+  first.set_storage_full(true)
+  first.click("Hide the ages")
+  first.set_storage_full(false)
+  second.click("Fill in the years by hand")
+  expect first.is_checked("Hide the ages") and not second.is_checked("Hide the ages")
+  press_at(first, 4, 2, keys: "3")
+  reload(second)
+  expect second.is_checked("Hide the ages") and second.is_checked("Fill in the years by hand")
+}
+
 // The year, or 0, and whether there's a Barren note, in the middle of a lawn.
 type Middle = (Int, Bool)
 

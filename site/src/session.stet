@@ -20,7 +20,15 @@ pub data Sown { labelled: Puzzle, ageless: Puzzle? = none }
 // since a killed browser loses the latest of what's in plain storage.
 live plain = storage.slot("notebook", Notebook {}, on.outside_change: catch_up())
 live saved = storage.slot("changes", Changes {}, area: :unsent, on.outside_change: catch_up())
-pub live notebook = @plain.value.after(@saved.value)
+
+// A slot whose save has failed stops hearing other tabs, so `saved` only reads, and this writes.
+live saver = storage.slot("changes", Changes {}, area: :unsent)
+
+// This tab's changes that there was no room for, and what was saved when it last tried.
+var unsaved = Changes {}
+var saved_at_failure = Changes {}
+
+pub live notebook = @plain.value.after(@saved.value).after(@unsaved)
 
 // The lawn that the address names, or else the one that was open last.
 pub live wanted = named_lawn() else LawnName.from_slug(@notebook.last_opened) else level.first_lawn
@@ -82,7 +90,7 @@ fn begin(puzzle: Puzzle) {
     saved: @notebook.years.get(name.slug()) else [],
     saved_notes: @notebook.notes.get(name.slug()) else Set(),
   )
-  @saved.change(it => it.last_opened = name.slug())
+  save((edit it) => it.last_opened = name.slug())
 }
 
 // The address always names the lawn, so it can be shared, and another tab can't change this one's.
@@ -103,13 +111,21 @@ pub fn change(act: fn(edit Game)) {
   act(edit after)
   @game = after
 
-  if after.sheet() != before.sheet() { save(after) }
+  if after.sheet() != before.sheet() {
+    save((edit it) => it.keep(after.puzzle.name, after.sheet(), after.is_solved()))
+  }
+
   if after.year != before.year or after.is_solved() != before.is_solved() { play.stop() }
   if after.is_solved() and not before.is_solved() { play(after: pause_after_winning) }
 }
 
-fn save(played: Game) {
-  @saved.change(it => it.keep(played.puzzle.name, played.sheet(), played.is_solved()))
+// Saves this change, along with any that there was no room for before.
+fn save(make_change: fn(edit Changes)) {
+  read_again()
+  make_change(edit @unsaved)
+  @saver.set(@saved.value.then(@unsaved))
+  if @saver.has_failed { @saved_at_failure = @saved.value } else { @unsaved = Changes {} }
+  read_again()
 }
 
 // A tab that the browser has put to sleep misses what the others save.
@@ -121,6 +137,7 @@ fn read_again() {
 // Takes up what another tab has put on this lawn, so that the next save doesn't erase it. Undo
 // begins afresh, or it would erase that too.
 fn catch_up() {
+  @unsaved.give_way(@saved_at_failure, @saved.value)
   stale = @game else return
   latest = saved_sheet(stale)
   if latest == stale.sheet() { return }
@@ -160,9 +177,9 @@ pub fn rub_out() {
 
 pub fn toggle_pencil() { @is_pencilling = not @is_pencilling }
 
-pub fn set_by_hand(is_by_hand: Bool) { @saved.change(it => it.is_by_hand = is_by_hand) }
+pub fn set_by_hand(is_by_hand: Bool) { save((edit it) => it.is_by_hand = is_by_hand) }
 
-pub fn set_hides_ages(is_on: Bool) { @saved.change(it => it.hides_ages = is_on) }
+pub fn set_hides_ages(is_on: Bool) { save((edit it) => it.hides_ages = is_on) }
 
 pub fn play_or_pause() {
   if play.running { play.stop() } else { play() }

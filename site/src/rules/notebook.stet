@@ -49,6 +49,49 @@ pub fn Changes.keep(edit self, name: LawnName, sheet: Sheet, is_solved: Bool) {
   if is_solved { @solved.add(name.slug()) }
 }
 
+pub fn Changes.then(self, later: Changes) -> Changes {
+  // Every lawn that was changed later is kept whole, and no other lawn is touched.
+  claim every slug: Text {
+    result.sheets.get(slug)
+      == if later.sheets.has(slug) { later.sheets.get(slug) } else { @sheets.get(slug) }
+  }
+
+  claim every slug: Text { result.solved.has(slug) == (@solved.has(slug) or later.solved.has(slug)) }
+
+  var both = Changes {
+    ..self,
+    last_opened: later.last_opened else @last_opened,
+    is_by_hand: later.is_by_hand else @is_by_hand,
+    hides_ages: later.hides_ages else @hides_ages,
+  }
+
+  for slug, sheet in later.sheets { both.sheets[slug] = sheet }
+  for slug in later.solved { both.solved.add(slug) }
+  both
+}
+
+// These changes couldn't be saved, and what's saved has since gone from `before` to `now`. They give
+// way wherever another tab has changed the same lawn or switch.
+pub fn Changes.give_way(edit self, before: Changes, now: Changes) {
+  // Unsaved work is given up only for other work on the same lawn, and a win never is.
+  claim every slug, sheet in old @sheets {
+    if not now.sheets.has(slug) or now.sheets.get(slug) == before.sheets.get(slug) {
+      @sheets.get(slug) == sheet
+    }
+  }
+
+  claim @solved == old @solved
+
+  // Saving what's left undoes nothing that the other tab put on a lawn.
+  claim every slug, sheet in now.sheets {
+    if before.sheets.get(slug) != sheet { now.then(self).sheets.get(slug) == sheet }
+  }
+
+  @sheets.retain((slug, _) => now.sheets.get(slug) is not some(sheet) or before.sheets.get(slug) == sheet)
+  if now.is_by_hand != before.is_by_hand { @is_by_hand = none }
+  if now.hides_ages != before.hides_ages { @hides_ages = none }
+}
+
 pub fn Notebook.after(self, changes: Changes) -> Notebook {
   // A lawn that was changed has just its new years and notes, and any other has its old ones.
   claim every slug: Text {

@@ -13,6 +13,14 @@ export { sleep };
 const types = { ".html": "text/html", ".js": "text/javascript", ".svg": "image/svg+xml" };
 const everyTime = ["--headless", "--remote-debugging-pipe", "--window-size=1400,1200"];
 
+// With these, canvases are drawn by the GPU's process even on a machine that has no GPU.
+export const onTheGpu = [
+  "--use-angle=swiftshader",
+  "--enable-unsafe-swiftshader",
+  "--ignore-gpu-blocklist",
+  "--enable-gpu-rasterization",
+];
+
 // Runs `play` with a way to start Chromium, always on the same profile, and then clears up.
 export async function withSite(play) {
   const server = createServer((request, response) => {
@@ -96,6 +104,16 @@ class Chromium {
     const tab = new Tab(this, sessionId);
     await tab.visit(address);
     return tab;
+  }
+
+  // Restarts the GPU's process, as a driver's reset would, and waits until the tab has heard.
+  async resetGraphics(tab) {
+    await tab.run(() => {
+      window.wasLost = false;
+      document.addEventListener("contextlost", () => (window.wasLost = true), { capture: true });
+    });
+    await this.send("Browser.crashGpuProcess");
+    await expectSoon("a canvas is lost", () => tab.run(() => window.wasLost), true);
   }
 
   // All of its processes go at once, with no chance to save anything.

@@ -56,7 +56,9 @@ pub fn Changes.then(self, later: Changes) -> Changes {
       == if later.sheets.has(slug) { later.sheets.get(slug) } else { @sheets.get(slug) }
   }
 
-  claim every slug: Text { result.solved.has(slug) == (@solved.has(slug) or later.solved.has(slug)) }
+  claim every slug: Text {
+    result.solved.has(slug) == (@solved.has(slug) or later.solved.has(slug))
+  }
 
   var both = Changes {
     ..self,
@@ -70,8 +72,8 @@ pub fn Changes.then(self, later: Changes) -> Changes {
   both
 }
 
-// These changes couldn't be saved, and what's saved has since gone from `before` to `now`. They give
-// way wherever another tab has changed the same lawn or switch.
+// These changes couldn't be saved, and what's saved has since gone from `before` to `now`. They
+// give way wherever another tab has changed the same lawn or switch.
 pub fn Changes.give_way(edit self, before: Changes, now: Changes) {
   // Unsaved work is given up only for other work on the same lawn, and a win never is.
   claim every slug, sheet in old @sheets {
@@ -87,7 +89,9 @@ pub fn Changes.give_way(edit self, before: Changes, now: Changes) {
     if before.sheets.get(slug) != sheet { now.then(self).sheets.get(slug) == sheet }
   }
 
-  @sheets.retain((slug, _) => now.sheets.get(slug) is not some(sheet) or before.sheets.get(slug) == sheet)
+  @sheets.retain(
+    (slug, _) => now.sheets.get(slug) is not some(sheet) or before.sheets.get(slug) == sheet
+  )
   if now.is_by_hand != before.is_by_hand { @is_by_hand = none }
   if now.hides_ages != before.hides_ages { @hides_ages = none }
 }

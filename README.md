@@ -6,7 +6,7 @@ It's a web page, written in Stet and drawn on a 2D canvas. Stet's pages are expe
 
     stet run --watch    # serves it at http://127.0.0.1:8080 (needs Node 22.15 or later)
     stet test           # runs the tests, most of the page's in Chromium
-    stet test --scripts # also kills a Chromium that's playing the built site
+    stet test --scripts # also plays the built site in a Chromium that's killed, or loses its GPU
     stet prove          # proves the claims
     stet release        # writes the site to site/dist
 
@@ -41,6 +41,7 @@ The brief leaves some things open, and they're settled like this.
 - Rows are numbered from the top, and a row's cells are counted from the left, stones included. The picked cell's address shows beside the lawn.
 - The lawn and the writing buttons fit together on a screen of 800 by 360. On one of 390 by 800, so does the reason for a clash, which changes places with the advice while that cell is picked.
 - Undo goes back up to 1,000 steps, and a drag or a hint is one step. It ends on leaving a lawn.
+- If the browser resets its graphics, the lawn and the key are painted again, and the game and Undo are as they were.
 - Tabs that are open on the same lawn share its years and notes. When one changes them, the others' Undo starts afresh.
 
 ### Saving

@@ -1,9 +1,9 @@
-// The lawn, as two canvases. The turf is painted once, and the rest whenever it changes.
+// The lawn, as two canvases. The turf never changes, and the rest is painted whenever it does.
 import browser
 import ./art/layout { Point }
 import ./art/motion { Motion }
 import ./art/painter
-import ./art/pen { Pen, start_over }
+import ./art/pen { Pen, keep_painted, start_over }
 import ./art/scene { Scene }
 import ./art/turf
 import ./fireflies { Fireflies }
@@ -26,7 +26,8 @@ pub view Board(game: Game) {
   live is_over_a_year =
     @scene.tiles.any(tile => tile.place == @hovered and tile.written is not none)
 
-  // This paints until the fades are over, so a lawn that's left alone costs nothing.
+  // This paints until the fades are over, so a lawn that's left alone costs nothing. After that it
+  // paints only if the browser resets its graphics.
   task repaint {
     restart on @scene, @hovered
 
@@ -37,8 +38,9 @@ pub view Board(game: Game) {
       now = await Window.next_frame()
       @motion.advance(max(0.0, now - last_frame))
       last_frame = now
-      painter.paint(clean_pen(document.element("canvas#lawn")), @scene, @motion, @hovered)
-      if @motion.is_still() { return }
+      canvas = document.element("canvas#lawn")
+      painter.paint(clean_pen(canvas), @scene, @motion, @hovered)
+      if @motion.is_still() { _ = await canvas.next_contextrestored() }
     }
   }
 
@@ -80,7 +82,7 @@ pub view Board(game: Game) {
       width={pixels_across}
       height={pixels_down}
       aria-hidden="true"
-      on.mount={turf.paint(clean_pen(element), game.puzzle.lawn)}
+      on.mount={await keep_painted(element, () => turf.paint(clean_pen(element), game.puzzle.lawn))}
     ></canvas>
     <canvas
       id="lawn"

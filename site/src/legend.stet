@@ -2,7 +2,7 @@
 import browser
 import random
 import ./art/marks
-import ./art/pen { hexagon, shifted, start_over }
+import ./art/pen { hexagon, keep_painted, shifted, start_over }
 import ./art/sprites
 import ./art/turf
 
@@ -27,7 +27,7 @@ pub view Legend() {
           width="120"
           height="120"
           aria-hidden="true"
-          on.mount={paint(element, sign)}
+          on.mount={await keep_painted(element, () => paint(element, sign))}
         ></canvas>
         <div><strong>{sign.title}</strong><small>{sign.meaning}</small></div>
       </li>

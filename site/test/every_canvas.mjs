@@ -2,29 +2,29 @@
 // Whatever canvases the page has, each shows after a graphics reset just what it did before.
 import { expectSoon, onTheGpu, sleep, withSite } from "./chromium.mjs";
 
-// A checksum of each canvas's pixels, which is 0 if it's blank.
-function pictures(tab) {
-  return tab.run(() => {
-    return [...document.querySelectorAll("canvas")].map(canvas => {
+// Chromium rounds a canvas's first painting differently from later ones, by up to 4 in 255.
+const rounding = 8;
+
+// The numbers of the canvases that are blank, or aren't as they were when their pixels were kept.
+function amiss(tab, { keepsPixels = false } = {}) {
+  return tab.run((rounding, keepsPixels) => {
+    const now = [...document.querySelectorAll("canvas")].map(canvas => {
       const { width, height } = canvas;
       const pen = new OffscreenCanvas(width, height).getContext("2d", { willReadFrequently: true });
-      pen.drawImage(canvas, 0, 0);
-      const pixels = new Int32Array(pen.getImageData(0, 0, width, height).data.buffer);
-      return pixels.reduce((sum, pixel) => (Math.imul(sum, 31) + pixel) | 0, 0);
-    });
-  });
-}
 
-// The pictures, once each has been painted and none is moving.
-async function settled(tab) {
-  let latest = [];
-  await expectSoon("the page settles", async () => {
-    const before = latest;
-    await sleep(1500);
-    latest = await pictures(tab);
-    return `${latest}` === `${before}` && !latest.includes(0);
-  }, true);
-  return latest;
+      // On black, so that a faint pixel's color counts only as much as it shows.
+      pen.fillRect(0, 0, width, height);
+      pen.drawImage(canvas, 0, 0);
+      return pen.getImageData(0, 0, width, height).data;
+    });
+    const kept = window.keptPixels;
+    if (keepsPixels) window.keptPixels = now;
+    return [...now.keys()].filter(number => {
+      return !kept
+        || now[number].every((level, at) => level === 0 || at % 4 === 3)
+        || now[number].some((level, at) => Math.abs(level - kept[number][at]) > rounding);
+    });
+  }, rounding, keepsPixels);
 }
 
 const games = {
@@ -45,10 +45,14 @@ for (const [name, play] of Object.entries(games)) {
     const browser = start(...onTheGpu);
     const tab = await browser.open("/?lawn=garden-17");
     await play(tab);
-    const before = await settled(tab);
+    await expectSoon(
+      "canvases that are still moving",
+      () => sleep(1500).then(() => amiss(tab, { keepsPixels: true })),
+      [],
+    );
     for (const reset of [1, 2]) {
       await browser.resetGraphics(tab);
-      await expectSoon(`${name}, after reset ${reset}`, () => pictures(tab), before);
+      await expectSoon(`${name}, after reset ${reset}`, () => amiss(tab), []);
     }
   });
 }

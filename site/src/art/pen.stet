@@ -6,6 +6,14 @@ import ../rules/hex { Hex }
 
 pub type Pen = CanvasRenderingContext2D
 
+// Paints now, and again each time that the browser resets its graphics, which wipes every canvas.
+pub fn keep_painted(canvas: HTMLCanvasElement, paint: fn()) {
+  loop {
+    paint()
+    _ = await canvas.next_contextrestored()
+  }
+}
+
 // Wipes the canvas, and makes the pen's coordinates those of a picture that's this wide.
 pub fn start_over(pen: Pen, width: F64) {
   pen.reset()

@@ -187,3 +187,14 @@ test "each row has its number just to its left, and the picked cell's address sh
   expect tab.is_visible(css("#address")) and tab.texts(css("#address")) == ["Row 4, cell 7"]
   expect tab.texts(css(".row-number.picked")) == ["4"]
 }
+
+test "a true ring that another would meet is marked as not yet, and the key allows for that" {
+  tab = open(address: "/?lawn=garden-1")
+  press_at(tab, 5, 4, keys: "1")
+  wait(1s)
+  expect color(tab, 2, 0, 52.0, -63.0) == TestColor { r: 220, g: 214, b: 247, a: 255 }
+  expect tab.texts(css(".legend strong"))[6] == "Not yet"
+  expect tab.texts(css(".legend small"))[6] == "late, or two rings meet"
+  press_at(tab, 2, 4, keys: "1")
+  expect tab.is_visible("That’s how it happened")
+}

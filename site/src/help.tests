@@ -1,8 +1,10 @@
 import test_tabs { css }
 import ./player { open }
 import ./rules/clues { Clue }
+import ./rules/growth
 import ./rules/level { LawnName }
 import ./rules/puzzle { Puzzle }
+import ./rules/theory { Theory }
 
 with test_tabs
 
@@ -29,6 +31,41 @@ test "the help names just the kinds of clue that fit barren soil" {
   ] {
     expect marks.contains(word) == clue.fits(:barren(4), 4)
   }
+}
+
+// A word for what really happened, wherever a true start alone draws the mark on some Gardens.
+fn truths_behind_not_yet() -> Set<Text> {
+  var truths = Set<Text>()
+  for number in 1..=20 {
+    garden = Puzzle(LawnName { level: :garden, number })
+    for start in growth.starts(garden.truth.history) {
+      var written = growth.no_spores(garden.lawn)
+      written[start.cell] = start.year
+      theory = Theory(garden, written)
+      for cell, soil in theory.story.history {
+        if theory.standings[cell] == :late and soil.year() is some(year) {
+          truths.add(match garden.truth.history[cell] {
+            truth if truth.is_reached_by(year - 1) => "late"
+            :barren(met) if met == year => "meet"
+            else => "something else"
+          })
+        }
+      }
+    }
+  }
+
+  truths
+}
+
+test "the key and the help name all that may be behind a mark of not yet" {
+  truths = truths_behind_not_yet()
+  expect truths.keys().sorted() == ["late", "meet"]
+  tab = open()
+  key = tab.texts(css(".legend li", showing: "Not yet"))[0]
+  tab.click("How to play")
+  help = tab.texts(css(".help li", showing: "Three dots"))[0]
+  for word in truths { expect key.contains(word) and help.contains(word) }
+  expect help.contains("a true year can draw")
 }
 
 test "the help and the legend explain notes and clashes" {

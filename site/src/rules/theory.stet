@@ -67,6 +67,17 @@ pub fn Theory.new(puzzle: Puzzle, written: [Year?]) -> Theory {
   claim if result.is_solved { result.story == puzzle.truth }
   claim if result.story.starts == puzzle.truth.starts { result.is_solved }
 
+  // "Not yet" means that the clue was really reached sooner, or else that it's spent soil which the
+  // player's ring reaches on time, this year, and where two rings really met.
+  claim every cell, mark in result.standings {
+    (soil, truth) = (result.story.history[cell], puzzle.truth.history[cell])
+    if mark == :late {
+      soil.year() is some(year)
+        and (truth.is_reached_by(year - 1)
+          or (puzzle.clues[cell] == :spent and year == puzzle.now and truth == :barren(year)))
+    }
+  }
+
   story = growth.tell(puzzle.lawn, written, puzzle.now)
   proof if story.starts == puzzle.truth.starts {
     causality.starts_decide_history(puzzle.lawn, puzzle.now, story, puzzle.truth)

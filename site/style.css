@@ -63,7 +63,7 @@ main {
 aside {
   display: flex;
   flex-direction: column;
-  min-height: 56rem;
+  min-height: 56.5rem;
   gap: 1rem;
   padding: 1.25rem;
   border: 1px solid var(--line);

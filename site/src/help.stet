@@ -40,7 +40,7 @@ pub view Help() {
           "A clue gets a tick when your rings explain it, and a cross when they get there too soon or leave its mushrooms barren. Untouched soil needs no tick. You’ve won when every clue fits, with no extra rings."
         </li>
         <li>
-          "Three dots mean “not yet”. A ring of yours reaches that clue, but too late to fit it."
+          "Three dots mean “not yet”. A ring of yours reaches that clue, but too late to fit it. Spent soil with this mark may instead be where another ring meets yours this year, so a true year can draw the mark."
         </li>
         <li>
           "A cross doesn’t always mean that a year is wrong. A ring that you haven’t placed or traced back yet may get in the way."

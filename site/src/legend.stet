@@ -13,7 +13,7 @@ table Sign  | title: Str     | meaning: Str {
   dated     | "Dated"        | "reached in that year"
   stone     | "Paving"       | "rings go around"
   barren    | "Barren"       | "two rings met here"
-  not_yet   | "Not yet"      | "your ring is late"
+  not_yet   | "Not yet"      | "late, or two rings meet"
   pencilled | "Pencilled"    | "2, or untouched"
   noted     | "Noted barren" | "you think rings met"
   clash     | "Clash"        | "pick it to see why"

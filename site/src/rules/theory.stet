@@ -8,9 +8,9 @@ import ./growth { Soil, Spores, Story, Year }
 import ./lawn { Cell }
 import ./puzzle { Puzzle }
 
-// A clue is open while the rings haven't reached it, and late if they get there too late. It's
-// broken if they get there too soon, or leave its mushrooms barren. That doesn't show that a start
-// is wrong, since a ring that isn't placed yet may get in the way.
+// A clue is open while the rings haven't reached it, and late if they get there too late, or put
+// mushrooms on spent soil. It's broken if they get there too soon, or leave its mushrooms barren.
+// Neither shows that a start is wrong, since a ring that isn't placed yet may get in the way.
 pub type Standing = fits | open | late | broken
 
 pub type Theory {

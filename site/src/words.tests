@@ -34,6 +34,41 @@ test "a lone ring that's crossed is wrong" {
     == "Your years go against 2 clues. Try moving or rubbing out a start."
 }
 
+// Garden 17 with some years written on it, each as (row, cell, year).
+fn garden_with(years: [(Int, Int, Int)]) -> Game {
+  played(:garden, 17, years.map(((row, cell, year)) => {
+    Hex { q, r } = addressed(row, cell)
+    (q, r, year)
+  }))
+}
+
+test "a start that its own clue rules out isn't said to be maybe right" {
+  expect next_step(garden_with([(2, 3, 1)]), true)
+    == "Your years go against 6 clues. Try another ring, or moving or rubbing out a start."
+  expect next_step(garden_with([(5, 9, 3)]), true)
+    == "Your years go against 1 clue. Try an earlier year beside a start, or another ring, or moving or rubbing out a start."
+}
+
+test "nor is a year that starts nothing, since a ring gets to its label first" {
+  expect next_step(garden_with([(5, 4, 1), (6, 5, 4)]), true)
+    == "Your years go against 1 clue. Try another ring, or moving or rubbing out a start."
+}
+
+test "a label rules a year out only while it shows" {
+  game = garden_with([(6, 5, 1)])
+  expect next_step(game, true)
+    == "Your years go against 2 clues. Try another ring, or moving or rubbing out a start."
+  expect next_step(game.with_clues_of(game.puzzle.with_ages_hidden()), true)
+    == "Your years go against 1 clue, but they may still be right. Try another ring, or moving or rubbing out a start."
+}
+
+test "this year on mushrooms, and any year on spent soil, may still be right" {
+  for (row, cell) in [(5, 2), (5, 7)] {
+    expect next_step(garden_with([(5, 4, 1), (row, cell, 4)]), true)
+      == "Your years go against 1 clue, but they may still be right. Try another ring, or moving or rubbing out a start."
+  }
+}
+
 test "an unfinished lawn is offered only what's open to it" {
   expect advice_for(:garden, 17, [(0, 1, 4)])
     == "Your rings reach 1 clue that they don’t fit yet. Try an earlier year beside a start, or another ring, or moving or rubbing out a start."

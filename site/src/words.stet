@@ -32,8 +32,8 @@ pub fn next_step(game: Game, shows_rings: Bool) -> Text {
         + "{inside}. Pick one, and write {inside}."
     :rings_hidden => "Each used cell is a start, or comes one year after a neighbor. The rings will appear once your starts are right."
     :right => "Every clue fits. Put the year down to finish."
-    :crossed(count) => {
-      doubt = if remedies == [:mend_start] { "" } else { ", but they may still be right" }
+    :crossed(count, may_be_right) => {
+      doubt = if may_be_right { ", but they may still be right" } else { "" }
       "Your years go against {count.with_noun("clue", "clues")}{doubt}. {to_try(remedies)}"
     }
     :misfitting(count) => "Your rings reach {count.with_noun("clue", "clues")} that they don’t fit yet. {to_try(remedies)}"

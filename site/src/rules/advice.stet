@@ -4,6 +4,7 @@
 // and then it offers each thing that might be.
 import ./causality
 import ./clues
+import ./growth { Soil }
 import ./puzzle { Puzzle }
 import ./theory { Theory }
 
@@ -11,7 +12,7 @@ pub type Finding =
   | blank
   | rings_hidden
   | right
-  | crossed(clues: Size)
+  | crossed(clues: Size, may_be_right: Bool)
   | misfitting(clues: Size)
   | too_many_rings
   | unfinished
@@ -59,6 +60,17 @@ spec fn fits_what_it_reaches(puzzle: Puzzle, theory: Theory) -> Bool {
   }
 }
 
+// Looking at each cell alone, there's soil that has its written year and fits its clue.
+spec fn each_year_could_fit_its_clue(puzzle: Puzzle, theory: Theory) -> Bool {
+  require theory.is_about(puzzle)
+
+  every cell, written in theory.written {
+    if written is some(year) and puzzle.clues[cell] is some(clue) {
+      any soil: Soil { soil.year() == year and clue.fits(soil, puzzle.now) }
+    }
+  }
+}
+
 pub fn give(puzzle: Puzzle, theory: Theory, shows_rings: Bool) -> Advice {
   proved require theory.is_about(puzzle)
 
@@ -67,7 +79,7 @@ pub fn give(puzzle: Puzzle, theory: Theory, shows_rings: Bool) -> Advice {
     :blank => theory.ring_count() == 0 and puzzle.clues.has(:mushrooms)
     :rings_hidden => not shows_rings
     :right => theory.is_solved
-    :crossed(count) => count > 0 and count == theory.count(:broken)
+    :crossed(count, _) => count > 0 and count == theory.count(:broken)
     :misfitting(count) =>
       count > 0 and count == theory.count(:late) and not fits_what_it_reaches(puzzle, theory)
     :too_many_rings => clues.all_fit(puzzle.clues, theory.story.history, puzzle.now)
@@ -85,6 +97,13 @@ pub fn give(puzzle: Puzzle, theory: Theory, shows_rings: Bool) -> Advice {
 
   // A player whose years are all true is never told just to change one.
   claim if result.remedies == [:mend_start] { has_a_false_start(puzzle, theory) }
+
+  // Crossed years "may still be right" unless a cell's own clue shows that one isn't, or all that's
+  // offered is to change one.
+  claim if result.finding is :crossed(_, may_be_right) {
+    may_be_right
+      == (each_year_could_fit_its_clue(puzzle, theory) and result.remedies != [:mend_start])
+  }
 
   // It never offers a year before the first, or more rings than the lawn has.
   claim if result.remedies.has(:trace_back) {
@@ -107,7 +126,7 @@ pub fn give(puzzle: Puzzle, theory: Theory, shows_rings: Bool) -> Advice {
   // With one fungus and one ring, nothing else could have been in that ring's way.
   if crosses > 0 and rings == 1 and wanted == 1 {
     proof a_lone_ring_is_crossed_only_if_false(puzzle, theory)
-    return Advice { finding: :crossed(crosses), remedies: [:mend_start] }
+    return Advice { finding: :crossed(crosses, false), remedies: [:mend_start] }
   }
 
   proof some_remedy_helps(puzzle, theory)
@@ -118,7 +137,11 @@ pub fn give(puzzle: Puzzle, theory: Theory, shows_rings: Bool) -> Advice {
 
   if rings < wanted { remedies.push(:add_ring) }
   remedies.push(:mend_start)
-  if crosses > 0 { return Advice { finding: :crossed(crosses), remedies } }
+  if crosses > 0 {
+    may_be_right = remedies != [:mend_start]
+    return Advice { finding: :crossed(crosses, may_be_right), remedies }
+  }
+
   misfits = theory.count(:late)
   if misfits > 0 { return Advice { finding: :misfitting(misfits), remedies } }
   all_fit = clues.all_fit(puzzle.clues, theory.story.history, puzzle.now)

@@ -37,6 +37,7 @@ The brief leaves some things open, and they're settled like this.
 - A cross says that the rings, as they stand, get to a clue too soon or leave its mushrooms barren. True years can draw one, if a ring that isn't placed or traced back yet would get in the way.
 - A clue that a ring reaches too late gets no cross. It has a "not yet" mark, which shows when crosses do. Spent soil with this mark may instead be where another ring meets yours this year, so a true year can draw the mark. What's visible can't tell the two apart.
 - The advice goes only by what the player can see. When it can't tell what's amiss, it offers each thing that might be: an earlier year, another ring, or moving or rubbing out a start.
+- It doesn't say that crossed years "may still be right" if any written year, a start or not, is ruled out by the clue in its own cell. That's any year on untouched soil, any but the present on mushrooms, and any but a label's own on that label. Spent soil rules out none, even where it's a hidden label. It checks no further, so it may still say that of years that a neighbor's clue rules out.
 - The clues are about the present. Until the lawn is solved, an earlier year shows them faintly, marks of mushrooms included, with no ticks or crosses.
 - Rows are numbered from the top, and a row's cells are counted from the left, stones included. The picked cell's address shows beside the lawn.
 - The lawn and the writing buttons fit together on a screen of 800 by 360. On one of 390 by 800, so does the reason for a clash, which changes places with the advice while that cell is picked.
@@ -115,7 +116,8 @@ These hold for every lawn and every input, whenever the code returns. They're pr
 - **The game is won just when the years give the true starts,** and no year is being dragged. They then give the true history too (`game.stet`, `theory.stet`).
 - **A clue is ticked just when it fits,** and crossed just when the rings get there too soon or leave its mushrooms barren. Spent soil is never crossed. Any other clue that a ring reaches, and no clue that none does, is "not yet" (`theory.stet`). The tick of untouched soil is counted, but isn't painted.
 - **"Not yet" has just two meanings.** The clue was really reached sooner than your ring reaches it, or it's spent soil where two rings met this year (`theory.stet`).
-- **At least one thing that the advice offers is what the lawn needs,** while your rings are shown and aren't right. The other things that it offers may not help. If it offers only to move or rub out a start, then a start really has a false year. It says that no clue is against you only if your rings fit every clue that they reach. It never offers more rings than the lawn has, and by hand it says only whether the lawn is blank (`advice.stet`). Nothing proves its remark that crossed years "may still be right", and they may be plainly wrong.
+- **At least one thing that the advice offers is what the lawn needs,** while your rings are shown and aren't right. The other things that it offers may not help. If it offers only to move or rub out a start, then a start really has a false year. It says that no clue is against you only if your rings fit every clue that they reach. It never offers more rings than the lawn has, and by hand it says only whether the lawn is blank (`advice.stet`).
+- **Crossed years "may still be right"** just when each written year could fit the clue in its own cell, and the advice offers more than moving or rubbing out a start. If it leaves that out, some written year really is false (`advice.stet`).
 - **Hints lead to the answer,** from any years at all, in at most two for each cell. A hint is written in the cell that it names, and changes no other. It never names a false year, and never changes a true one (`hints.stet`, `game.stet`).
 - **Writing changes just the selected cell, and a drag moves just one year,** to a blank cell. A drag that's canceled leaves every year as it was, and a year can be lifted just when it shows (`game.stet`, `art/scene.stet`).
 - **Undo brings back all of the years and notes from before the latest change,** whatever made it in this tab. Redo reverses an Undo, and Undo a Redo. The proof looks one step each way, and takes extra/undo as Stet supplies it. Longer runs are only tested.

@@ -68,7 +68,7 @@ test "a hidden label is ticked, counted and advised on as spent soil" {
   press_at(tab, 6, 5, keys: "1")
   expect said(tab, ".advice").starts_with("Your years go against 1 clue,")
   flip(tab)
-  expect said(tab, ".advice").starts_with("Your years go against 2 clues,")
+  expect said(tab, ".advice").starts_with("Your years go against 2 clues. Try")
 }
 
 test "by hand, a hidden label clashes as spent soil does" {

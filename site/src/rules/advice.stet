@@ -105,6 +105,13 @@ pub fn give(puzzle: Puzzle, theory: Theory, shows_rings: Bool) -> Advice {
       == (each_year_could_fit_its_clue(puzzle, theory) and result.remedies != [:mend_start])
   }
 
+  // A player whose years are all true is always told that they may be.
+  claim if result.finding is :crossed(_, false) {
+    any cell, written in theory.written {
+      written is not none and written != puzzle.truth.history[cell].year()
+    }
+  }
+
   // It never offers a year before the first, or more rings than the lawn has.
   claim if result.remedies.has(:trace_back) {
     any start in theory.story.starts { start is some(year) and year > 1 }
@@ -122,6 +129,9 @@ pub fn give(puzzle: Puzzle, theory: Theory, shows_rings: Bool) -> Advice {
   if not shows_rings { return Advice { finding: :rings_hidden } }
   if theory.is_solved { return Advice { finding: :right } }
   crosses = theory.count(:broken)
+  proof causality.every_fungus_has_a_start(
+    puzzle.lawn, theory.written, puzzle.now, theory.story.history,
+  )
 
   // With one fungus and one ring, nothing else could have been in that ring's way.
   if crosses > 0 and rings == 1 and wanted == 1 {
@@ -138,7 +148,12 @@ pub fn give(puzzle: Puzzle, theory: Theory, shows_rings: Bool) -> Advice {
   if rings < wanted { remedies.push(:add_ring) }
   remedies.push(:mend_start)
   if crosses > 0 {
-    may_be_right = remedies != [:mend_start]
+    may_be_right = remedies != [:mend_start] and every cell, written in theory.written {
+      written is not some(year)
+        or puzzle.clues[cell] is not some(clue)
+        or clue.allows(year, puzzle.now)
+    }
+
     return Advice { finding: :crossed(crosses, may_be_right), remedies }
   }
 

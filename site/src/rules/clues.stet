@@ -31,6 +31,22 @@ pub fn Clue.fits(self, soil: Soil, now: Year) -> Bool {
   }
 }
 
+// Whether a cell with this clue could have been reached in that year, whatever is around it.
+pub fn Clue.allows(self, year: Year, now: Year) -> Bool {
+  claim result == any soil: Soil { soil.year() == year and @fits(soil, now) }
+
+  // Spent soil may have gone barren this year.
+  spec witness = if self is :mushrooms { Soil.used(year, 0) } else { Soil.barren(year) }
+  prove witness.year() == year
+  prove @fits(witness, now) or every soil: Soil { soil.year() != year or not @fits(soil, now) }
+  match self {
+    :mushrooms => year == now
+    :spent => true
+    :untouched => false
+    :dated(given) => year == given
+  }
+}
+
 pub fn all_fit(clues: [Clue?], history: [Soil], now: Year) -> Bool {
   clues.size == history.size
     and every cell, clue in clues { clue is not some(seen) or seen.fits(history[cell], now) }

@@ -4,11 +4,11 @@ A puzzle on a hexagonal lawn. Fungi have been spreading for years, and all that'
 
 It's a web page, written in Stet and drawn on a 2D canvas. Stet's pages are experimental, and this one has been tried only in Chromium.
 
-    stet run --watch    # serves it at http://127.0.0.1:8080 (needs Node 22.15 or later)
-    stet test           # runs the tests, most of the page's in Chromium
-    stet test --scripts # also plays the built site in a Chromium that's killed, or loses its GPU
-    stet prove          # proves the claims
-    stet release        # writes the site to site/dist
+    stet run --watch       # serves it at http://127.0.0.1:8080 (needs Node 22.15 or later)
+    stet test              # runs the tests, most of the page's in Chromium
+    stet test --scripts    # also plays the built site in a Chromium that's killed, or loses its GPU
+    stet prove             # proves the claims
+    stet release           # writes the site to site/dist
 
 ## How to play
 
@@ -47,7 +47,7 @@ The brief leaves some things open, and they're settled like this.
 
 ### Saving
 
-- Years, notes, solved lawns and both switches outlast a browser that's killed two seconds after the change. They come back a moment after the page opens, in place of anything that was done in that moment.
+- Years, notes, solved lawns and both switches outlast a browser that's killed two seconds after the change. They come back a moment after the page opens. Until then it may show them as they were up to a minute before the kill, and a change that's made in that moment may be lost.
 - If there's no room to save, a notice says so, and the tab keeps its work. Its first change once there's room saves all of that, and the notice goes.
 - If two tabs changed the same lawn meanwhile, **the first to save wins.** The other tab takes up that lawn's years and notes in place of its own unsaved ones, though a lawn that it solved still counts. The same goes for a switch.
 - Earlier versions saved in the browser's plain storage. That's still read, and is never changed. A lawn or a switch goes by it until it's changed in this version.
@@ -124,6 +124,7 @@ These hold for every lawn and every input, whenever the code returns. They're pr
 - **The slider shows the lawn as it stood in that year,** grown by the rules from what's written. The rings' mushrooms are on that year's ground alone, which is rule 3. By hand, there are no rings, ticks, crosses or marks of "not yet" (`game.stet`, `art/scene.stet`). Which color a cell gets, and which cells are drawn as starts, aren't proved.
 - **Hiding or showing the ages keeps all that the player has done:** the years, notes, picked cell, slider's year, Undo and Redo, and also the rings and the win. The ticks, crosses and clashes then go by the new clues (`game.stet`). That the page picks the clues that match the switch is only tested.
 - **Saving one lawn's years and notes leaves the others' alone,** and a solved lawn stays solved (`notebook.stet`). That's proved of what's handed to the browser, which can lose a save if two tabs make one at the same moment.
+- **A lawn has its latest years and notes,** which are an earlier version's if this one hasn't changed them. Work that there was no room for is given up only for another tab's on the same lawn, and saving it late undoes nothing that the other tab saved on any lawn (`notebook.stet`). That the page hears of the other tab's save in time is only tested, and so are the switches.
 - **A lawn opens with its saved years and notes,** leaving out all of the years, or all of the notes, if they can't be that lawn's (`game.stet`). Telling which notes can be a lawn's is only tested.
 
 **Notes and clashes**
@@ -143,9 +144,11 @@ The claims and the code share a few small definitions, which are only tested: th
 - That hiding the ages ends. It too has been done once for every lawn, as native code. On the hardest level that usually takes a tenth of a second, and under one for 99 lawns in 100. The slowest, Common 1471, takes under four seconds, or about twenty in the tests' Chromium.
 - That an address gives everyone the same puzzle. The stones, clues and starts of 269 lawns are pinned, from every level, with their ages shown and hidden, both as native code and as the JavaScript that players get (`addresses.tests`).
 - Several Undos and Redos in a row, against a plain list of the versions of the lawn's years and notes.
+- That work outlasts a killed browser, and that every canvas comes back after a graphics reset. The scripts in site/test do both to a real Chromium, with a GPU that's emulated.
+- Two tabs whose storage fills and empties at random, against a plain model of what each shows and saves.
 - Where the arrow keys move the selection.
 - The sentences, including a clash's reason, the tallies, the counts of clashes and hidden ages and the slider's caption, and that each ring has a species.
-- All of the page: the painting, the row numbers, the fit on small screens, which change each button, key and drag makes with Pencil on or off, when the rings are hidden, the address bar, the browser's storage, that progress from before notes or the ages' switch still opens, that a new lawn never shows its hidden labels, and the sharing of years, notes and switches between tabs. The tests read back its words, and some of the canvas's pixels.
+- All of the page: the painting, the row numbers, the fit on small screens, which change each button, key and drag makes with Pencil on or off, when the rings are hidden, the address bar, the browser's storage, that each earlier version's progress still opens, that a new lawn never shows its hidden labels, and the sharing of years, notes and switches between tabs. The tests read back its words, and some of the canvas's pixels.
 
 The search, and the number of ages that are hidden, are also compared with trying every way to plant some small lawns.
 

@@ -19,6 +19,8 @@ pub data Sown { labelled: Puzzle, ageless: Puzzle? = none }
 // Earlier versions saved here, and a tab that's still running one may yet. This one only reads it,
 // since a killed browser loses the latest of what's in plain storage.
 live plain = storage.slot("notebook", Notebook {}, on.outside_change: catch_up())
+
+// What has changed since. This area is also copied to where a kill can't reach it.
 live saved = storage.slot("changes", Changes {}, area: :unsent, on.outside_change: catch_up())
 
 // A slot whose save has failed stops hearing other tabs, so `saved` only reads, and this writes.

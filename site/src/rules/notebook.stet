@@ -39,7 +39,10 @@ pub fn Changes.keep(edit self, name: LawnName, sheet: Sheet, is_solved: Bool) {
 
   // This lawn's years and notes are kept, and no other lawn's are touched or counted as solved.
   claim @sheets.get(name.slug()) == sheet
-  claim every slug, kept in old @sheets { slug == name.slug() or @sheets.get(slug) == kept }
+  claim every slug: Text {
+    slug == name.slug() or @sheets.get(slug) == (old @sheets).get(slug)
+  }
+
   claim if is_solved { @solved.has(name.slug()) }
   claim every slug in @solved {
     (old @solved).has(slug) or (is_solved and slug == name.slug())

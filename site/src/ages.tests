@@ -2,9 +2,7 @@
 import sim { always }
 import test_tabs { BrowserTab, TestColor, css, wait }
 import ./app  // A page test needs the page.
-import ./art/layout { Point }
-import ./player { color, marks_at, notes_listed, open, press_at, reload, soil_at }
-import ./rules/hex { Hex }
+import ./player { color, marks_at, notes_listed, open, pick, press_at, reload, soil_at }
 
 with test_tabs
 
@@ -17,7 +15,7 @@ fn said(tab: BrowserTab, selector: Str) -> Text { tab.texts(css(selector)).join(
 
 test "a picked label turns to spent soil and back, and that isn't a step for Undo" {
   tab = open()
-  press_at(tab, 7, 3)
+  pick(tab, 7, 3)
   expect not tab.is_checked("Hide the ages") and said(tab, "#ages-hidden") == ""
   flip(tab)
   expect said(tab, "#address") == "Row 7, cell 3" and soil_at(tab, 7, 3) == "spent"
@@ -32,7 +30,7 @@ test "a picked label turns to spent soil and back, and that isn't a step for Und
 // The middle of Courtyard 1 is spent soil that never had a label.
 fn looks_like_the_middle(tab: BrowserTab) -> Bool {
   wait(1s)
-  [(38.0, 18.0), (-32.0, -54.0)].all(((x, y)) => color(tab, -2, 2, x, y) == color(tab, 0, 0, x, y))
+  [(38.0, 18.0), (-32.0, -54.0)].all(((x, y)) => color(tab, 7, 3, x, y) == color(tab, 5, 5, x, y))
 }
 
 test "a hidden label is spent soil in every year, and a flip leaves the slider alone" {
@@ -54,18 +52,18 @@ test "a hidden label is ticked, counted and advised on as spent soil" {
     TestColor { r: 217, g: 41, b: 27, a: 255 },
   )
   tab = open(address: "/?lawn=garden-17")
-  press_at(tab, 5, 4, keys: "1")
+  press_at(tab, 5, 4, "1")
   wait(1s)
-  expect color(tab, 0, 1, 52.0, -63.0) == not_yet
+  expect color(tab, 6, 5, 52.0, -63.0) == not_yet
     and said(tab, ".tallies dd") == "1 of 2 | 11 of 21"
   flip(tab)
   wait(1s)
-  expect color(tab, 0, 1, 46.0, -60.0) == tick and said(tab, ".tallies dd") == "1 of 2 | 12 of 21"
-  expect color(tab, 1, -2, 52.0, -65.0) == cross
+  expect color(tab, 6, 5, 46.0, -60.0) == tick and said(tab, ".tallies dd") == "1 of 2 | 12 of 21"
+  expect color(tab, 3, 4, 52.0, -65.0) == cross
 
   // This is too soon for the label, which says 2, but spent soil can't tell.
-  press_at(tab, 5, 4, keys: "delete")
-  press_at(tab, 6, 5, keys: "1")
+  press_at(tab, 5, 4, "delete")
+  press_at(tab, 6, 5, "1")
   expect said(tab, ".advice").starts_with("Your years go against 1 clue,")
   flip(tab)
   expect said(tab, ".advice").starts_with("Your years go against 2 clues. Try")
@@ -74,19 +72,19 @@ test "a hidden label is ticked, counted and advised on as spent soil" {
 test "by hand, a hidden label clashes as spent soil does" {
   tab = open(address: "/?lawn=garden-17")
   tab.click("Fill in the years by hand")
-  press_at(tab, 6, 5, keys: "3")
+  press_at(tab, 6, 5, "3")
   expect said(tab, "#clash-reason")
     == "What you have here doesn’t fit the label, which says year 2."
   flip(tab)
   expect said(tab, ".clashes span") == "Nothing clashes." and marks_at(tab, 6, 5).is_empty()
-  press_at(tab, 6, 5, keys: "4")
+  press_at(tab, 6, 5, "4")
   expect marks_at(tab, 6, 5) == ["Clash"]
   expect said(tab, "#clash-reason")
     == "What you have here doesn’t fit the spent soil, which was reached before this year, or this year if it’s noted barren."
 
   // A 4 would be too late for a neighbor that says 2.
   tab.press("delete")
-  press_at(tab, 6, 4, keys: "4")
+  press_at(tab, 6, 4, "4")
   expect said(tab, ".clashes span") == "Nothing clashes."
   flip(tab)
   expect said(tab, "#clash-reason").contains("the label at row 6, cell 5")
@@ -94,11 +92,11 @@ test "by hand, a hidden label clashes as spent soil does" {
 
 test "a flip keeps the years, the notes, Undo and Redo" {
   tab = open(address: "/?lawn=garden-17")
-  press_at(tab, 5, 5, keys: "n 2 3 n")
-  press_at(tab, 5, 4, keys: "1")
+  press_at(tab, 5, 5, "n 2 3 n")
+  press_at(tab, 5, 4, "1")
   flip(tab)
   expect tab.attribute("Write year 1", "aria-pressed") == "true"
-  press_at(tab, 5, 5)
+  pick(tab, 5, 5)
   expect notes_listed(tab) == "Pencilled: 2 or 3."
   tab.click("Undo")
   expect said(tab, ".tallies dd") == "0 of 2 | 7 of 21"
@@ -112,8 +110,8 @@ test "a flip keeps the years, the notes, Undo and Redo" {
 test "a lawn that's solved with the ages hidden counts, and is played again without them" {
   tab = open(address: "/?lawn=garden-17")
   flip(tab)
-  press_at(tab, 5, 4, keys: "1")
-  press_at(tab, 6, 6, keys: "1")
+  press_at(tab, 5, 4, "1")
+  press_at(tab, 6, 6, "1")
   for _ in 0..2 {
     expect tab.is_visible("That’s how it happened")
     expect tab.texts(css(".levels small"))[1] == "2 rings · 1 solved"
@@ -124,23 +122,18 @@ test "a lawn that's solved with the ages hidden counts, and is played again with
   expect soil_at(tab, 6, 5) == "spent"
 }
 
-// Orchard 3 is larger than the lawns that `press_at` knows, so this goes by the lawn's own picture.
-fn describe(tab: BrowserTab, q: Int, r: Int) -> Text {
-  zoom = tab.bounding_box(css("#lawn")).width / layout.width
-  Point { x, y } = layout.position(Hex { q, r }, 5)
-  tab.point_at(css("#lawn"), x * zoom, y * zoom)
-  tab.pointer_down()
-  tab.pointer_up()
+fn describe(tab: BrowserTab, row: Int, cell: Int) -> Text {
+  pick(tab, row, cell)
   "{said(tab, "#address")}: {said(tab, "#about-cell").cut(' ').0}"
 }
 
 test "the switch is saved and shared between tabs, and isn't part of the address" {
   (first, second) = (open(), open(address: "/?lawn=orchard-3"))
-  expect [describe(second, 0, -2), describe(second, 1, 3)]
+  expect [describe(second, 4, 4), describe(second, 9, 7)]
     == ["Row 4, cell 4: Aged", "Row 9, cell 7: Aged"]
   flip(first)
   for _ in 0..2 {
-    expect [describe(second, 0, -2), describe(second, 1, 3)]
+    expect [describe(second, 4, 4), describe(second, 9, 7)]
       == ["Row 4, cell 4: Spent", "Row 9, cell 7: Spent"]
     expect second.is_checked("Hide the ages")
       and said(second, "#ages-hidden") == "Ages hidden: 2 of 2"
@@ -151,10 +144,10 @@ test "the switch is saved and shared between tabs, and isn't part of the address
 
 test "another tab's flip keeps this one's Undo, and its years don't bring the labels back" {
   (first, second) = (open(), open())
-  press_at(first, 4, 2, keys: "3")
+  press_at(first, 4, 2, "3")
   flip(second)
   expect first.is_enabled("Undo") and soil_at(first, 7, 3) == "spent"
-  press_at(second, 4, 6, keys: "3")
+  press_at(second, 4, 6, "3")
   expect said(first, ".tallies dd").starts_with("2 of 1") and soil_at(first, 7, 3) == "spent"
 }
 

@@ -5,7 +5,7 @@ with test_tabs
 
 test "the rules open and close, and keys don't write on the lawn behind them" {
   tab = open()
-  pick(tab, 0, 0)
+  pick(tab, 5, 5)
   tab.click("How to play")
   expect tab.is_visible("How a fairy ring grows")
   tab.press("1")
@@ -49,11 +49,11 @@ test "on a phone, a clash's reason shows with the lawn and the pad, and no butto
   tab = open(address: "/?lawn=garden-17")
   tab.resize(390, 800)
   buttons = [".pad", ".tools", ".switches"].map(it => tab.bounding_box(css(it)))
-  press_at(tab, 4, 5, keys: "3")
+  press_at(tab, 4, 5, "3")
   expect tab.has_text(css("#clash-reason"), "the untouched soil at row 3, cell 4")
   expect shows_on_a_phone(tab, ["header", "#lawn", ".pad", "#clash-reason", ".tools"])
   expect [".pad", ".tools", ".switches"].map(it => tab.bounding_box(css(it))) == buttons
-  press_at(tab, 5, 5)
+  pick(tab, 5, 5)
   expect shows_on_a_phone(tab, ["header", "#lawn", ".pad", ".advice", ".tools"])
 }
 
@@ -74,6 +74,6 @@ test "a panel that's taller than a laptop's window leaves the timeline in view" 
 test "random use breaks nothing" {
   set_time_limit(3m)
   tab = open()
-  write(tab, 0, -1, 2)
+  write(tab, 4, 4, 2)
   tab.run_random_steps(40)
 }

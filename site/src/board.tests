@@ -7,88 +7,88 @@ with test_tabs
 
 test "a ring spreads from a written year, and goes when that's rubbed out" {
   tab = open()
-  expect ground_in_row(tab, -1) == "........"
-  write(tab, 0, -1, 2)
-  expect ground_in_row(tab, -1) == ".aaaaa.."
+  expect ground_in_row(tab, 4) == "........"
+  write(tab, 4, 4, 2)
+  expect ground_in_row(tab, 4) == ".aaaaa.."
   expect tab.attribute("Write year 2", "aria-pressed") == "true"
   tab.click("Rub out")
-  expect ground_in_row(tab, -1) == "........"
+  expect ground_in_row(tab, 4) == "........"
 }
 
 test "two rings leave barren ground where they arrive together" {
   tab = open()
-  write(tab, -2, -1, 2)
-  write(tab, 2, -1, 2)
-  expect ground_in_row(tab, -1) == "aaaxbbbb"
+  write(tab, 4, 2, 2)
+  write(tab, 4, 6, 2)
+  expect ground_in_row(tab, 4) == "aaaxbbbb"
 }
 
 test "a clue gets a tick when it's explained, and a cross when it's reached too soon" {
   tab = open()
-  write(tab, 0, -2, 3)
+  write(tab, 3, 3, 3)
   wait(1s)
-  expect color(tab, 0, -3, 46.0, -60.0) == TestColor { r: 200, g: 247, b: 168, a: 255 }
+  expect color(tab, 2, 2, 46.0, -60.0) == TestColor { r: 200, g: 247, b: 168, a: 255 }
   tab.click("Write year 2")
   wait(1s)
-  expect color(tab, 0, -3, 52.0, -65.0) == TestColor { r: 217, g: 41, b: 27, a: 255 }
+  expect color(tab, 2, 2, 52.0, -65.0) == TestColor { r: 217, g: 41, b: 27, a: 255 }
 }
 
 test "a clue that's reached too late is marked as not yet, except by hand" {
   tab = open(address: "/?lawn=garden-17")
-  write(tab, -1, 0, 1)
+  write(tab, 5, 4, 1)
   wait(1s)
-  expect color(tab, 0, 1, 52.0, -63.0) == TestColor { r: 220, g: 214, b: 247, a: 255 }
-  expect color(tab, 3, 0, 52.0, -63.0).a == 0
+  expect color(tab, 6, 5, 52.0, -63.0) == TestColor { r: 220, g: 214, b: 247, a: 255 }
+  expect color(tab, 5, 8, 52.0, -63.0).a == 0
   tab.click("Fill in the years by hand")
   wait(1s)
-  expect color(tab, 0, 1, 52.0, -63.0).a == 0
+  expect color(tab, 6, 5, 52.0, -63.0).a == 0
 }
 
 test "notes and clashes are painted in an unsolved present, and a year hides all but Barren" {
   tab = open()
   if each(false, true) { tab.click("Fill in the years by hand") }
-  press_at(tab, 4, 4, keys: "n 1 2")
+  press_at(tab, 4, 4, "n 1 2")
   expect marks_at(tab, 4, 4) == ["Pencilled"] and marks_at(tab, 4, 5).is_empty()
   tab.press("b")
   expect marks_at(tab, 4, 4) == ["Pencilled", "Noted barren", "Clash"]
   tab.type("Year shown", "3")
   expect marks_at(tab, 4, 4).is_empty()
-  press_at(tab, 4, 4, keys: "n 2")
+  press_at(tab, 4, 4, "n 2")
   expect marks_at(tab, 4, 4) == ["Noted barren", "Clash"]
-  press_at(tab, 5, 5, keys: "1")
+  press_at(tab, 5, 5, "1")
   expect marks_at(tab, 4, 4).is_empty() and tab.value("Year shown") == "4"
 }
 
 test "nothing can be written until a cell is picked, or on a stone" {
   tab = open()
   expect tab.is_disabled("Write year 1")
-  pick(tab, 0, 1)
+  pick(tab, 6, 5)
   expect tab.is_enabled("Write year 1") and tab.is_disabled("Rub out")
-  pick(tab, 1, 0)
+  pick(tab, 5, 6)
   expect tab.is_disabled("Write year 1")
 }
 
 test "a dragged year takes its ring along, and one Undo takes it back" {
   tab = open()
-  write(tab, -2, -1, 3)
-  point_at(tab, -2, -1)
+  write(tab, 4, 2, 3)
+  point_at(tab, 4, 2)
   tab.pointer_down()
-  point_at(tab, 0, -1)
-  expect ground_in_row(tab, -1) == "..aaa..."
-  point_at(tab, 2, -1)
+  point_at(tab, 4, 4)
+  expect ground_in_row(tab, 4) == "..aaa..."
+  point_at(tab, 4, 6)
   tab.pointer_up()
-  expect ground_in_row(tab, -1) == "....aaa."
+  expect ground_in_row(tab, 4) == "....aaa."
   tab.click("Undo")
-  expect ground_in_row(tab, -1) == "aaa....."
+  expect ground_in_row(tab, 4) == "aaa....."
   tab.click("Redo")
-  expect ground_in_row(tab, -1) == "....aaa."
+  expect ground_in_row(tab, 4) == "....aaa."
 }
 
 test "dragging over the answer wins only when the year is put down there" {
   tab = open()
-  write(tab, -1, 0, 1)
-  point_at(tab, -1, 0)
+  write(tab, 5, 4, 1)
+  point_at(tab, 5, 4)
   tab.pointer_down()
-  point_at(tab, 0, 0)
+  point_at(tab, 5, 5)
   expect not tab.is_visible("That’s how it happened")
   tab.pointer_up()
   expect tab.is_visible("That’s how it happened")
@@ -96,75 +96,75 @@ test "dragging over the answer wins only when the year is put down there" {
 
 test "a drag that's interrupted leaves the year where it was" {
   tab = open()
-  write(tab, -2, -1, 3)
-  (from, to) = (spot(tab, -2, -1), spot(tab, 2, -1))
+  write(tab, 4, 2, 3)
+  (from, to) = (spot(tab, 4, 2), spot(tab, 4, 6))
   tab.finger_down(lawn(), from.x, from.y)
   tab.finger_move(lawn(), to.x, to.y)
-  expect ground_in_row(tab, -1) == "....aaa."
+  expect ground_in_row(tab, 4) == "....aaa."
   tab.cancel_touch()
-  expect ground_in_row(tab, -1) == "aaa....."
+  expect ground_in_row(tab, 4) == "aaa....."
 }
 
 test "a year that the slider hides can't be dragged" {
   tab = open()
-  write(tab, -2, -1, 3)
+  write(tab, 4, 2, 3)
   tab.type("Year shown", "2")
-  point_at(tab, -2, -1)
+  point_at(tab, 4, 2)
   tab.pointer_down()
-  point_at(tab, 2, -1)
+  point_at(tab, 4, 6)
   tab.pointer_up()
   tab.type("Year shown", "4")
-  expect ground_in_row(tab, -1) == "aaa....."
+  expect ground_in_row(tab, 4) == "aaa....."
 }
 
 test "starting over clears the lawn, and can be undone" {
   tab = open()
   expect tab.is_disabled("Start over") and tab.is_disabled("Undo")
-  write(tab, -2, -1, 3)
+  write(tab, 4, 2, 3)
   tab.click("Start over")
-  expect ground_in_row(tab, -1) == "........"
+  expect ground_in_row(tab, 4) == "........"
   tab.click("Undo")
-  expect ground_in_row(tab, -1) == "aaa....."
+  expect ground_in_row(tab, 4) == "aaa....."
 }
 
 test "the cell under the pointer lights up until the pointer leaves" {
   tab = open()
-  point_at(tab, 0, -1)
+  point_at(tab, 4, 4)
   wait(1s)
-  expect color(tab, 0, -1, 0.0, 0.0).a > 0 and color(tab, 1, -1, 0.0, 0.0).a == 0
+  expect color(tab, 4, 4, 0.0, 0.0).a > 0 and color(tab, 4, 5, 0.0, 0.0).a == 0
   tab.hover("Hint")
   wait(1s)
-  expect color(tab, 0, -1, 0.0, 0.0).a == 0
+  expect color(tab, 4, 4, 0.0, 0.0).a == 0
 }
 
 test "each kind of clue is drawn in its own cell" {
   tab = open()
   wait(1s)
-  expect color(tab, 0, -3, -16.0, -18.0) == TestColor { r: 229, g: 67, b: 47, a: 255 }
-  expect color(tab, 4, -1, 6.0, -32.0) == TestColor { r: 245, g: 197, b: 49, a: 255 }
-  expect color(tab, -2, 2, -32.0, -20.0) == TestColor { r: 240, g: 217, b: 164, a: 255 }
-  expect color(tab, 0, 0, 38.0, 18.0) == TestColor { r: 125, g: 92, b: 52, a: 255 }
-  expect color(tab, 0, -1, 0.0, 0.0).a == 0
+  expect color(tab, 2, 2, -16.0, -18.0) == TestColor { r: 229, g: 67, b: 47, a: 255 }
+  expect color(tab, 4, 8, 6.0, -32.0) == TestColor { r: 245, g: 197, b: 49, a: 255 }
+  expect color(tab, 7, 3, -32.0, -20.0) == TestColor { r: 240, g: 217, b: 164, a: 255 }
+  expect color(tab, 5, 5, 38.0, 18.0) == TestColor { r: 125, g: 92, b: 52, a: 255 }
+  expect color(tab, 4, 4, 0.0, 0.0).a == 0
 }
 
 // Which points of a grid over a cell's middle are bright. Fonts differ from one machine to the
 // next, so a numeral is read by comparing it with those that the player writes.
-fn bright_points(tab: BrowserTab, q: Int, r: Int) -> List<Bool> {
+fn bright_points(tab: BrowserTab, row: Int, cell: Int) -> List<Bool> {
   wait(1s)
   [-20.0, -10.0, 0.0, 10.0, 20.0].flat_map(down => {
-    [-14.0, -7.0, 0.0, 7.0, 14.0].map(right => color(tab, q, r, right, down).b > 130)
+    [-14.0, -7.0, 0.0, 7.0, 14.0].map(right => color(tab, row, cell, right, down).b > 130)
   })
 }
 
 test "a cell that a ring fills in shows the right numeral" {
   tab = open()
-  write(tab, 0, -1, 2)
-  grown = bright_points(tab, 0, -2)
+  write(tab, 4, 4, 2)
+  grown = bright_points(tab, 3, 3)
   likeness = [1, 2, 3, 4].map(year => {
-    write(tab, 2, 2, year)
+    write(tab, 7, 7, year)
 
     // A written numeral is dark on light, and a grown one is light on dark.
-    written = bright_points(tab, 2, 2)
+    written = bright_points(tab, 7, 7)
     List.filled_by(grown.size, at => grown[at] != written[at]).count(it => it)
   })
 
@@ -175,26 +175,26 @@ test "each row has its number just to its left, and the picked cell's address sh
   tab = open()
   expect tab.texts(css(".row-number")).join(" ") == "1 2 3 4 5 6 7 8 9"
   picture = tab.bounding_box(lawn())
-  for (row, q) in [(1, 0), (5, -4), (9, -4)] {
+  for row in [1, 5, 9] {
     number = tab.bounding_box(css(".row-number", text: "{row}"))
-    edge = spot(tab, q, row - 5, right: -87.0)
+    edge = spot(tab, row, 1, right: -87.0)
     expect (number.y + number.height / 2.0 - picture.y - edge.y).abs() < 1.0
     expect 0.0 < picture.x + edge.x - number.x - number.width < 12.0
   }
 
   expect not tab.is_visible(css("#address"))
-  pick(tab, 3, -1)
+  pick(tab, 4, 7)
   expect tab.is_visible(css("#address")) and tab.texts(css("#address")) == ["Row 4, cell 7"]
   expect tab.texts(css(".row-number.picked")) == ["4"]
 }
 
 test "a true ring that another would meet is marked as not yet, and the key allows for that" {
   tab = open(address: "/?lawn=garden-1")
-  press_at(tab, 5, 4, keys: "1")
+  press_at(tab, 5, 4, "1")
   wait(1s)
-  expect color(tab, 2, 0, 52.0, -63.0) == TestColor { r: 220, g: 214, b: 247, a: 255 }
+  expect color(tab, 5, 7, 52.0, -63.0) == TestColor { r: 220, g: 214, b: 247, a: 255 }
   expect tab.texts(css(".legend strong"))[6] == "Not yet"
   expect tab.texts(css(".legend small"))[6] == "late, or two rings meet"
-  press_at(tab, 2, 4, keys: "1")
+  press_at(tab, 2, 4, "1")
   expect tab.is_visible("That’s how it happened")
 }

@@ -2,7 +2,7 @@
 import random
 import test_tabs { BrowserTab, css, role, wait }
 import ./app  // A page test needs the page.
-import ./player { notes_listed, open, press_at, reload }
+import ./player { notes_listed, open, pick, press_at, reload }
 
 with test_tabs
 
@@ -11,11 +11,11 @@ fn shows_notice(tab: BrowserTab) -> Bool { tab.count(role(:alert)) > 0 }
 test "the first change once there's room saves the whole lawn, though another tab saved first" {
   (courtyard, garden) = (open(), open(address: "/?lawn=garden-2"))
   courtyard.set_storage_full(true)
-  press_at(courtyard, 4, 2, keys: "3")
+  press_at(courtyard, 4, 2, "3")
   expect shows_notice(courtyard)
   courtyard.set_storage_full(false)
-  press_at(garden, 4, 2, keys: "3")
-  press_at(courtyard, 4, 6, keys: "3")
+  press_at(garden, 4, 2, "3")
+  press_at(courtyard, 4, 6, "3")
   expect not shows_notice(courtyard)
 
   reload(courtyard)
@@ -27,13 +27,13 @@ test "the first change once there's room saves the whole lawn, though another ta
 test "of two tabs' work on one lawn, what's saved first stands, but a win is never lost" {
   (first, second) = (open(), open())
   first.set_storage_full(true)
-  press_at(first, 5, 5, keys: "1")
+  press_at(first, 5, 5, "1")
   first.click("Play it again")
-  press_at(first, 4, 4, keys: "u")
+  press_at(first, 4, 4, "u")
   first.set_storage_full(false)
-  press_at(second, 4, 2, keys: "3")
+  press_at(second, 4, 2, "3")
   expect notes_listed(first) == "" and first.is_disabled("Undo")
-  press_at(first, 4, 6, keys: "3")
+  press_at(first, 4, 6, "3")
   reload(second)
   expect second.texts(css(".tallies dd")) == ["2 of 1", "7 of 18"] and second.is_visible("Solved")
 }
@@ -45,7 +45,7 @@ test "a switch that couldn't be saved stays on, and is saved with the next chang
   first.set_storage_full(false)
   second.click("Fill in the years by hand")
   expect first.is_checked("Hide the ages") and not second.is_checked("Hide the ages")
-  press_at(first, 4, 2, keys: "3")
+  press_at(first, 4, 2, "3")
   reload(second)
   expect second.is_checked("Hide the ages") and second.is_checked("Fill in the years by hand")
 }
@@ -59,7 +59,7 @@ data Work { lawns: Map<Text, Middle> = Map(), is_by_hand: Bool? = none }
 fn go_to(tab: BrowserTab, level: Str) {
   tab.click(css(".levels a", showing: level))
   wait(50ms)
-  press_at(tab, 5, 5)
+  pick(tab, 5, 5)
 }
 
 fn middle(tab: BrowserTab) -> Middle {
@@ -73,7 +73,7 @@ test "as room comes and goes, each tab shows what's saved and its own work, and 
   var rng = random.new(each(1, 2, 3))
   (tabs, levels) = ([open(), open()], ["Courtyard", "Garden"])
   var saved = Work {}, unsaved = [Work {}, Work {}], places = ["Courtyard", "Courtyard"]
-  for tab in tabs { press_at(tab, 5, 5) }
+  for tab in tabs { pick(tab, 5, 5) }
   for _ in 0..24 {
     (who, is_full) = (rng.below(2), rng.chance(0.5))
     (tab, level) = (tabs[who], copy places[who])

@@ -11,11 +11,11 @@ test "a lawn can be solved with the keyboard alone" {
   tab.press("9")
   expect tab.is_disabled("Undo")
   tab.press("2")
-  expect ground_in_row(tab, -1) == ".aaaaa.."
+  expect ground_in_row(tab, 4) == ".aaaaa.."
   tab.press("backspace")
-  expect ground_in_row(tab, -1) == "........"
+  expect ground_in_row(tab, 4) == "........"
   tab.press("ctrl+z")
-  expect ground_in_row(tab, -1) == ".aaaaa.."
+  expect ground_in_row(tab, 4) == ".aaaaa.."
   tab.press("down")
   tab.press("1")
   expect tab.is_visible("That’s how it happened")
@@ -23,7 +23,7 @@ test "a lawn can be solved with the keyboard alone" {
 
 test "the slider keeps its arrows, and the brackets scrub from anywhere" {
   tab = open()
-  pick(tab, 0, 0)
+  pick(tab, 5, 5)
   tab.press("[")
   tab.press_in("Year shown", "left")
   expect tab.value("Year shown") == "2"
@@ -34,14 +34,14 @@ test "the slider keeps its arrows, and the brackets scrub from anywhere" {
 
 test "Escape drops a drag, and then the selection" {
   tab = open()
-  write(tab, -2, -1, 3)
-  point_at(tab, -2, -1)
+  write(tab, 4, 2, 3)
+  point_at(tab, 4, 2)
   tab.pointer_down()
-  point_at(tab, 2, -1)
+  point_at(tab, 4, 6)
   tab.press("escape")
-  point_at(tab, 1, -1)
+  point_at(tab, 4, 5)
   tab.pointer_up()
-  expect ground_in_row(tab, -1) == "aaa....."
+  expect ground_in_row(tab, 4) == "aaa....."
   tab.press("escape")
   expect tab.is_visible("Pick a cell on the lawn.")
 }
@@ -56,11 +56,11 @@ test "holding the hint key takes only one hint" {
 
 test "the keys go left and right, redo, delete and play" {
   tab = open()
-  pick(tab, 0, -1)
+  pick(tab, 4, 4)
   for key in ["left", "left", "left", "right", "3", "ctrl+z", "ctrl+shift+z"] { tab.press(key) }
-  expect ground_in_row(tab, -1) == "aaa....."
+  expect ground_in_row(tab, 4) == "aaa....."
   tab.press("delete")
-  expect ground_in_row(tab, -1) == "........"
+  expect ground_in_row(tab, 4) == "........"
   tab.press("p")
   expect tab.is_visible("Pause")
   tab.press("p")
@@ -69,7 +69,7 @@ test "the keys go left and right, redo, delete and play" {
 
 test "an arrow with a modifier, such as Alt+Left for Back, is left to the browser" {
   tab = open()
-  if each(false, true) { pick(tab, 0, 0) }
+  if each(false, true) { pick(tab, 5, 5) }
   before = tab.screen()
   for modifier in ["alt", "ctrl", "meta"] {
     for heading in Heading.all {

@@ -10,11 +10,11 @@ fn follow(tab: BrowserTab, link: Str) {
 
 test "a level's link opens a fresh lawn of that level, and Back returns" {
   tab = open()
-  write(tab, 0, -1, 2)
+  write(tab, 4, 4, 2)
   follow(tab, css(".levels a", showing: "Garden"))
   expect tab.address() == "/?lawn=garden-1" and tab.title() == "Garden 1 · Broken Fairy Rings"
   expect tab.is_visible("It’s year 4, and 2 fungi grew here. Where and when did each begin?")
-  expect ground_in_row(tab, -1) == "........" and tab.is_disabled("Undo")
+  expect ground_in_row(tab, 4) == "........" and tab.is_disabled("Undo")
   tab.back()
   expect tab.texts(css("h2")) == ["Courtyard 1"]
 }
@@ -34,7 +34,7 @@ test "an address that names no lawn opens the first" {
 
 test "leaving a lawn while its history plays doesn't play the next one's" {
   tab = open()
-  write(tab, 0, 0, 1)
+  write(tab, 5, 5, 1)
   follow(tab, "The lawn after")
   wait(2s)
   expect tab.value("Year shown") == "4" and tab.is_visible("Play the years")
@@ -42,13 +42,13 @@ test "leaving a lawn while its history plays doesn't play the next one's" {
 
 test "going back before the next lawn is sown keeps this one's Undo" {
   tab = open()
-  write(tab, 0, -1, 2)
+  write(tab, 4, 4, 2)
   tab.click("The lawn after")
   tab.back()
   tab.click("Start over")
   wait(1s)
   tab.press("ctrl+z")
-  expect ground_in_row(tab, -1) == ".aaaaa.."
+  expect ground_in_row(tab, 4) == ".aaaaa.."
 }
 
 test "however a lawn is come back to, it stays as it is once it can be played" {
@@ -58,7 +58,7 @@ test "however a lawn is come back to, it stays as it is once it can be played" {
   wait(each(0ms, 50ms))
   tab.back()
   while tab.is_visible("Sowing the lawn…") { wait(5ms) }
-  write(tab, 0, -1, 2)
+  write(tab, 4, 4, 2)
   tab.press("[")
   played = tab.screen()
   wait(5s)

@@ -9,40 +9,40 @@ with test_tabs
 
 test "each lawn keeps its years, and the page opens where it was left" {
   tab = open(address: "/?lawn=garden-2")
-  write(tab, -2, -1, 3)
+  write(tab, 4, 2, 3)
   tab.click("The lawn before")
-  expect ground_in_row(tab, -1) == "........"
+  expect ground_in_row(tab, 4) == "........"
   tab.click("The lawn after")
-  expect ground_in_row(tab, -1) == "aaa....."
+  expect ground_in_row(tab, 4) == "aaa....."
 
   later = open()
-  expect later.address() == "/?lawn=garden-2" and ground_in_row(later, -1) == "aaa....."
+  expect later.address() == "/?lawn=garden-2" and ground_in_row(later, 4) == "aaa....."
 }
 
 test "a drag is saved only once it's over" {
   tab = open()
-  write(tab, -2, -1, 3)
-  point_at(tab, -2, -1)
+  write(tab, 4, 2, 3)
+  point_at(tab, 4, 2)
   tab.pointer_down()
-  point_at(tab, 2, -1)
+  point_at(tab, 4, 6)
   before = tab.stored(:unsent, "changes")
-  point_at(tab, 0, -1)
+  point_at(tab, 4, 4)
   expect tab.stored(:unsent, "changes") == before
   tab.pointer_up()
   reload(tab)
-  expect ground_in_row(tab, -1) == "..aaa..."
+  expect ground_in_row(tab, 4) == "..aaa..."
 }
 
 test "a solved lawn is counted once, and stays counted when it's played again" {
   tab = open()
-  write(tab, 0, 0, 1)
+  write(tab, 5, 5, 1)
   reload(tab)
   expect tab.is_visible("That’s how it happened")
   expect tab.attribute("Another Courtyard", "href") == "?lawn=courtyard-2"
   expect tab.attribute("On to the Garden", "href") == "?lawn=garden-1"
   tab.click("Play it again")
-  expect tab.is_visible("Solved") and ground_in_row(tab, -1) == "........"
-  write(tab, 0, 0, 1)
+  expect tab.is_visible("Solved") and ground_in_row(tab, 4) == "........"
+  write(tab, 5, 5, 1)
   expect tab.texts(css(".levels small"))
     == ["1 ring · 1 solved", "2 rings", "3 rings", "4 rings", "5 rings"]
 }
@@ -50,20 +50,20 @@ test "a solved lawn is counted once, and stays counted when it's played again" {
 test "two tabs keep their own lawns, and neither loses the other's work" {
   first = open()
   second = open(address: "/?lawn=garden-2")
-  write(second, -2, -1, 3)
-  write(first, 0, 0, 1)
+  write(second, 4, 2, 3)
+  write(first, 5, 5, 1)
   expect first.texts(css("h2")) == ["Courtyard 1"]
   reload(second)
-  expect ground_in_row(second, -1) == "aaa....."
+  expect ground_in_row(second, 4) == "aaa....."
   expect second.has_text(css(".levels"), "1 solved")
 }
 
 test "if two tabs write on the same lawn, the years of both are kept" {
   (first, second) = (open(), open())
-  write(first, -2, -1, 3)
-  write(second, 2, -1, 3)
+  write(first, 4, 2, 3)
+  write(second, 4, 6, 3)
   reload(first)
-  expect ground_in_row(first, -1) == "aaa.bbb."
+  expect ground_in_row(first, 4) == "aaa.bbb."
 }
 
 // What's saved for the first five cells of Courtyard 1's middle row, with 0 for a blank.
@@ -105,27 +105,27 @@ test "tabs that take turns on a lawn share its years, and each undoes only its o
 
 test "a tab that was asleep while another wrote doesn't write over that" {
   tab = open()
-  write(tab, -2, -1, 3)
+  write(tab, 4, 2, 3)
   written = tab.stored(:unsent, "changes")
   tab.click("Start over")
-  pick(tab, 2, -1)
+  pick(tab, 4, 6)
   tab.hide()
   tab.store(:unsent, "changes", written, is_heard: false)
   tab.show()
   tab.press("3")
   reload(tab)
-  expect ground_in_row(tab, -1) == "aaa.bbb."
+  expect ground_in_row(tab, 4) == "aaa.bbb."
 }
 
 test "years that couldn't be saved stay on the lawn, and are saved with the next change" {
   tab = open()
-  write(tab, 0, 3, 4)
+  write(tab, 8, 5, 4)
   tab.set_storage_full(true)
-  write(tab, -2, -1, 3)
+  write(tab, 4, 2, 3)
   tab.set_storage_full(false)
-  write(tab, 2, -1, 3)
+  write(tab, 4, 6, 3)
   reload(tab)
-  expect ground_in_row(tab, -1) == "aaa.bbb."
+  expect ground_in_row(tab, 4) == "aaa.bbb."
 }
 
 // What's saved once Courtyard 1 has been given these years and notes.
@@ -135,21 +135,21 @@ fn changed(years: Str, notes: Str) -> Text {
 
 test "the lawn keeps its years if what's saved is erased or spoiled" {
   tab = open()
-  write(tab, -2, -1, 3)
+  write(tab, 4, 2, 3)
   tab.store(:unsent, "changes", each(none, some("?"), some(changed("[1,2]", "[]"))))
-  write(tab, 2, -1, 3)
+  write(tab, 4, 6, 3)
   reload(tab)
-  expect ground_in_row(tab, -1) == "aaa.bbb."
+  expect ground_in_row(tab, 4) == "aaa.bbb."
 }
 
 test "what a hint, Undo or Redo leaves is saved" {
   tab = open()
-  write(tab, -2, -1, 3)
+  write(tab, 4, 2, 3)
   tab.click("Hint")
   (presses, row) = each((0, "........"), (1, "aaa....."), (2, "........"))
   for button in ["Undo", "Redo"][..presses] { tab.click(button) }
   reload(tab)
-  expect ground_in_row(tab, -1) == row
+  expect ground_in_row(tab, 4) == row
 }
 
 test "saved years that can't be this lawn's are left out" {
@@ -163,18 +163,18 @@ test "saved years that can't be this lawn's are left out" {
 
   reload(tab)
   expect tab.is_disabled("Start over")
-  write(tab, 0, 0, 1)
+  write(tab, 5, 5, 1)
   expect tab.is_visible("Solved")
 }
 
 fn notes_at(tab: BrowserTab, row: Int, cell: Int) -> Text {
-  press_at(tab, row, cell)
+  pick(tab, row, cell)
   notes_listed(tab)
 }
 
 test "notes are there after a reload and in a second tab, and only on their own lawn" {
   tab = open()
-  press_at(tab, 5, 5, keys: "n 1 2 3 3")
+  press_at(tab, 5, 5, "n 1 2 3 3")
   reload(tab)
   expect notes_at(tab, 5, 5) == "Pencilled: 1 or 2." and not tab.is_checked("Pencil")
   second = open()
@@ -186,7 +186,7 @@ test "notes are there after a reload and in a second tab, and only on their own 
 
 test "what Undo or Start over leaves of the notes is saved, even under a year" {
   tab = open()
-  press_at(tab, 4, 4, keys: "u b 2")
+  press_at(tab, 4, 4, "u b 2")
   (buttons, left) = each(
     (List<Text>(), "Pencilled: untouched. Noted barren."),
     (["Undo", "Undo"], "Pencilled: untouched."),
@@ -194,19 +194,19 @@ test "what Undo or Start over leaves of the notes is saved, even under a year" {
   )
   for button in buttons { tab.click(button) }
   reload(tab)
-  press_at(tab, 4, 4, keys: "delete")
+  press_at(tab, 4, 4, "delete")
   expect notes_listed(tab) == left
 }
 
 test "two tabs share their notes and years, and neither can undo the other's" {
   (first, second) = (open(), open())
-  press_at(first, 4, 4, keys: "u")
-  press_at(second, 4, 4, keys: "b")
+  press_at(first, 4, 4, "u")
+  press_at(second, 4, 4, "b")
   expect notes_listed(first) == "Pencilled: untouched. Noted barren." and first.is_disabled("Undo")
-  write(first, -2, -1, 3)
+  write(first, 4, 2, 3)
   expect notes_listed(second) == "Pencilled: untouched. Noted barren."
-  press_at(second, 4, 4, keys: "n delete")
-  expect notes_at(first, 4, 4) == "" and ground_in_row(first, -1) == "aaa....."
+  press_at(second, 4, 4, "n delete")
+  expect notes_at(first, 4, 4) == "" and ground_in_row(first, 4) == "aaa....."
   second.click("Undo")
   expect notes_listed(first) == "Pencilled: untouched. Noted barren." and second.is_disabled("Undo")
 }
@@ -214,10 +214,10 @@ test "two tabs share their notes and years, and neither can undo the other's" {
 // Begun afresh, the game would give the first color to the ring on the left.
 test "another tab's note changes neither the rings' colors nor the advice" {
   (first, second) = (open(), open())
-  write(first, 2, -1, 3)
-  write(first, -2, -1, 3)
-  press_at(second, 9, 1, keys: "u")
-  expect ground_in_row(first, -1) == "bbb.aaa."
+  write(first, 4, 6, 3)
+  write(first, 4, 2, 3)
+  press_at(second, 9, 1, "u")
+  expect ground_in_row(first, 4) == "bbb.aaa."
   first.click("Hint")
   advice = first.texts(css(".advice"))
   second.press("b")
@@ -226,7 +226,7 @@ test "another tab's note changes neither the rings' colors nor the advice" {
 
 test "a tab that was asleep while another made a note doesn't write over that" {
   tab = open()
-  press_at(tab, 4, 4, keys: "u")
+  press_at(tab, 4, 4, "u")
   noted = tab.stored(:unsent, "changes")
   tab.click("Start over")
   tab.hide()
@@ -239,7 +239,7 @@ test "a tab that was asleep while another made a note doesn't write over that" {
 
 test "the lawn keeps its notes if they couldn't be saved, or what's saved is erased or spoiled" {
   tab = open()
-  press_at(tab, 4, 4, keys: "n 2")
+  press_at(tab, 4, 4, "n 2")
   tab.set_storage_full(true)
   tab.press("3")
   tab.set_storage_full(false)
@@ -266,7 +266,7 @@ test "saved progress opens with no notes, or without those that can't be this la
     `{"solved":["garden-2"],"years":{"courtyard-1":` + "{years}}{notes}}",
   )
   reload(tab)
-  expect ground_in_row(tab, -1) == "aaa....." and tab.has_text(css(".levels"), "1 solved")
+  expect ground_in_row(tab, 4) == "aaa....." and tab.has_text(css(".levels"), "1 solved")
   expect notes_at(tab, 1, 1) == listed
 }
 
@@ -294,7 +294,7 @@ test "progress in plain storage opens, even with no room, and what's taken back 
   wait(50ms)
   expect tab.address() == "/?lawn=garden-1" and tab.is_checked("Fill in the years by hand")
   expect notes_at(tab, 5, 7) == "Noted barren."
-  press_at(tab, 5, 4)
+  pick(tab, 5, 4)
   expect tab.attribute("Write year 1", "aria-pressed") == "true"
 
   tab.set_storage_full(false)
@@ -309,10 +309,10 @@ test "progress in plain storage opens, even with no room, and what's taken back 
 
 test "what an earlier version's tab goes on saving shows here, and undoes nothing" {
   tab = open()
-  write(tab, -2, -1, 3)
+  write(tab, 4, 2, 3)
   tab.store(:local, "notebook", gardens_in_plain_storage())
   expect tab.has_text(css(".levels"), "1 solved") and tab.is_enabled("Undo")
   reload(tab)
   tab.click("Fill in the years by hand")
-  expect ground_in_row(tab, -1) == "aaa....."
+  expect ground_in_row(tab, 4) == "aaa....."
 }

@@ -20,8 +20,11 @@ pub fn sketch(rows: [Str]) -> (Lawn, Spores) {
   (Lawn(radius, stones: stones), spores)
 }
 
-// The place that the page calls by this address, on a lawn of radius 4.
-pub fn addressed(row: Int, cell: Int) -> Hex { Hex { q: cell - min(row, 5), r: row - 5 } }
+// The place that the page calls by this row and cell, on a lawn of this radius.
+pub fn addressed(row: Int, cell: Int, radius: Int = 4) -> Hex {
+  middle_row = radius + 1
+  Hex { q: cell - min(row, middle_row), r: row - middle_row }
+}
 
 // Each cell's year, after a letter for its fungus or an x if it's barren.
 pub fn picture(lawn: Lawn, history: [Soil]) -> List<Text> {

@@ -40,7 +40,7 @@ fn lawn_radius(tab: BrowserTab) -> Int { tab.count(css(".row-number")) / 2 }
 pub fn spot(tab: BrowserTab, row: Int, cell: Int, right: F64 = 0.0, down: F64 = 0.0) -> Point {
   radius = lawn_radius(tab)
   (zoom, scale) = (tab.bounding_box(lawn()).width / layout.width, layout.scale(radius))
-  Point { x, y } = layout.position(addressed(row, cell, radius: radius), radius)
+  Point { x, y } = layout.position(addressed(row, cell, radius), radius)
   Point { x: (x + right * scale) * zoom, y: (y + down * scale) * zoom }
 }
 

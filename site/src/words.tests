@@ -1,61 +1,41 @@
 import random
-import ./rules/helpers { addressed }
-import ./rules/level { LawnName, Level }
-import ./rules/puzzle { Puzzle }
+import ./rules/helpers { blank, jot_at, place_at, played, write_at }
+import ./rules/level { LawnNumber, Level }
 
-// A lawn with some years written on it, each as (q, r, year).
-fn played(level: Level, number: Int, years: [(Int, Int, Int)]) -> Game {
-  var game = Game(Puzzle(LawnName { level, number }))
-  for (q, r, year) in years {
-    game.select(Hex { q, r })
-    game.write(Year(year))
-  }
-
-  game
-}
-
-fn advice_for(level: Level, number: Int, years: [(Int, Int, Int)]) -> Text {
+fn advice_for(level: Level, number: LawnNumber, years: [(Int, Int, Year)]) -> Text {
   next_step(played(level, number, years), true)
 }
 
 test "a true start that's crossed for want of the other ring isn't called wrong" {
-  expect advice_for(:garden, 17, [(-1, 0, 1)])
+  expect advice_for(:garden, 17, [(5, 4, 1)])
     == "Your years go against 1 clue, but they may still be right. Try another ring, or moving or rubbing out a start."
 }
 
 // Both are true years of the same ring, and they leave the mushrooms between them barren.
 test "two true years inside an arc are offered an earlier one" {
-  expect advice_for(:courtyard, 1, [(0, -2, 3), (1, -2, 3)])
+  expect advice_for(:courtyard, 1, [(3, 3, 3), (3, 4, 3)])
     == "Your years go against 1 clue, but they may still be right. Try an earlier year beside a start, or moving or rubbing out a start."
 }
 
 test "a lone ring that's crossed is wrong" {
-  expect advice_for(:courtyard, 1, [(-2, -1, 2)])
+  expect advice_for(:courtyard, 1, [(4, 2, 2)])
     == "Your years go against 2 clues. Try moving or rubbing out a start."
 }
 
-// Garden 17 with some years written on it, each as (row, cell, year).
-fn garden_with(years: [(Int, Int, Int)]) -> Game {
-  played(:garden, 17, years.map(((row, cell, year)) => {
-    Hex { q, r } = addressed(row, cell)
-    (q, r, year)
-  }))
-}
-
 test "a start that its own clue rules out isn't said to be maybe right" {
-  expect next_step(garden_with([(2, 3, 1)]), true)
+  expect advice_for(:garden, 17, [(2, 3, 1)])
     == "Your years go against 6 clues. Try another ring, or moving or rubbing out a start."
-  expect next_step(garden_with([(5, 9, 3)]), true)
+  expect advice_for(:garden, 17, [(5, 9, 3)])
     == "Your years go against 1 clue. Try an earlier year beside a start, or another ring, or moving or rubbing out a start."
 }
 
 test "nor is a year that starts nothing, since a ring gets to its label first" {
-  expect next_step(garden_with([(5, 4, 1), (6, 5, 4)]), true)
+  expect advice_for(:garden, 17, [(5, 4, 1), (6, 5, 4)])
     == "Your years go against 1 clue. Try another ring, or moving or rubbing out a start."
 }
 
 test "a label rules a year out only while it shows" {
-  game = garden_with([(6, 5, 1)])
+  game = played(:garden, 17, [(6, 5, 1)])
   expect next_step(game, true)
     == "Your years go against 2 clues. Try another ring, or moving or rubbing out a start."
   expect next_step(game.with_clues_of(game.puzzle.with_ages_hidden()), true)
@@ -64,38 +44,38 @@ test "a label rules a year out only while it shows" {
 
 test "this year on mushrooms, and any year on spent soil, may still be right" {
   for (row, cell) in [(5, 2), (5, 7)] {
-    expect next_step(garden_with([(5, 4, 1), (row, cell, 4)]), true)
+    expect advice_for(:garden, 17, [(5, 4, 1), (row, cell, 4)])
       == "Your years go against 1 clue, but they may still be right. Try another ring, or moving or rubbing out a start."
   }
 }
 
 test "an unfinished lawn is offered only what's open to it" {
-  expect advice_for(:garden, 17, [(0, 1, 4)])
+  expect advice_for(:garden, 17, [(6, 5, 4)])
     == "Your rings reach 1 clue that they don’t fit yet. Try an earlier year beside a start, or another ring, or moving or rubbing out a start."
-  expect advice_for(:garden, 17, [(1, 2, 4)])
+  expect advice_for(:garden, 17, [(7, 6, 4)])
     == "No clue is against you. Try an earlier year beside a start, or another ring, or moving or rubbing out a start."
-  expect advice_for(:courtyard, 1, [(1, -2, 3)])
+  expect advice_for(:courtyard, 1, [(3, 4, 3)])
     == "Your rings reach 1 clue that they don’t fit yet. Try an earlier year beside a start, or moving or rubbing out a start."
-  expect advice_for(:courtyard, 1, [(0, -3, 4)])
+  expect advice_for(:courtyard, 1, [(2, 2, 4)])
     == "No clue is against you. Try an earlier year beside a start, or moving or rubbing out a start."
 }
 
 // The first writes 4 on the label that says 3, and the second puts mushrooms on two spent cells.
 test "a year that contradicts a clue isn't told that no clue is against it" {
-  expect advice_for(:courtyard, 1, [(-2, 2, 4)])
+  expect advice_for(:courtyard, 1, [(7, 3, 4)])
     == "Your rings reach 1 clue that they don’t fit yet. Try an earlier year beside a start, or moving or rubbing out a start."
-  expect advice_for(:courtyard, 1, [(-1, 0, 3)]).starts_with("Your rings reach 2 clues that")
+  expect advice_for(:courtyard, 1, [(5, 4, 3)]).starts_with("Your rings reach 2 clues that")
 }
 
 test "a stray ring beside the right one can be rubbed out" {
-  expect advice_for(:courtyard, 1, [(3, 1, 4), (0, 0, 1)])
+  expect advice_for(:courtyard, 1, [(6, 8, 4), (5, 5, 1)])
     .ends_with("or moving or rubbing out a start.")
 }
 
 test "a year that's held over the answer isn't called one ring too many" {
-  var game = played(:courtyard, 1, [(-1, 0, 1)])
+  var game = played(:courtyard, 1, [(5, 4, 1)])
   game.pick_up()
-  game.drag_to(Hex { q: 0, r: 0 })
+  game.drag_to(place_at(game, 5, 5))
   expect next_step(game, true) == "Every clue fits. Put the year down to finish."
   expect next_step(game, false).starts_with("Each used cell is a start")
 }
@@ -109,9 +89,9 @@ test "each true start, written alone, is told to try another ring" {
   var crossed = 0
   for level in [Level.garden, :orchard] {
     for number in 1..=40 {
-      blank = played(level, number, [])
-      for start in growth.starts(blank.puzzle.truth.history) {
-        var game = copy blank
+      unplayed = blank(level, number)
+      for start in growth.starts(unplayed.puzzle.truth.history) {
+        var game = copy unplayed
         game.select(game.puzzle.lawn.places[start.cell])
         game.write(start.year)
         said = next_step(game, true)
@@ -128,11 +108,10 @@ test "each true start, written alone, is told to try another ring" {
 
 // The reason for the last of these cells of Garden 17, each given as (row, cell, year, notes).
 fn reason(cells: [(Int, Int, Year?, List<Note>)]) -> Text? {
-  var game = played(:garden, 17, [])
+  var game = blank(:garden, 17)
   for (row, cell, year, jotted) in cells {
-    game.select(addressed(row, cell))
-    for note in jotted { game.toggle_note(note) }
-    game.write(year)
+    jot_at(edit game, row, cell, jotted)
+    write_at(edit game, row, cell, year)
   }
 
   about_clash(game, try game.clashes()[try game.selected()])
@@ -165,7 +144,7 @@ test "a false Barren note, and a start too many, are explained" {
 }
 
 test "every clash has a sentence, whatever is put on the lawn" (seed: u32) {
-  var game = played(:garden, 17, []), rng = random.new(seed)
+  var game = blank(:garden, 17), rng = random.new(seed)
   for _ in 0..40 {
     game.select(game.puzzle.lawn.places[rng.below(game.puzzle.lawn.size())])
     year = Year(rng.between(1, 4))
@@ -182,7 +161,7 @@ test "every clash has a sentence, whatever is put on the lawn" (seed: u32) {
 }
 
 test "the hidden ages are counted once they're known" {
-  puzzle = Puzzle(LawnName { level: :orchard, number: 1 })
+  puzzle = blank(:orchard, 1).puzzle
   expect ages_hidden(puzzle, none) == "Hiding the ages…"
   expect ages_hidden(puzzle, puzzle.with_ages_hidden()) == "Ages hidden: 2 of 3"
 }

@@ -1,22 +1,13 @@
-import ../rules/helpers { addressed }
-import ../rules/level { LawnName }
-import ../rules/puzzle { Puzzle }
+import ../rules/helpers { address_of, played }
 
-// Courtyard 1, which is drawn in player.tests, with one year written on it.
-fn with_year(q: Int, r: Int, year: Year) -> Game {
-  var game = Game(Puzzle(LawnName { level: :courtyard, number: 1 }))
-  game.select(Hex { q, r })
-  game.write(year)
-  game
-}
-
-fn row(game: Game, r: Int) -> List<Tile> {
-  Scene(game, true).tiles.filter(tile => tile.place.r == r)
+fn tiles_in_row(game: Game, row: Int) -> List<Tile> {
+  scene = Scene(game, true)
+  scene.tiles.filter(tile => address_of(tile.place, scene.radius).0 == row)
 }
 
 // Each cell's year, with a * for a start and an m for mushrooms.
-fn years_in_row(game: Game, r: Int) -> Text {
-  row(game, r)
+fn years_in_row(game: Game, row: Int) -> Text {
+  tiles_in_row(game, row)
     .map(tile => {
       patch = tile.patch else return "."
       "{patch.year}{if patch.is_start() { "*" } else { "" }}{if patch.is_fruiting { "m" } else { "" }}"
@@ -24,17 +15,18 @@ fn years_in_row(game: Game, r: Int) -> Text {
     .join(" ")
 }
 
+// player.tests has a drawing of this lawn.
 test "each year shows its own mushrooms, and none of the ground that came later" {
-  var game = with_year(0, 0, 1)
-  expect years_in_row(game, 0) == ". 4m 3 2 1* 4m . ."
+  var game = played(:courtyard, 1, [(5, 5, 1)])
+  expect years_in_row(game, 5) == ". 4m 3 2 1* 4m . ."
   game.go_to_year(2)
-  expect years_in_row(game, 0) == ". . . 2m 1* . . ."
+  expect years_in_row(game, 5) == ". . . 2m 1* . . ."
   game.go_to_year(1)
-  expect years_in_row(game, 0) == ". . . . 1*m . . ."
+  expect years_in_row(game, 5) == ". . . . 1*m . . ."
 }
 
 test "a thread comes from a neighbor that was reached the year before" {
-  tiles = row(with_year(0, 0, 1), 0)
+  tiles = tiles_in_row(played(:courtyard, 1, [(5, 5, 1)]), 5)
   expect tiles[2].patch?.sources == [Hex { q: 1, r: 0 }]
 
   // This cell is behind a stone, so the ring came round by the north.
@@ -42,23 +34,21 @@ test "a thread comes from a neighbor that was reached the year before" {
 }
 
 test "the past has no ticks, and no years that were written for later" {
-  var game = with_year(0, -2, 3)
-  expect row(game, -3).count(tile => tile.standing == :fits) == 2
+  var game = played(:courtyard, 1, [(3, 3, 3)])
+  expect tiles_in_row(game, 2).count(tile => tile.standing == :fits) == 2
   game.go_to_year(2)
   expect Scene(game, true).tiles.all(tile => tile.standing is none and tile.written is none)
 }
 
-fn places_where(scene: Scene, is_wanted: fn(Tile) -> Bool) -> List<Hex> {
-  scene.tiles.filter(is_wanted).map(tile => tile.place)
+fn places_where(scene: Scene, is_wanted: fn(Tile) -> Bool) -> List<(Int, Int)> {
+  scene.tiles.filter(is_wanted).map(tile => address_of(tile.place, scene.radius))
 }
 
 test "just the clues that a ring reaches with no tick or cross are marked as not yet" {
-  var game = Game(Puzzle(LawnName { level: :garden, number: 17 }))
-  game.select(addressed(5, 4))
-  game.write(1)
-  expect places_where(Scene(game, true), tile => tile.standing == :broken) == [addressed(3, 4)]
+  var game = played(:garden, 17, [(5, 4, 1)])
+  expect places_where(Scene(game, true), tile => tile.standing == :broken) == [(3, 4)]
   expect places_where(Scene(game, true), tile => tile.standing == :late)
-    == [addressed(4, 6), addressed(5, 7), addressed(6, 5), addressed(6, 6), addressed(7, 5)]
+    == [(4, 6), (5, 7), (6, 5), (6, 6), (7, 5)]
   expect places_where(Scene(game, false), tile => tile.standing == :late).is_empty()
   game.go_to_year(3)
   expect places_where(Scene(game, true), tile => tile.standing == :late).is_empty()

@@ -1,31 +1,14 @@
 import random
 import ./game { Game }
-import ./helpers { addressed }
-import ./level { LawnName, LawnNumber, Level }
-import ./puzzle { Puzzle }
+import ./helpers { address_of, blank, cell_at, jot_at, write_at }
+import ./level { Level }
 
-fn blank(level: Level, number: LawnNumber) -> Game { Game(Puzzle(LawnName { level, number })) }
-
-fn at(game: Game, row: Int, cell: Int) -> Cell {
-  game.puzzle.lawn.cell_at(addressed(row, cell)) else panic("that's a stone")
-}
-
-fn write(edit game: Game, row: Int, cell: Int, year: Year) {
-  game.select(addressed(row, cell))
-  game.write(year)
-}
-
-fn jot(edit game: Game, row: Int, cell: Int, jotted: [Note]) {
-  game.select(addressed(row, cell))
-  for note in jotted { game.toggle_note(note) }
-}
-
-// Each clash, after its cell's row and place in that row.
+// Each clash, after its row and cell.
 fn found(game: Game) -> List<(Int, Int, Clash)> {
   var all = List<(Int, Int, Clash)>()
-  for cell, clash in game.clashes() {
-    place = game.puzzle.lawn.places[cell]
-    if clash is some(why) { all.push((place.r + 5, place.q + 5 + min(place.r, 0), why)) }
+  for at, clash in game.clashes() {
+    (row, cell) = address_of(game.puzzle.lawn.places[at], game.puzzle.lawn.radius)
+    if clash is some(why) { all.push((row, cell, why)) }
   }
 
   all
@@ -33,64 +16,64 @@ fn found(game: Game) -> List<(Int, Int, Clash)> {
 
 test "a list clashes only if all of it does" {
   var game = blank(:courtyard, 1)
-  jot(edit game, 5, 5, [:year(1), :year(2)])
+  jot_at(edit game, 5, 5, [:year(1), :year(2)])
   expect found(game) == []
-  jot(edit game, 3, 3, [:year(1), :year(2)])
-  expect found(game) == [(3, 3, :too_early_for(at(game, 2, 2)))]
-  jot(edit game, 3, 3, [:year(3)])
+  jot_at(edit game, 3, 3, [:year(1), :year(2)])
+  expect found(game) == [(3, 3, :too_early_for(cell_at(game, 2, 2)))]
+  jot_at(edit game, 3, 3, [:year(3)])
   expect found(game) == []
-  jot(edit game, 3, 3, [:barren])
+  jot_at(edit game, 3, 3, [:barren])
   expect found(game) == [(3, 3, :barren_with_one_fungus)]
 }
 
 test "a true year clashes until it's noted barren, and then needs two rings to meet there" {
   var game = blank(:garden, 17)
-  write(edit game, 4, 5, 3)
-  expect found(game) == [(4, 5, :too_early_for(at(game, 3, 4)))]
-  jot(edit game, 4, 5, [:barren])
+  write_at(edit game, 4, 5, 3)
+  expect found(game) == [(4, 5, :too_early_for(cell_at(game, 3, 4)))]
+  jot_at(edit game, 4, 5, [:barren])
   expect found(game) == []
-  write(edit game, 5, 5, 3)
-  write(edit game, 5, 6, 3)
+  write_at(edit game, 5, 5, 3)
+  write_at(edit game, 5, 6, 3)
   expect found(game) == []
-  write(edit game, 3, 5, 4)
+  write_at(edit game, 3, 5, 4)
   expect found(game) == [(4, 5, :barren_with_no_meeting)]
 }
 
 test "spent soil fits this year only if it's noted barren" {
   var game = blank(:garden, 1)
-  write(edit game, 5, 7, 4)
+  write_at(edit game, 5, 7, 4)
   expect found(game) == [(5, 7, :against(:spent))]
-  jot(edit game, 5, 7, [:barren])
+  jot_at(edit game, 5, 7, [:barren])
   expect found(game) == []
 }
 
 test "starts that outnumber the fungi all clash" {
   var game = blank(:garden, 17)
-  write(edit game, 5, 4, 1)
-  write(edit game, 5, 5, 1)
+  write_at(edit game, 5, 4, 1)
+  write_at(edit game, 5, 5, 1)
   expect found(game) == []
-  write(edit game, 5, 6, 1)
+  write_at(edit game, 5, 6, 1)
   expect found(game) == [4, 5, 6].map(cell => (5, cell, Clash.too_many_starts(3)))
-  write(edit game, 5, 6, 4)
+  write_at(edit game, 5, 6, 4)
   expect found(game)
-    == [(5, 5, :too_early_for(at(game, 5, 6))), (5, 6, :too_late_for(at(game, 5, 5)))]
+    == [(5, 5, :too_early_for(cell_at(game, 5, 6))), (5, 6, :too_late_for(cell_at(game, 5, 5)))]
 }
 
 test "a start that clashes for another reason still counts" {
   var game = blank(:garden, 17)
-  for (row, cell) in [(5, 4), (5, 5), (9, 1)] { write(edit game, row, cell, 1) }
+  for (row, cell) in [(5, 4), (5, 5), (9, 1)] { write_at(edit game, row, cell, 1) }
   expect found(game) == [
     (5, 4, :too_many_starts(3)),
     (5, 5, :too_many_starts(3)),
-    (9, 1, :too_early_for(at(game, 8, 1))),
+    (9, 1, :too_early_for(cell_at(game, 8, 1))),
   ]
 }
 
 test "Barren can't be on mushrooms or untouched soil, or on a cell that may only be untouched" {
   var game = blank(:garden, 17)
-  jot(edit game, 1, 1, [:barren])
-  jot(edit game, 1, 3, [:untouched, :barren])
-  jot(edit game, 5, 9, [:year(4), :barren])
+  jot_at(edit game, 1, 1, [:barren])
+  jot_at(edit game, 1, 3, [:untouched, :barren])
+  jot_at(edit game, 5, 9, [:year(4), :barren])
   expect found(game) == [
     (1, 1, :barren_on(:untouched)), (1, 3, :barren_with_no_meeting), (5, 9, :barren_on(:mushrooms)),
   ]
@@ -98,9 +81,9 @@ test "Barren can't be on mushrooms or untouched soil, or on a cell that may only
 
 test "Untouched counts as next year, and a written year hides it" {
   var game = blank(:garden, 17)
-  jot(edit game, 4, 7, [:untouched])
-  expect found(game) == [(4, 7, :too_late_for(at(game, 4, 6)))]
-  write(edit game, 4, 7, 3)
+  jot_at(edit game, 4, 7, [:untouched])
+  expect found(game) == [(4, 7, :too_late_for(cell_at(game, 4, 6)))]
+  write_at(edit game, 4, 7, 3)
   expect found(game) == []
 }
 

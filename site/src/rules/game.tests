@@ -1,36 +1,34 @@
 import random
-import ./level { LawnName, Level }
+import ./helpers { blank, cell_at, jot_at, place_at, write_at }
+import ./level { Level }
 
-fn courtyard() -> Game { Game(Puzzle(LawnName { level: :courtyard, number: 1 })) }
+// player.tests has a drawing of this lawn.
+fn courtyard() -> Game { blank(:courtyard, 1) }
 
-fn written_at(game: Game, q: Int, r: Int) -> Year? {
-  game.theory.written[try game.puzzle.lawn.cell_at(Hex { q, r })]
-}
-
-fn write_at(edit game: Game, q: Int, r: Int, year: Year) {
-  game.select(Hex { q, r })
-  game.write(year)
+fn written_at(game: Game, row: Int, cell: Int) -> Year? {
+  game.theory.written[cell_at(game, row, cell)]
 }
 
 test "a dragged year can't land on a stone, or on another year" {
   var game = courtyard()
-  write_at(edit game, 2, -1, 4)
-  write_at(edit game, 0, -1, 3)
+  write_at(edit game, 4, 6, 4)
+  write_at(edit game, 4, 4, 3)
   game.pick_up()
-  for (q, r) in [(1, -1), (1, 0), (2, -1)] { game.drag_to(Hex { q, r }) }
+  for (row, cell) in [(4, 5), (5, 6), (4, 6)] { game.drag_to(place_at(game, row, cell)) }
   game.put_down()
-  expect [0, 1, 2].map(q => written_at(game, q, -1)) == [none, 3, 4]
+  expect [4, 5, 6].map(cell => written_at(game, 4, cell)) == [none, 3, 4]
 }
 
 test "a year that hasn't come can't be written, and nor can any on a solved lawn" {
   var game = courtyard()
-  write_at(edit game, 0, 0, 5)
+  write_at(edit game, 5, 5, 5)
   expect game.is_blank() and not game.can_undo()
-  write_at(edit game, 0, 0, 1)
-  write_at(edit game, 0, 0, 2)
+  write_at(edit game, 5, 5, 1)
+  write_at(edit game, 5, 5, 2)
   expect game.is_solved()
 }
 
+// Generated steps stay near the middle, so that they often come back to the same cell.
 type Near = Int where -1 <= it <= 1
 
 type Step =
@@ -96,17 +94,17 @@ fn notes_by_place(game: Game) -> Set<(Hex, Note)> {
 test "Undo and Redo go through a plain list of the lawn's versions" (seed: u32) {
   var game = courtyard(), rng = random.new(seed)
   var versions: List<(Map<Hex, Year>, Set<(Hex, Note)>)> = [(Map(), Set())], at = 0
-  places = hex.within(1)
+  (places, stone) = (hex.within(1), place_at(game, 5, 6))
   for _ in 0..80 {
     (here, there) = (places[rng.below(places.size)], places[rng.below(places.size)])
-    is_free = there != Hex { q: 1, r: 0 } and not versions[at].0.has(there)
+    is_free = there != stone and not versions[at].0.has(there)
     var years = copy versions[at].0, jotted = copy versions[at].1
     game.select(here)
     match rng.below(13) {
       0 | 1 => {
         year = Year(rng.between(2, 4))
         game.write(year)
-        if here != (Hex { q: 1, r: 0 }) { years[here] = year }
+        if here != stone { years[here] = year }
       }
       2 => {
         game.write(none)
@@ -127,7 +125,7 @@ test "Undo and Redo go through a plain list of the lawn's versions" (seed: u32) 
         note = [Note.year(1), :year(4), :year(5), :untouched, :barren][rng.below(5)]
         game.toggle_note(note)
         is_frozen = years.has(here) and note != :barren
-        if here != (Hex { q: 1, r: 0 }) and note != :year(5) and not is_frozen {
+        if here != stone and note != :year(5) and not is_frozen {
           if jotted.has((here, note)) {
             jotted.swap_remove((here, note))
           } else {
@@ -164,8 +162,9 @@ test "Undo and Redo go through a plain list of the lawn's versions" (seed: u32) 
 
 test "the Hint button alone solves a lawn, and each press can be undone" {
   set_time_limit(120s)
-  var game = Game(Puzzle(LawnName { level: each(Level.all), number: each(2, 17) }))
-  write_at(edit game, 0, 0, game.puzzle.now)
+  var game = blank(each(Level.all), each(2, 17))
+  game.select(hex.middle)
+  game.write(game.puzzle.now)
   before = game.settled_years()
   var presses = 0
   while not game.is_solved() {
@@ -189,11 +188,10 @@ test "saved years are left out if one is from a year that hasn't come" {
 
 test "a hint leaves its cell's notes, and is still described after a note and its Undo" {
   var game = courtyard()
-  game.select(Hex { q: 0, r: -2 })
-  game.toggle_note(:year(2))
+  jot_at(edit game, 3, 3, [:year(2)])
   game.take_hint()
   hint = game.hint
-  expect written_at(game, 0, -2) == 3 and game.selected_notes().is_empty()
+  expect written_at(game, 3, 3) == 3 and game.selected_notes().is_empty()
   game.toggle_note(:barren)
   expect game.selected_notes() == [:barren] and game.hint == hint
   game.undo()
@@ -204,8 +202,7 @@ test "a hint leaves its cell's notes, and is still described after a note and it
 
 test "no note changes during a drag, or on a solved lawn" {
   var game = courtyard()
-  game.select(hex.middle)
-  game.toggle_note(:barren)
+  jot_at(edit game, 5, 5, [:barren])
   game.write(each(1, 2))
   game.pick_up()
   if each(true, false) { game.toggle_note(:barren) } else { game.rub_out_notes() }
@@ -216,13 +213,13 @@ test "hiding the ages and showing them again leaves a game as it was, even durin
   var game = courtyard()
   game.take_hint()
   game.toggle_note(:barren)
-  write_at(edit game, -2, 2, 2)
+  write_at(edit game, 7, 3, 2)
   game.undo()
   game.go_to_year(3)
   if each(false, true) {
-    write_at(edit game, 0, 1, 2)
+    write_at(edit game, 6, 5, 2)
     game.pick_up()
-    game.drag_to(hex.middle)
+    game.drag_to(place_at(game, 5, 5))
   }
 
   ageless = game.with_clues_of(game.puzzle.with_ages_hidden())
@@ -231,7 +228,7 @@ test "hiding the ages and showing them again leaves a game as it was, even durin
 }
 
 test "the hints are the same with the ages hidden, and they still solve the lawn" {
-  var game = Game(Puzzle(LawnName { level: each(Level.courtyard, :garden, :orchard), number: 2 }))
+  var game = blank(each(Level.courtyard, :garden, :orchard), 2)
   var ageless = Game(game.puzzle.with_ages_hidden())
   while not game.is_solved() {
     game.take_hint()

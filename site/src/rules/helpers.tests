@@ -1,8 +1,12 @@
-// Small lawns for the tests of the rules.
+// Small lawns and games for the tests of the rules.
 import ./clues { Clue }
+import ./game { Game }
 import ./growth { Soil, Spores, Year }
 import ./hex { Hex }
-import ./lawn { Lawn }
+import ./lawn { Cell, Lawn }
+import ./level { LawnName, LawnNumber, Level }
+import ./notes { Note }
+import ./puzzle { Puzzle }
 
 // Reads rows such as ". 1 #", in which a digit is a spore's year and # is a stone.
 pub fn sketch(rows: [Str]) -> (Lawn, Spores) {
@@ -18,12 +22,6 @@ pub fn sketch(rows: [Str]) -> (Lawn, Spores) {
   }
 
   (Lawn(radius, stones: stones), spores)
-}
-
-// The place that the page calls by this row and cell, on a lawn of this radius.
-pub fn addressed(row: Int, cell: Int, radius: Int = 4) -> Hex {
-  middle_row = radius + 1
-  Hex { q: cell - min(row, middle_row), r: row - middle_row }
 }
 
 // Each cell's year, after a letter for its fungus or an x if it's barren.
@@ -63,4 +61,44 @@ pub fn explanations(
   }
 
   found
+}
+
+// The place that the page calls by this row and cell, on a lawn of this radius. Both count from 1,
+// and a row's cells include its stones.
+pub fn addressed(row: Int, cell: Int, radius: Int) -> Hex {
+  middle_row = radius + 1
+  Hex { q: cell - min(row, middle_row), r: row - middle_row }
+}
+
+// The row and cell of a place, which is `addressed` in reverse.
+pub fn address_of(place: Hex, radius: Int) -> (Int, Int) {
+  row = place.r + radius + 1
+  (row, place.q + min(row, radius + 1))
+}
+
+pub fn place_at(game: Game, row: Int, cell: Int) -> Hex {
+  addressed(row, cell, game.puzzle.lawn.radius)
+}
+
+pub fn cell_at(game: Game, row: Int, cell: Int) -> Cell {
+  game.puzzle.lawn.cell_at(place_at(game, row, cell)) else panic("that's a stone")
+}
+
+pub fn write_at(edit game: Game, row: Int, cell: Int, year: Year?) {
+  game.select(place_at(game, row, cell))
+  game.write(year)
+}
+
+pub fn jot_at(edit game: Game, row: Int, cell: Int, jotted: [Note]) {
+  game.select(place_at(game, row, cell))
+  for note in jotted { game.toggle_note(note) }
+}
+
+pub fn blank(level: Level, number: LawnNumber) -> Game { Game(Puzzle(LawnName { level, number })) }
+
+// A lawn with some years written on it in turn, each as (row, cell, year).
+pub fn played(level: Level, number: LawnNumber, years: [(Int, Int, Year)]) -> Game {
+  var game = blank(level, number)
+  for (row, cell, year) in years { write_at(edit game, row, cell, year) }
+  game
 }

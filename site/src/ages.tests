@@ -1,8 +1,10 @@
 // The switch that hides the ages.
 import sim { always }
-import test_tabs { BrowserTab, TestColor, css, wait }
+import test_tabs { BrowserTab, css, wait }
 import ./app  // A page test needs the page.
-import ./player { color, marks_at, notes_listed, open, pick, press_at, reload, soil_at }
+import ./player {
+  Paint, color, is_painted, marks_at, notes_listed, open, pick, press_at, reload, soil_at,
+}
 
 with test_tabs
 
@@ -18,12 +20,12 @@ test "a picked label turns to spent soil and back, and that isn't a step for Und
   pick(tab, 7, 3)
   expect not tab.is_checked("Hide the ages") and said(tab, "#ages-hidden") == ""
   flip(tab)
-  expect said(tab, "#address") == "Row 7, cell 3" and soil_at(tab, 7, 3) == "spent"
+  expect said(tab, "#address") == "Row 7, cell 3" and soil_at(tab, 7, 3) == :spent
   expect said(tab, "#about-cell") == "Spent soil. No ring of yours gets here."
   expect said(tab, "#ages-hidden") == "Ages hidden: 1 of 1"
   expect said(tab, ".tallies dd") == "0 of 1 | 3 of 18" and tab.is_disabled("Undo")
   flip(tab)
-  expect soil_at(tab, 7, 3) == "label" and said(tab, "#ages-hidden") == ""
+  expect soil_at(tab, 7, 3) == :label and said(tab, "#ages-hidden") == ""
   expect said(tab, "#about-cell").starts_with("Aged 1 year, so reached in year 3.")
 }
 
@@ -46,20 +48,14 @@ test "a hidden label is spent soil in every year, and a flip leaves the slider a
 }
 
 test "a hidden label is ticked, counted and advised on as spent soil" {
-  (not_yet, tick, cross) = (
-    TestColor { r: 220, g: 214, b: 247, a: 255 },
-    TestColor { r: 200, g: 247, b: 168, a: 255 },
-    TestColor { r: 217, g: 41, b: 27, a: 255 },
-  )
   tab = open(address: "/?lawn=garden-17")
   press_at(tab, 5, 4, "1")
   wait(1s)
-  expect color(tab, 6, 5, 52.0, -63.0) == not_yet
-    and said(tab, ".tallies dd") == "1 of 2 | 11 of 21"
+  expect is_painted(tab, 6, 5, :not_yet) and said(tab, ".tallies dd") == "1 of 2 | 11 of 21"
   flip(tab)
   wait(1s)
-  expect color(tab, 6, 5, 46.0, -60.0) == tick and said(tab, ".tallies dd") == "1 of 2 | 12 of 21"
-  expect color(tab, 3, 4, 52.0, -65.0) == cross
+  expect is_painted(tab, 6, 5, :tick) and said(tab, ".tallies dd") == "1 of 2 | 12 of 21"
+  expect is_painted(tab, 3, 4, :cross)
 
   // This is too soon for the label, which says 2, but spent soil can't tell.
   press_at(tab, 5, 4, "delete")
@@ -78,7 +74,7 @@ test "by hand, a hidden label clashes as spent soil does" {
   flip(tab)
   expect said(tab, ".clashes span") == "Nothing clashes." and marks_at(tab, 6, 5).is_empty()
   press_at(tab, 6, 5, "4")
-  expect marks_at(tab, 6, 5) == ["Clash"]
+  expect marks_at(tab, 6, 5) == [:clash]
   expect said(tab, "#clash-reason")
     == "What you have here doesn’t fit the spent soil, which was reached before this year, or this year if it’s noted barren."
 
@@ -101,7 +97,7 @@ test "a flip keeps the years, the notes, Undo and Redo" {
   tab.click("Undo")
   expect said(tab, ".tallies dd") == "0 of 2 | 7 of 21"
     and notes_listed(tab) == "Pencilled: 2 or 3."
-  expect tab.is_checked("Hide the ages") and soil_at(tab, 6, 5) == "spent"
+  expect tab.is_checked("Hide the ages") and soil_at(tab, 6, 5) == :spent
   flip(tab)
   tab.click("Redo")
   expect said(tab, ".tallies dd") == "1 of 2 | 11 of 21"
@@ -119,7 +115,7 @@ test "a lawn that's solved with the ages hidden counts, and is played again with
   }
 
   tab.click("Play it again")
-  expect soil_at(tab, 6, 5) == "spent"
+  expect soil_at(tab, 6, 5) == :spent
 }
 
 fn describe(tab: BrowserTab, row: Int, cell: Int) -> Text {
@@ -146,9 +142,9 @@ test "another tab's flip keeps this one's Undo, and its years don't bring the la
   (first, second) = (open(), open())
   press_at(first, 4, 2, "3")
   flip(second)
-  expect first.is_enabled("Undo") and soil_at(first, 7, 3) == "spent"
+  expect first.is_enabled("Undo") and soil_at(first, 7, 3) == :spent
   press_at(second, 4, 6, "3")
-  expect said(first, ".tallies dd").starts_with("2 of 1") and soil_at(first, 7, 3) == "spent"
+  expect said(first, ".tallies dd").starts_with("2 of 1") and soil_at(first, 7, 3) == :spent
 }
 
 test "the panel counts each lawn's hidden ages, and a label that's needed stays" {
@@ -172,7 +168,7 @@ test "progress from before the switch opens with it off" {
   )
   reload(tab)
   expect tab.is_checked("Fill in the years by hand") and not tab.is_checked("Hide the ages")
-  expect tab.is_enabled("Start over") and soil_at(tab, 7, 3) == "label"
+  expect tab.is_enabled("Start over") and soil_at(tab, 7, 3) == :label
 }
 
 // The briefing comes with the lawn, and there's no count until its labels are gone.
@@ -201,5 +197,5 @@ test "the last of several quick flips is the one that counts" {
   tab = open()
   flips = each(2, 3)
   for _ in 0..flips { tab.click("Hide the ages") }
-  expect soil_at(tab, 7, 3) == if flips == 3 { "spent" } else { "label" }
+  expect soil_at(tab, 7, 3) == if flips == 3 { Paint.spent } else { :label }
 }

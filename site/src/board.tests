@@ -1,6 +1,7 @@
-import test_tabs { BrowserTab, TestColor, css, wait }
+import test_tabs { BrowserTab, css, wait }
 import ./player {
-  color, ground_in_row, lawn, marks_at, open, pick, point_at, press_at, spot, write,
+  color, ground_in_row, is_clear_of, is_painted, lawn, marks_at, open, pick, point_at, press_at,
+  spot, write,
 }
 
 with test_tabs
@@ -26,34 +27,34 @@ test "a clue gets a tick when it's explained, and a cross when it's reached too 
   tab = open()
   write(tab, 3, 3, 3)
   wait(1s)
-  expect color(tab, 2, 2, 46.0, -60.0) == TestColor { r: 200, g: 247, b: 168, a: 255 }
+  expect is_painted(tab, 2, 2, :tick)
   tab.click("Write year 2")
   wait(1s)
-  expect color(tab, 2, 2, 52.0, -65.0) == TestColor { r: 217, g: 41, b: 27, a: 255 }
+  expect is_painted(tab, 2, 2, :cross)
 }
 
 test "a clue that's reached too late is marked as not yet, except by hand" {
   tab = open(address: "/?lawn=garden-17")
   write(tab, 5, 4, 1)
   wait(1s)
-  expect color(tab, 6, 5, 52.0, -63.0) == TestColor { r: 220, g: 214, b: 247, a: 255 }
-  expect color(tab, 5, 8, 52.0, -63.0).a == 0
+  expect is_painted(tab, 6, 5, :not_yet)
+  expect is_clear_of(tab, 5, 8, :not_yet)
   tab.click("Fill in the years by hand")
   wait(1s)
-  expect color(tab, 6, 5, 52.0, -63.0).a == 0
+  expect is_clear_of(tab, 6, 5, :not_yet)
 }
 
 test "notes and clashes are painted in an unsolved present, and a year hides all but Barren" {
   tab = open()
   if each(false, true) { tab.click("Fill in the years by hand") }
   press_at(tab, 4, 4, "n 1 2")
-  expect marks_at(tab, 4, 4) == ["Pencilled"] and marks_at(tab, 4, 5).is_empty()
+  expect marks_at(tab, 4, 4) == [:pencilled] and marks_at(tab, 4, 5).is_empty()
   tab.press("b")
-  expect marks_at(tab, 4, 4) == ["Pencilled", "Noted barren", "Clash"]
+  expect marks_at(tab, 4, 4) == [:pencilled, :noted_barren, :clash]
   tab.type("Year shown", "3")
   expect marks_at(tab, 4, 4).is_empty()
   press_at(tab, 4, 4, "n 2")
-  expect marks_at(tab, 4, 4) == ["Noted barren", "Clash"]
+  expect marks_at(tab, 4, 4) == [:noted_barren, :clash]
   press_at(tab, 5, 5, "1")
   expect marks_at(tab, 4, 4).is_empty() and tab.value("Year shown") == "4"
 }
@@ -140,10 +141,10 @@ test "the cell under the pointer lights up until the pointer leaves" {
 test "each kind of clue is drawn in its own cell" {
   tab = open()
   wait(1s)
-  expect color(tab, 2, 2, -16.0, -18.0) == TestColor { r: 229, g: 67, b: 47, a: 255 }
-  expect color(tab, 4, 8, 6.0, -32.0) == TestColor { r: 245, g: 197, b: 49, a: 255 }
-  expect color(tab, 7, 3, -32.0, -20.0) == TestColor { r: 240, g: 217, b: 164, a: 255 }
-  expect color(tab, 5, 5, 38.0, 18.0) == TestColor { r: 125, g: 92, b: 52, a: 255 }
+  expect is_painted(tab, 2, 2, :mushrooms)
+  expect is_painted(tab, 4, 8, :daisies)
+  expect is_painted(tab, 7, 3, :label)
+  expect is_painted(tab, 5, 5, :spent)
   expect color(tab, 4, 4, 0.0, 0.0).a == 0
 }
 
@@ -192,7 +193,7 @@ test "a true ring that another would meet is marked as not yet, and the key allo
   tab = open(address: "/?lawn=garden-1")
   press_at(tab, 5, 4, "1")
   wait(1s)
-  expect color(tab, 5, 7, 52.0, -63.0) == TestColor { r: 220, g: 214, b: 247, a: 255 }
+  expect is_painted(tab, 5, 7, :not_yet)
   expect tab.texts(css(".legend strong"))[6] == "Not yet"
   expect tab.texts(css(".legend small"))[6] == "late, or two rings meet"
   press_at(tab, 2, 4, "1")

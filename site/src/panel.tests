@@ -127,11 +127,11 @@ test "a pencilled list that clashes is marked, counted and explained" {
   press_at(tab, 5, 5, "n 1 2")
   expect clashes(tab) == ["Nothing clashes."]
   press_at(tab, 3, 3, "1 2")
-  expect marks_at(tab, 3, 3) == ["Pencilled", "Clash"] and marks_at(tab, 2, 2).is_empty()
+  expect marks_at(tab, 3, 3) == [:pencilled, :clash] and marks_at(tab, 2, 2).is_empty()
   expect clashes(tab)
     == ["1 cell clashes.", "A ring here would spread too soon for the mushrooms at row 2, cell 2."]
   tab.press("3")
-  expect clashes(tab) == ["Nothing clashes."] and marks_at(tab, 3, 3) == ["Pencilled"]
+  expect clashes(tab) == ["Nothing clashes."] and marks_at(tab, 3, 3) == [:pencilled]
   tab.press("b")
   expect clashes(tab) == [
     "1 cell clashes.",
@@ -143,7 +143,7 @@ test "by hand, years clash too, and only a clashing cell gives a reason" {
   tab = open(address: "/?lawn=garden-17")
   tab.click("Fill in the years by hand")
   for cell in 4..=6 { press_at(tab, 5, cell, "1") }
-  expect clashes(tab)[0] == "3 cells clash." and marks_at(tab, 5, 4) == ["Clash"]
+  expect clashes(tab)[0] == "3 cells clash." and marks_at(tab, 5, 4) == [:clash]
   tab.press("4")
   expect [4, 5, 6].map(cell => marks_at(tab, 5, cell).size) == [0, 1, 1]
   expect clashes(tab).size == 2
@@ -154,7 +154,7 @@ test "by hand, years clash too, and only a clashing cell gives a reason" {
 test "a clash doesn't stop a win, and doesn't show after it" {
   tab = open()
   press_at(tab, 7, 3, "4")
-  expect marks_at(tab, 7, 3) == ["Clash"]
+  expect marks_at(tab, 7, 3) == [:clash]
   expect clashes(tab)
     == ["1 cell clashes.", "What you have here doesn’t fit the label, which says year 3."]
   press_at(tab, 5, 5, "1")

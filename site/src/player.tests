@@ -79,27 +79,41 @@ pub fn color(tab: BrowserTab, row: Int, cell: Int, right: F64, down: F64) -> Tes
   tab.color_at(lawn(), x, y)
 }
 
-// The marks that are painted on a cell, by the names in the legend.
-pub fn marks_at(tab: BrowserTab, row: Int, cell: Int) -> List<Text> {
-  wait(1s)
-  slate = TestColor { r: 20, g: 40, b: 58, a: 255 }
-  var found = List<Text>()
-  if color(tab, row, cell, 0.0, 24.0) == slate { found.push("Pencilled") }
-  if color(tab, row, cell, -55.0, 73.0) == slate { found.push("Noted barren") }
-  if color(tab, row, cell, -65.0, -37.0) == (TestColor { r: 255, g: 176, b: 32, a: 255 }) {
-    found.push("Clash")
-  }
+// For each thing that's painted on a cell, a point that it covers and its color there. The point is
+// from the cell's middle, in hundredths of its radius.
+pub table Paint | right: F64 | down: F64 | rgb: (Int, Int, Int) {
+  mushrooms | -16.0 | -18.0 | (229, 67, 47)
+  daisies | 6.0 | -32.0 | (245, 197, 49)
+  label | -32.0 | -20.0 | (240, 217, 164)
+  spent | 38.0 | 18.0 | (125, 92, 52)
+  tick | 46.0 | -60.0 | (200, 247, 168)
+  cross | 52.0 | -65.0 | (217, 41, 27)
+  not_yet | 52.0 | -63.0 | (220, 214, 247)
+  pencilled | 0.0 | 24.0 | (20, 40, 58)
+  noted_barren | -55.0 | 73.0 | (20, 40, 58)
+  clash | -65.0 | -37.0 | (255, 176, 32)
+}
 
-  found
+pub fn is_painted(tab: BrowserTab, row: Int, cell: Int, paint: Paint) -> Bool {
+  (r, g, b) = paint.rgb
+  color(tab, row, cell, paint.right, paint.down) == TestColor { r, g, b, a: 255 }
+}
+
+// Whether there's nothing but turf where this would be painted.
+pub fn is_clear_of(tab: BrowserTab, row: Int, cell: Int, paint: Paint) -> Bool {
+  color(tab, row, cell, paint.right, paint.down).a == 0
+}
+
+// The notes and the clash that are painted on a cell, once it has settled.
+pub fn marks_at(tab: BrowserTab, row: Int, cell: Int) -> List<Paint> {
+  wait(1s)
+  [Paint.pencilled, :noted_barren, :clash].filter(paint => is_painted(tab, row, cell, paint))
 }
 
 // Whether a label or spent soil is painted on a cell, in the present year.
-pub fn soil_at(tab: BrowserTab, row: Int, cell: Int) -> Text {
+pub fn soil_at(tab: BrowserTab, row: Int, cell: Int) -> Paint? {
   wait(1s)
-  (wood, earth) =
-    (TestColor { r: 240, g: 217, b: 164, a: 255 }, TestColor { r: 125, g: 92, b: 52, a: 255 })
-  if color(tab, row, cell, -32.0, -20.0) == wood { return "label" }
-  if color(tab, row, cell, 38.0, 18.0) == earth { "spent" } else { "neither" }
+  [Paint.label, :spent].first_where(paint => is_painted(tab, row, cell, paint))
 }
 
 // The ground along one row, once it has settled: . for grass or stone, x for barren, and a or b

@@ -178,7 +178,7 @@ test "notes are there after a reload and in a second tab, and only on their own 
   reload(tab)
   expect notes_at(tab, 5, 5) == "Pencilled: 1 or 2." and not tab.is_checked("Pencil")
   second = open()
-  expect marks_at(second, 5, 5) == ["Pencilled"] and notes_at(second, 5, 5) == "Pencilled: 1 or 2."
+  expect marks_at(second, 5, 5) == [:pencilled] and notes_at(second, 5, 5) == "Pencilled: 1 or 2."
   second.visit("/?lawn=garden-17")
   wait(1s)
   expect notes_at(second, 5, 5) == ""

@@ -5,6 +5,7 @@ import ./app  // A page test needs the page.
 import ./player {
   Paint, color, is_painted, marks_at, notes_listed, open, pick, press_at, reload, soil_at,
 }
+import ./rules/helpers { saved_years }
 
 with test_tabs
 
@@ -160,7 +161,7 @@ test "the panel counts each lawn's hidden ages, and a label that's needed stays"
 
 test "progress from before the switch opens with it off" {
   tab = open()
-  years = "[{"null,".repeat(19)}3{",null".repeat(35)}]"
+  years = saved_years(:courtyard, 1, [(4, 2, 3)])
   tab.store(
     :local,
     "notebook",

@@ -4,6 +4,7 @@ import test_tabs { BrowserTab, css, open_blank_tab, wait }
 import ./player {
   ground_in_row, lawn, marks_at, notes_listed, open, pick, point_at, press_at, reload, write,
 }
+import ./rules/helpers { saved_years }
 
 with test_tabs
 
@@ -250,7 +251,7 @@ test "the lawn keeps its notes if they couldn't be saved, or what's saved is era
   expect notes_at(tab, 4, 4) == "Pencilled: 2 or 3 or untouched. Noted barren."
 }
 
-// Cell 19 is at row 4, cell 2.
+// A saved note has its cell's number, and this lawn's run from 0 at (1, 1) to 54.
 test "saved progress opens with no notes, or without those that can't be this lawn's" {
   (notes, listed) = each(
     ("", ""),
@@ -258,7 +259,7 @@ test "saved progress opens with no notes, or without those that can't be this la
     (`,"notes":{"courtyard-1":[[0,"barren"],[0,{"year":5}]]}`, ""),
     (`,"notes":{"courtyard-1":[[0,"barren"],[55,"barren"]]}`, ""),
   )
-  years = "[{"null,".repeat(19)}3{",null".repeat(35)}]"
+  years = saved_years(:courtyard, 1, [(4, 2, 3)])
   tab = open()
   tab.store(
     :local,
@@ -272,10 +273,8 @@ test "saved progress opens with no notes, or without those that can't be this la
 
 // Garden 17 is solved, and Garden 1 has 1 at row 5, cell 4 and a Barren note at row 5, cell 7.
 fn gardens_in_plain_storage() -> Text {
-  (solved, begun) = (
-    "[{"null,".repeat(25)}1,{"null,".repeat(10)}1{",null".repeat(20)}]",
-    "[{"null,".repeat(27)}1{",null".repeat(29)}]",
-  )
+  solved = saved_years(:garden, 17, [(5, 4, 1), (6, 6, 1)])
+  begun = saved_years(:garden, 1, [(5, 4, 1)])
   `{"last_opened":"garden-1","years":{"garden-17":`
     + solved
     + `,"garden-1":`

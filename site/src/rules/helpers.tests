@@ -102,3 +102,9 @@ pub fn played(level: Level, number: LawnNumber, years: [(Int, Int, Year)]) -> Ga
   for (row, cell, year) in years { write_at(edit game, row, cell, year) }
   game
 }
+
+// Those years as every version has saved them, which is a JSON list with an item for each cell.
+pub fn saved_years(level: Level, number: LawnNumber, years: [(Int, Int, Year)]) -> Text {
+  written = played(level, number, years).theory.written
+  "[{written.map(year => year.map(it => "{it}") else "null").join(",")}]"
+}

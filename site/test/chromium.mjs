@@ -7,6 +7,7 @@ import { tmpdir } from "node:os";
 import { extname, join } from "node:path";
 import { setTimeout as sleep } from "node:timers/promises";
 import { isDeepStrictEqual } from "node:util";
+import { middleOf, picture } from "./picture.mjs";
 
 export { sleep };
 
@@ -164,14 +165,19 @@ class Tab {
     }, label);
   }
 
-  // Picks a cell of a lawn of radius 4, and presses some keys there.
+  // Where a cell of the open lawn is in its picture.
+  async middleOf(row, cell) {
+    return middleOf(row, cell, (await this.texts(".row-number")).length);
+  }
+
+  // Picks a cell, and presses some keys there.
   async pressAt(row, cell, keys = "") {
     const box = await this.run(() => {
       return document.querySelector("#lawn").getBoundingClientRect().toJSON();
     });
-    const across = (box.width * 0.968) / 9;
-    const x = box.x + box.width / 2 + across * (cell - 5 + Math.abs(row - 5) / 2);
-    const y = box.y + box.height * 0.485 + across * 0.866 * (row - 5);
+    const middle = await this.middleOf(row, cell);
+    const zoom = box.width / picture.width;
+    const [x, y] = [box.x + middle.x * zoom, box.y + middle.y * zoom];
     for (const type of ["mousePressed", "mouseReleased"]) {
       await this.send("Input.dispatchMouseEvent", { type, x, y, button: "left", clickCount: 1 });
     }

@@ -1,22 +1,23 @@
 #!/usr/bin/env node
 // The lawn comes back by itself after the browser resets its graphics.
 import { expectSoon, onTheGpu, withSite } from "./chromium.mjs";
+import { picture } from "./picture.mjs";
 
 // Garden 17's, as row and cell.
 const stones = [[3, 2], [4, 3], [4, 4], [5, 3]];
 
 // Whether each of them is painted gray. Reading a canvas itself would take it off the GPU, so this
 // reads a copy.
-function arePaved(tab) {
-  return tab.run(cells => {
-    const pen = new OffscreenCanvas(1000, 920).getContext("2d", { willReadFrequently: true });
-    pen.drawImage(document.querySelector("#turf"), 0, 0, 1000, 920);
-    return cells.map(([row, cell]) => {
-      const [x, y] = [500 + 107.6 * (cell - 5 + Math.abs(row - 5) / 2), 446 + 93.1 * (row - 5)];
+async function arePaved(tab) {
+  const middles = await Promise.all(stones.map(([row, cell]) => tab.middleOf(row, cell)));
+  return tab.run((points, { width, height }) => {
+    const pen = new OffscreenCanvas(width, height).getContext("2d", { willReadFrequently: true });
+    pen.drawImage(document.querySelector("#turf"), 0, 0, width, height);
+    return points.map(({ x, y }) => {
       const [red, green, blue] = pen.getImageData(x, y, 1, 1).data;
       return red > 90 && blue > green;
     });
-  }, stones);
+  }, middles, picture);
 }
 
 await withSite(async start => {

@@ -161,3 +161,37 @@ test "a clash doesn't stop a win, and doesn't show after it" {
   expect tab.is_visible("That’s how it happened") and clashes(tab).is_empty()
   expect marks_at(tab, 7, 3).is_empty() and tab.value("Year shown") == "4"
 }
+
+test "an Orchard's findings come in the order that its rings began" {
+  tab = open(address: "/?lawn=orchard-1")
+  write(tab, 4, 3, 3)
+  write(tab, 7, 9, 1)
+  expect tallies(tab) == ["2 of 3", "23 of 30"]
+  write(tab, 7, 2, 1)
+  expect tab.texts(css(".findings li")) == [
+    "Verdigris began in year 1, at row 7, cell 2",
+    "Blewit began in year 1, at row 7, cell 9",
+    "Chanterelle began in year 3, at row 4, cell 3",
+  ]
+  expect tab.texts(css(".onward a")) == ["On to the Meadow", "Another Orchard"]
+}
+
+test "three rings can meet in one cell" {
+  tab = open(address: "/?lawn=garden-17")
+  for (row, cell) in [(6, 5), (7, 5), (8, 3)] { write(tab, row, cell, 3) }
+  expect about(tab, 7, 4) == "Unmarked. Your rings meet here in year 4, and leave it barren."
+  expect tallies(tab) == ["3 of 2", "11 of 21"]
+  expect tab.texts(css("#about-year")) == ["Year 4, as you have it: 9 fruiting, 3 barren"]
+}
+
+test "a seventh ring takes the first species again" {
+  tab = open(address: "/?lawn=garden-17")
+  starts = [(1, 1), (1, 2), (1, 3), (1, 4), (1, 5), (2, 1), (2, 2)]
+  for (row, cell) in starts { write(tab, row, cell, 4) }
+  names = ["Chanterelle", "Blewit", "Verdigris", "Waxcap", "Milkcap", "Honey", "Chanterelle"]
+  for at, (row, cell) in starts {
+    expect about(tab, row, cell).ends_with("Your {names[at]} starts here in year 4.")
+  }
+
+  expect tallies(tab) == ["7 of 2", "5 of 21"]
+}

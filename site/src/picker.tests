@@ -64,3 +64,25 @@ test "however a lawn is come back to, it stays as it is once it can be played" {
   wait(5s)
   expect tab.screen() == played and open().address() == "/?lawn=courtyard-1"
 }
+
+test "an address that names no lawn goes back to the one that was open last, if there is one" {
+  tab = open(address: "/?lawn=garden-2")
+  tab.visit("/?lawn=moon-3")
+  wait(50ms)
+  expect tab.texts(css("h2")) == ["Garden 2"] and tab.address() == "/?lawn=garden-2"
+}
+
+test "the hardest level offers no harder one" {
+  tab = open(address: "/?lawn=common-1")
+  for (row, cell, year) in [(2, 6, 2), (3, 3, 4), (6, 11, 4), (12, 4, 2), (14, 8, 1)] {
+    write(tab, row, cell, year)
+  }
+
+  expect tab.texts(css(".onward a")) == ["Another Common"]
+}
+
+test "a level's last lawn offers no other of that level" {
+  tab = open(address: "/?lawn=courtyard-9999")
+  write(tab, 3, 2, 1)
+  expect tab.texts(css(".onward a")) == ["On to the Garden"]
+}

@@ -315,3 +315,47 @@ test "what an earlier version's tab goes on saving shows here, and undoes nothin
   tab.click("Fill in the years by hand")
   expect ground_in_row(tab, 4) == "aaa....."
 }
+
+// This is just as the first version with a "changes" key saved it, so don't rebuild it from code.
+const orchard_and_garden = `{"last_opened":"garden-1","sheets":{"orchard-1":{"years":[`
+  + "null,null,null,null,null,null,null,null,null,null,null,null,null,null,null,null,null,null,"
+  + "null,null,null,null,3,null,null,null,null,null,null,null,null,null,null,null,null,null,"
+  + "null,null,null,null,null,null,null,null,null,null,null,null,1,null,null,null,null,null,"
+  + "1,null,null,null,null,null,null,null,null,null,null,null,null,null,null,null,null,null,"
+  + "null,null,null,null,null,null,null,null,null,null,null"
+  + `],"notes":[]},"garden-1":{"years":[`
+  + "null,null,null,null,null,null,null,null,null,null,null,null,null,null,null,null,null,null,"
+  + "null,null,null,null,null,null,null,null,null,1,null,null,null,null,null,null,null,null,"
+  + "null,null,null,null,null,null,null,null,null,null,null,null,null,null,null,null,null,null,"
+  + "null,null,null"
+  + `],"notes":[[30,"barren"],[28,{"year":2}],[28,"untouched"]]}},`
+  + `"solved":["orchard-1"],"hides_ages":true}`
+
+test "changes that an earlier version saved open as they were left" {
+  tab = open()
+  tab.store(:unsent, "changes", orchard_and_garden, is_heard: false)
+  tab.visit("/")
+  wait(50ms)
+  expect tab.texts(css("h2")) == ["Garden 1"]
+  expect tab.texts(css(".tallies dd")) == ["1 of 2", "14 of 20"]
+  expect tab.texts(css("#ages-hidden")) == ["Ages hidden: 1 of 1"]
+  pick(tab, 5, 5)
+  expect tab.texts(css("#about-cell"))
+    == ["Spent soil. Your Chanterelle gets here in year 2. Pencilled: 2 or untouched."]
+  expect notes_at(tab, 5, 7) == "Noted barren."
+  tab.visit("/?lawn=orchard-1")
+  wait(50ms)
+  expect tab.is_visible("Solved") and tab.is_visible("That’s how it happened")
+}
+
+test "the same play is still saved as the same text" {
+  tab = open(address: "/?lawn=orchard-1")
+  for (row, cell, year) in [(4, 3, 3), (7, 9, 1), (7, 2, 1)] { write(tab, row, cell, year) }
+  tab.visit("/?lawn=garden-1")
+  wait(50ms)
+  write(tab, 5, 4, 1)
+  press_at(tab, 5, 7, "b")
+  press_at(tab, 5, 5, "n 2 u")
+  tab.click("Hide the ages")
+  expect tab.stored(:unsent, "changes") == orchard_and_garden
+}

@@ -160,6 +160,17 @@ test "Undo and Redo go through a plain list of the lawn's versions" (seed: u32) 
   }
 }
 
+test "Undo goes back 1,000 steps, and no further" {
+  var game = courtyard(), undone = 0
+  for change in 0..1001 { write_at(edit game, 4, 2, Year(2 + change % 2)) }
+  while game.can_undo() {
+    game.undo()
+    undone += 1
+  }
+
+  expect undone == 1000 and written_at(game, 4, 2) == 2
+}
+
 test "the Hint button alone solves a lawn, and each press can be undone" {
   set_time_limit(120s)
   var game = blank(each(Level.all), each(2, 17))

@@ -359,3 +359,44 @@ test "the same play is still saved as the same text" {
   tab.click("Hide the ages")
   expect tab.stored(:unsent, "changes") == orchard_and_garden
 }
+
+test "if the changes are erased, progress from before there were notes doesn't clear the lawn's" {
+  tab = open()
+  years = saved_years(:courtyard, 1, [(4, 2, 3)])
+  tab.store(:local, "notebook", `{"years":{"courtyard-1":` + years + "}}")
+  write(tab, 4, 6, 3)
+  press_at(tab, 4, 4, "u")
+  tab.store(:unsent, "changes", none)
+  expect ground_in_row(tab, 4) == "aaa....." and notes_at(tab, 4, 4) == "Pencilled: untouched."
+}
+
+test "a tab that was asleep loses nobody's work, whichever kind of change it saves first" {
+  tab = open()
+  tab.hide()
+  tab.store(:unsent, "changes", `{"solved":["garden-2"]}`, is_heard: false)
+  tab.show()
+  tab.click(each("Hint", "Fill in the years by hand", "Hide the ages", "The lawn after"))
+  wait(50ms)
+  reload(tab)
+  expect tab.has_text(css(".levels"), "1 solved")
+}
+
+test "a tab that was asleep while an earlier version wrote doesn't write over that" {
+  tab = open()
+  pick(tab, 4, 6)
+  tab.hide()
+  years = saved_years(:courtyard, 1, [(4, 2, 3)])
+  tab.store(:local, "notebook", `{"years":{"courtyard-1":` + years + "}}", is_heard: false)
+  tab.show()
+  tab.press("3")
+  reload(tab)
+  expect ground_in_row(tab, 4) == "aaa.bbb."
+}
+
+test "a lawn that was solved in an earlier version and again in this one is counted once" {
+  tab = open()
+  tab.store(:local, "notebook", `{"solved":["courtyard-1","courtyard-2"]}`)
+  write(tab, 5, 5, 1)
+  expect tab.texts(css(".levels small"))[0] == "1 ring · 2 solved"
+  expect tab.attribute("Another Courtyard", "href") == "?lawn=courtyard-3"
+}

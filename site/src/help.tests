@@ -43,7 +43,7 @@ fn truths_behind_not_yet() -> Set<Text> {
       written[start.cell] = start.year
       theory = Theory(garden, written)
       for cell, soil in theory.story.history {
-        if theory.standings[cell] == :late and soil.year() is some(year) {
+        if theory.standings[cell] == :not_yet and soil.year() is some(year) {
           truths.add(match garden.truth.history[cell] {
             truth if truth.is_reached_by(year - 1) => "late"
             :barren(met) if met == year => "meet"

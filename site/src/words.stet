@@ -36,7 +36,7 @@ pub fn next_step(game: Game, shows_rings: Bool) -> Text {
       doubt = if may_be_right { ", but they may still be right" } else { "" }
       "Your years go against {count.with_noun("clue", "clues")}{doubt}. {to_try(remedies)}"
     }
-    :misfitting(count) => "Your rings reach {count.with_noun("clue", "clues")} that they don’t fit yet. {to_try(remedies)}"
+    :not_yet(count) => "Your rings reach {count.with_noun("clue", "clues")} that they don’t fit yet. {to_try(remedies)}"
     :too_many_rings => "Every clue fits, but that took {rings} rings, and the lawn has only {wanted}. {to_try(remedies)}"
     :unfinished => "No clue is against you. {to_try(remedies)}"
   }

@@ -96,7 +96,7 @@ test "each true start, written alone, is told to try another ring" {
         game.write(start.year)
         said = next_step(game, true)
         expect said.contains("another ring")
-        if game.theory.count(:broken) == 0 { continue }
+        if game.theory.count(:crossed) == 0 { continue }
         expect said.contains("but they may still be right")
         crossed += 1
       }

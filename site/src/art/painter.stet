@@ -94,8 +94,8 @@ fn clue(pen: Pen, tile: Tile, seen: Clue) {
     }
   }))
 
-  if tile.standing == :broken { marks.cross(pen) }
-  if tile.standing == :late { marks.not_yet(pen) }
+  if tile.standing == :crossed { marks.cross(pen) }
+  if tile.standing == :not_yet { marks.not_yet(pen) }
   if tile.standing == :fits and seen is not :untouched { marks.tick(pen) }
 }
 

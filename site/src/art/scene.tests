@@ -46,10 +46,10 @@ fn places_where(scene: Scene, is_wanted: fn(Tile) -> Bool) -> List<(Int, Int)> {
 
 test "just the clues that a ring reaches with no tick or cross are marked as not yet" {
   var game = played(:garden, 17, [(5, 4, 1)])
-  expect places_where(Scene(game, true), tile => tile.standing == :broken) == [(3, 4)]
-  expect places_where(Scene(game, true), tile => tile.standing == :late)
+  expect places_where(Scene(game, true), tile => tile.standing == :crossed) == [(3, 4)]
+  expect places_where(Scene(game, true), tile => tile.standing == :not_yet)
     == [(4, 6), (5, 7), (6, 5), (6, 6), (7, 5)]
-  expect places_where(Scene(game, false), tile => tile.standing == :late).is_empty()
+  expect places_where(Scene(game, false), tile => tile.standing == :not_yet).is_empty()
   game.go_to_year(3)
-  expect places_where(Scene(game, true), tile => tile.standing == :late).is_empty()
+  expect places_where(Scene(game, true), tile => tile.standing == :not_yet).is_empty()
 }

@@ -13,7 +13,7 @@ pub type Finding =
   | rings_hidden
   | right
   | crossed(clues: Size, may_be_right: Bool)
-  | misfitting(clues: Size)
+  | not_yet(clues: Size)
   | too_many_rings
   | unfinished
 
@@ -79,12 +79,12 @@ pub fn give(puzzle: Puzzle, theory: Theory, shows_rings: Bool) -> Advice {
     :blank => theory.ring_count() == 0 and puzzle.clues.has(:mushrooms)
     :rings_hidden => not shows_rings
     :right => theory.is_solved
-    :crossed(count, _) => count > 0 and count == theory.count(:broken)
-    :misfitting(count) =>
-      count > 0 and count == theory.count(:late) and not fits_what_it_reaches(puzzle, theory)
+    :crossed(count, _) => count > 0 and count == theory.count(:crossed)
+    :not_yet(count) =>
+      count > 0 and count == theory.count(:not_yet) and not fits_what_it_reaches(puzzle, theory)
     :too_many_rings => clues.all_fit(puzzle.clues, theory.story.history, puzzle.now)
       and theory.ring_count() > puzzle.fungus_count()
-    :unfinished => theory.count(:broken) == 0 and not theory.is_solved
+    :unfinished => theory.count(:crossed) == 0 and not theory.is_solved
   }
 
   // Nobody is told that no clue is against them, unless all that's amiss is on unreached ground.
@@ -128,7 +128,7 @@ pub fn give(puzzle: Puzzle, theory: Theory, shows_rings: Bool) -> Advice {
   if rings == 0 { return Advice { finding: :blank } }
   if not shows_rings { return Advice { finding: :rings_hidden } }
   if theory.is_solved { return Advice { finding: :right } }
-  crosses = theory.count(:broken)
+  crosses = theory.count(:crossed)
   proof causality.every_fungus_has_a_start(
     puzzle.lawn, theory.written, puzzle.now, theory.story.history,
   )
@@ -157,8 +157,8 @@ pub fn give(puzzle: Puzzle, theory: Theory, shows_rings: Bool) -> Advice {
     return Advice { finding: :crossed(crosses, may_be_right), remedies }
   }
 
-  misfits = theory.count(:late)
-  if misfits > 0 { return Advice { finding: :misfitting(misfits), remedies } }
+  not_yets = theory.count(:not_yet)
+  if not_yets > 0 { return Advice { finding: :not_yet(not_yets), remedies } }
   all_fit = clues.all_fit(puzzle.clues, theory.story.history, puzzle.now)
   Advice { finding: if all_fit { :too_many_rings } else { :unfinished }, remedies }
 }
@@ -187,7 +187,7 @@ proof fn some_remedy_helps(puzzle: Puzzle, theory: Theory) {
 
 proof fn a_lone_ring_is_crossed_only_if_false(puzzle: Puzzle, theory: Theory) {
   require theory.is_about(puzzle) and theory.ring_count() == 1 and puzzle.fungus_count() == 1
-  require theory.count(:broken) > 0
+  require theory.count(:crossed) > 0
   claim has_a_false_start(puzzle, theory)
 
   if not has_a_false_start(puzzle, theory) {

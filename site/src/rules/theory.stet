@@ -8,10 +8,11 @@ import ./growth { Soil, Spores, Story, Year }
 import ./lawn { Cell }
 import ./puzzle { Puzzle }
 
-// A clue is open while the rings haven't reached it, and late if they get there too late, or put
-// mushrooms on spent soil. It's broken if they get there too soon, or leave its mushrooms barren.
-// Neither shows that a start is wrong, since a ring that isn't placed yet may get in the way.
-pub type Standing = fits | open | late | broken
+// A clue is open while the rings haven't reached it. It's crossed if they get there too soon, or
+// leave its mushrooms barren. It's "not yet" if they get there too late, or put mushrooms on spent
+// soil, which may be on time if another ring meets them there. Neither mark shows that a start is
+// wrong, since a ring that isn't placed yet may get in the way.
+pub type Standing = fits | open | not_yet | crossed
 
 pub type Theory {
   pub readonly written: Spores,
@@ -46,8 +47,8 @@ pub spec fn Theory.marks_each_clue(self, puzzle: Puzzle) -> Bool {
     mark == match clue {
       none => none
       some(seen) if seen.fits(soil, puzzle.now) => some(Standing.fits)
-      some(seen) if seen is not :spent and is_too_soon => some(Standing.broken)
-      some(_) if soil is not :untouched => some(Standing.late)
+      some(seen) if seen is not :spent and is_too_soon => some(Standing.crossed)
+      some(_) if soil is not :untouched => some(Standing.not_yet)
       else => some(Standing.open)
     }
   }
@@ -71,7 +72,7 @@ pub fn Theory.new(puzzle: Puzzle, written: [Year?]) -> Theory {
   // player's ring reaches on time, this year, and where two rings really met.
   claim every cell, mark in result.standings {
     (soil, truth) = (result.story.history[cell], puzzle.truth.history[cell])
-    if mark == :late {
+    if mark == :not_yet {
       soil.year() is some(year)
         and (truth.is_reached_by(year - 1)
           or (puzzle.clues[cell] == :spent and year == puzzle.now and truth == :barren(year)))
@@ -103,7 +104,7 @@ fn standing(clue: Clue, soil: Soil, now: Year) -> Standing {
     :spent => false
   }
 
-  if came_too_soon { :broken } else { :late }
+  if came_too_soon { :crossed } else { :not_yet }
 }
 
 pub fn Theory.ring_count(self) -> Size { growth.spore_count(@story.starts) }

@@ -2,12 +2,14 @@ import ./level { LawnName, Level }
 
 fn garden() -> Puzzle { Puzzle(LawnName { level: :garden, number: 1 }) }
 
-test "a clue is broken by growth that comes too soon, late if it comes too late, and open until it comes" {
+test "a clue is crossed by growth that comes too soon, not yet if it comes too late, and open until it comes" {
   soils: List<Soil> = [:untouched, :used(1, 0), :used(2, 0), :used(4, 0), :barren(4)]
-  expect soils.map(it => standing(:mushrooms, it, 4)) == [:open, :broken, :broken, :fits, :broken]
-  expect soils.map(it => standing(:spent, it, 4)) == [:open, :fits, :fits, :late, :fits]
-  expect soils.map(it => standing(:untouched, it, 4)) == [:fits, :broken, :broken, :broken, :broken]
-  expect soils.map(it => standing(:dated(2), it, 4)) == [:open, :broken, :fits, :late, :late]
+  expect soils.map(it => standing(:mushrooms, it, 4))
+    == [:open, :crossed, :crossed, :fits, :crossed]
+  expect soils.map(it => standing(:spent, it, 4)) == [:open, :fits, :fits, :not_yet, :fits]
+  expect soils.map(it => standing(:untouched, it, 4))
+    == [:fits, :crossed, :crossed, :crossed, :crossed]
+  expect soils.map(it => standing(:dated(2), it, 4)) == [:open, :crossed, :fits, :not_yet, :not_yet]
 }
 
 test "the starts alone solve a lawn, and so does the year of every cell" {

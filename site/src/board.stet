@@ -3,7 +3,7 @@ import browser
 import ./art/layout { Point }
 import ./art/motion { Motion }
 import ./art/painter
-import ./art/pen { Pen, keep_painted, start_over }
+import ./art/pen { clean_pen, keep_painted }
 import ./art/scene { Scene }
 import ./art/turf
 import ./fireflies { Fireflies }
@@ -39,9 +39,13 @@ pub view Board(game: Game) {
       @motion.advance(max(0.0, now - last_frame))
       last_frame = now
       canvas = document.element("canvas#lawn")
-      painter.paint(clean_pen(canvas), @scene, @motion, @hovered)
+      painter.paint(clean_pen(canvas, layout.width), @scene, @motion, @hovered)
       if @motion.is_still() { _ = await canvas.next_contextrestored() }
     }
+  }
+
+  fn paint_turf(canvas: HTMLCanvasElement) {
+    turf.paint(clean_pen(canvas, layout.width), game.puzzle.lawn)
   }
 
   fn place_under(event: PointerEvent) -> Hex? {
@@ -82,7 +86,7 @@ pub view Board(game: Game) {
       width={pixels_across}
       height={pixels_down}
       aria-hidden="true"
-      on.mount={await keep_painted(element, () => turf.paint(clean_pen(element), game.puzzle.lawn))}
+      on.mount={await keep_painted(element, () => paint_turf(element))}
     ></canvas>
     <canvas
       id="lawn"
@@ -124,10 +128,4 @@ view Labels(radius: Int, cursor: Hex?) {
     }
     if cursor is some(place) { <span id="address">{words.address(place, radius)}</span> }
   </div>
-}
-
-fn clean_pen(canvas: HTMLCanvasElement) -> Pen {
-  pen = canvas.get_context("2d") else panic("a canvas has a 2D context")
-  start_over(pen, layout.width)
-  pen
 }

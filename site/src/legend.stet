@@ -2,7 +2,7 @@
 import browser
 import random
 import ./art/marks
-import ./art/pen { hexagon, keep_painted, shifted, start_over }
+import ./art/pen { clean_pen, hexagon, keep_painted, shifted }
 import ./art/sprites
 import ./art/turf
 
@@ -36,8 +36,7 @@ pub view Legend() {
 }
 
 fn paint(canvas: HTMLCanvasElement, sign: Sign) {
-  pen = canvas.get_context("2d") else panic("a canvas has a 2D context")
-  start_over(pen, 200.0)
+  pen = clean_pen(canvas, 200.0)
   pen.translate(100, 100)
   if sign is not :stone { hexagon(pen, 97.0, 14.0, "hsl(108 33% 31%)") }
   var rng = random.new(1)

@@ -14,15 +14,17 @@ pub fn keep_painted(canvas: HTMLCanvasElement, paint: fn()) {
   }
 }
 
-// Wipes the canvas, and makes the pen's coordinates those of a picture that's this wide.
-pub fn start_over(pen: Pen, width: F64) {
+// Wipes the canvas, and gives a pen whose coordinates are those of a picture that's this wide.
+pub fn clean_pen(canvas: HTMLCanvasElement, width: F64) -> Pen {
+  pen = canvas.get_context("2d") else panic("a canvas has a 2D context")
   pen.reset()
-  zoom = F64(pen.canvas.width) / width
+  zoom = F64(canvas.width) / width
   pen.scale(zoom, zoom)
   pen.line_cap = :round
   pen.line_join = :round
   pen.text_align = :center
   pen.text_baseline = :middle
+  pen
 }
 
 // Draws with the origin moved and the size changed, and then puts the pen back as it was.

@@ -16,7 +16,8 @@ pub data Patch {
   // From 0 in the first year to 1 in the present one.
   newness: F64,
   is_fruiting: Bool,
-  // A step toward each cell that a thread comes from. A start has none, and barren ground has two.
+  // A step toward each cell that a thread comes from, which is one for each fungus that arrived. So a
+  // start has none, and barren ground has two or more.
   sources: List<Hex>,
 }
 

@@ -151,7 +151,7 @@ pub fn give(puzzle: Puzzle, theory: Theory, shows_rings: Bool) -> Advice {
     may_be_right = remedies != [:mend_start] and every cell, written in theory.written {
       written is not some(year)
         or puzzle.clues[cell] is not some(clue)
-        or clue.allows(year, puzzle.now)
+        or clue.could_be_from(year, puzzle.now)
     }
 
     return Advice { finding: :crossed(crosses, may_be_right), remedies }

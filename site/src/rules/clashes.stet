@@ -87,7 +87,7 @@ fn Options.new(sight: Sight, now: Year) -> Options {
 
     note = if year <= now { Note.year(Year(year)) } else { Note.untouched }
     if sight.notes.has(note) { pencilled.push(year) }
-    if sight.clue is not some(clue) or allows(clue, year, sight.notes.has(:barren), now) {
+    if sight.clue is not some(clue) or fits_as_noted(clue, year, sight.notes.has(:barren), now) {
       allowed.push(year)
     }
   }
@@ -96,10 +96,12 @@ fn Options.new(sight: Sight, now: Year) -> Options {
   Options { sight, now, years: if are_players { pencilled } else { allowed }, are_players }
 }
 
-fn allows(clue: Clue, year: Int, is_barren: Bool, now: Year) -> Bool {
+// Whether a year fits a clue, where next year means untouched. Unlike `Clue.could_be_from`, this
+// lets spent soil be from this year only if the player has noted it Barren.
+fn fits_as_noted(clue: Clue, year: Int, is_noted_barren: Bool, now: Year) -> Bool {
   match clue {
     :mushrooms => year == now
-    :spent => year < now or (year == now and is_barren)
+    :spent => year < now or (year == now and is_noted_barren)
     :untouched => year == now + 1
     :dated(reached) => year == reached
   }
@@ -110,7 +112,7 @@ fn Options.is_barren(self) -> Bool { @sight.notes.has(:barren) }
 fn Options.misses(self, clue: Clue) -> Bool {
   claim if @sight.clue == clue { result == clashes_spec.misses_its_clue(@sight, @now) }
 
-  @are_players and not @years.any(year => allows(clue, year, @is_barren(), @now))
+  @are_players and not @years.any(year => fits_as_noted(clue, year, @is_barren(), @now))
 }
 
 fn Options.is_long_before(self, later: Options) -> Bool {

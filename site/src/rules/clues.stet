@@ -31,11 +31,12 @@ pub fn Clue.fits(self, soil: Soil, now: Year) -> Bool {
   }
 }
 
-// Whether a cell with this clue could have been reached in that year, whatever is around it.
-pub fn Clue.allows(self, year: Year, now: Year) -> Bool {
+// Whether a cell with this clue could have been reached in that year, whatever is around it and
+// whatever the player has noted. So spent soil could be from this year, when it would be barren.
+// `fits_as_noted` in clashes.stet is stricter, and asks for a Barren note there.
+pub fn Clue.could_be_from(self, year: Year, now: Year) -> Bool {
   claim result == any soil: Soil { soil.year() == year and @fits(soil, now) }
 
-  // Spent soil may have gone barren this year.
   spec witness = if self is :mushrooms { Soil.used(year, 0) } else { Soil.barren(year) }
   prove witness.year() == year
   prove @fits(witness, now) or every soil: Soil { soil.year() != year or not @fits(soil, now) }

@@ -52,7 +52,7 @@ pub type Game {
   claim every method { identical(@puzzle, old @puzzle) }
   // Whatever changes the years or the notes is one step for Undo, which brings back all of both as
   // they were. Whatever doesn't leaves Undo and Redo alone.
-  claim every method except [undo, redo, show, restore] {
+  claim every method except [undo, redo, regrow, restore] {
     if @sheet() == old @sheet() {
       identical(@edits, old @edits)
     } else {
@@ -104,7 +104,7 @@ pub fn Game.new(puzzle: Puzzle, saved: [Year?] = [], saved_notes: Notes = Set())
     year: puzzle.now,
   }
 
-  if puzzle.can_hold(saved) { game.show(saved) }
+  if puzzle.can_hold(saved) { game.regrow(saved) }
   if puzzle.can_hold_notes(saved_notes) { game.notes = saved_notes }
   game
 }
@@ -397,7 +397,7 @@ pub fn Game.drag_to(edit self, place: Hex) {
   var moved: Spores = copy before
   moved.swap(from, to)
   @carried = none
-  @show(moved)
+  @regrow(moved)
   @cursor = place
   @carried = Carried { from, before }
 }
@@ -415,7 +415,7 @@ pub fn Game.cancel_drag(edit self) {
 
   Carried { from, before } = @carried.take() else return
   @cursor = @puzzle.lawn.places[from]
-  @show(before)
+  @regrow(before)
 }
 
 pub fn Game.can_undo(self) -> Bool {
@@ -480,7 +480,7 @@ fn Game.commit(edit self, written: [Year?]) {
   proved require @carried is none
 
   if written != @theory.written { @edits.record(@sheet()) }
-  @show(written)
+  @regrow(written)
 }
 
 // Notes show only in the present, so a change to them goes back there.
@@ -499,11 +499,11 @@ fn Game.restore(edit self, sheet: Sheet) {
 
   @year = @puzzle.now
   @notes = sheet.notes
-  if sheet.years != @theory.written { @show(sheet.years) }
+  if sheet.years != @theory.written { @regrow(sheet.years) }
 }
 
-// The clues are about the present, so any change goes back there.
-fn Game.show(edit self, written: [Year?]) {
+// Grows the rings afresh from these years. The clues are about the present, so it goes back there.
+fn Game.regrow(edit self, written: [Year?]) {
   proved require @carried is none
 
   @year = @puzzle.now

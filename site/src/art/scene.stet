@@ -1,4 +1,5 @@
 // What there is to draw in each cell, as plain data.
+import ../rules/clashes { Clash }
 import ../rules/clues { Clue }
 import ../rules/game { Game }
 import ../rules/growth { Soil, Year }
@@ -16,8 +17,8 @@ pub data Patch {
   // From 0 in the first year to 1 in the present one.
   newness: F64,
   is_fruiting: Bool,
-  // A step toward each cell that a thread comes from, which is one for each fungus that arrived. So a
-  // start has none, and barren ground has two or more.
+  // A step toward each cell that a thread comes from, which is one for each fungus that arrived. So
+  // a start has none, and barren ground has two or more.
   sources: List<Hex>,
 }
 
@@ -84,19 +85,7 @@ pub fn Scene.new(game: Game, shows_rings: Bool) -> Scene {
   Scene {
     radius: game.puzzle.lawn.radius,
     tiles: List.filled_by(game.puzzle.lawn.size(), cell => {
-      tile = tile_in(game, cell, shown[cell])
-      is_clashing = game.shows_notes() and clashes[cell] is not none
-      if shows_rings {
-        Tile { ..tile, is_clashing }
-      } else {
-        Tile {
-          place: tile.place,
-          clue: tile.clue,
-          written: tile.written,
-          notes: tile.notes,
-          is_clashing,
-        }
-      }
+      tile_in(game, cell, shown[cell], clashes[cell], shows_rings)
     }),
     cursor: game.cursor,
     is_past: game.year < game.puzzle.now,
@@ -131,23 +120,27 @@ spec fn depicts(patch: Patch?, soil: Soil, this_year: Int) -> Bool {
   }
 }
 
-fn tile_in(game: Game, cell: Cell, soil: Soil) -> Tile {
-  tile = Tile { place: game.puzzle.lawn.places[cell], patch: patch_in(game, cell, soil) }
-  clue = game.puzzle.clues[cell]
+// This alone decides what shows in a cell.
+fn tile_in(game: Game, cell: Cell, soil: Soil, clash: Clash?, shows_rings: Bool) -> Tile {
+  (place, clue) = (game.puzzle.lawn.places[cell], game.puzzle.clues[cell])
+  patch = if shows_rings { patch_in(game, cell, soil) } else { none }
 
   // A solved lawn shows only what grew there, and its daisies.
   if game.is_solved() {
-    return Tile { ..tile, clue: if clue == :untouched { clue } else { none } }
+    return Tile { place, patch, clue: if clue == :untouched { clue } else { none } }
   }
 
   written = game.theory.written[cell]
+  shows_standing = shows_rings and game.year == game.puzzle.now
   Tile {
-    ..tile,
+    place,
+    patch,
     clue,
-    standing: if game.year == game.puzzle.now { game.theory.standings[cell] } else { none },
+    standing: if shows_standing { game.theory.standings[cell] } else { none },
     written: if written is some(year) and year <= game.year { year } else { none },
-    is_overrun: game.theory.is_overrun(cell),
+    is_overrun: shows_rings and game.theory.is_overrun(cell),
     notes: if game.shows_notes() { notes.visible(game.notes, cell, written) } else { [] },
+    is_clashing: game.shows_notes() and clash is not none,
   }
 }
 

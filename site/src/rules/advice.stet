@@ -124,43 +124,56 @@ pub fn give(puzzle: Puzzle, theory: Theory, shows_rings: Bool) -> Advice {
     result == Advice { finding: :rings_hidden }
   }
 
-  (rings, wanted) = (theory.ring_count(), puzzle.fungus_count())
-  if rings == 0 { return Advice { finding: :blank } }
+  if theory.ring_count() == 0 { return Advice { finding: :blank } }
   if not shows_rings { return Advice { finding: :rings_hidden } }
   if theory.is_solved { return Advice { finding: :right } }
-  crosses = theory.count(:crossed)
   proof causality.every_fungus_has_a_start(
     puzzle.lawn, theory.written, puzzle.now, theory.story.history,
   )
 
-  // With one fungus and one ring, nothing else could have been in that ring's way.
-  if crosses > 0 and rings == 1 and wanted == 1 {
-    proof a_lone_ring_is_crossed_only_if_false(puzzle, theory)
-    return Advice { finding: :crossed(crosses, false), remedies: [:mend_start] }
+  remedies = remedies_for(puzzle, theory)
+  (crosses, not_yets) = (theory.count(:crossed), theory.count(:not_yet))
+  finding: Finding = if crosses > 0 {
+    :crossed(crosses, years_may_be_right(puzzle, theory, remedies))
+  } else if not_yets > 0 {
+    :not_yet(not_yets)
+  } else if clues.all_fit(puzzle.clues, theory.story.history, puzzle.now) {
+    :too_many_rings
+  } else {
+    :unfinished
   }
 
+  Advice { finding, remedies }
+}
+
+// Each thing that might be amiss with rings that aren't right.
+fn remedies_for(puzzle: Puzzle, theory: Theory) -> List<Remedy> {
+  proved require theory.is_about(puzzle) and not theory.is_solved
+
+  // With one fungus and one ring, nothing else could have been in that ring's way, so a cross shows
+  // that its start is false, and not worth tracing back.
+  (rings, wanted) = (theory.ring_count(), puzzle.fungus_count())
+  is_surely_false = rings == 1 and wanted == 1 and theory.count(:crossed) > 0
+  proof if is_surely_false { a_lone_ring_is_crossed_only_if_false(puzzle, theory) }
   proof some_remedy_helps(puzzle, theory)
-  var remedies = List<Remedy>()
-  if theory.story.starts.any(start => start is some(year) and year > 1) {
-    remedies.push(:trace_back)
-  }
 
+  has_room_before = theory.story.starts.any(start => start is some(year) and year > 1)
+  var remedies = List<Remedy>()
+  if has_room_before and not is_surely_false { remedies.push(:trace_back) }
   if rings < wanted { remedies.push(:add_ring) }
   remedies.push(:mend_start)
-  if crosses > 0 {
-    may_be_right = remedies != [:mend_start] and every cell, written in theory.written {
-      written is not some(year)
-        or puzzle.clues[cell] is not some(clue)
-        or clue.could_be_from(year, puzzle.now)
-    }
+  remedies
+}
 
-    return Advice { finding: :crossed(crosses, may_be_right), remedies }
+// Whether the written years might all be true, though they draw a cross.
+fn years_may_be_right(puzzle: Puzzle, theory: Theory, remedies: [Remedy]) -> Bool {
+  proved require theory.is_about(puzzle)
+
+  remedies != [:mend_start] and every cell, written in theory.written {
+    written is not some(year)
+      or puzzle.clues[cell] is not some(clue)
+      or clue.could_be_from(year, puzzle.now)
   }
-
-  not_yets = theory.count(:not_yet)
-  if not_yets > 0 { return Advice { finding: :not_yet(not_yets), remedies } }
-  all_fit = clues.all_fit(puzzle.clues, theory.story.history, puzzle.now)
-  Advice { finding: if all_fit { :too_many_rings } else { :unfinished }, remedies }
 }
 
 // The first advice is to write last year beside an arc, and there's always such a cell.

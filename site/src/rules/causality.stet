@@ -213,7 +213,7 @@ pub proof fn true_years_are_never_early(
   }
 }
 
-// The same spores give the same lawn, up to any year.
+// The rules leave nothing to chance, so the same spores give the same lawn, up to any year.
 pub proof fn spores_decide_history(
   lawn: Lawn,
   spores: [Year?],
@@ -230,18 +230,5 @@ pub proof fn spores_decide_history(
 
   if year > 0 {
     spores_decide_history(lawn, spores, now, one, other, year - 1)
-  }
-}
-
-// The rules leave nothing to chance, so the starts decide the whole history.
-pub proof fn starts_decide_history(lawn: Lawn, now: Year, one: Story, other: Story) {
-  require one.is_possible(lawn, now) and other.is_possible(lawn, now) and one.starts == other.starts
-  claim one.history == other.history
-
-  no_steps = one.starts.map(_ => Size(0))
-  prove every cell in 0..lawn.size() { one.history[cell] == other.history[cell] } by {
-    changes_spread_a_step_a_year(
-      lawn, now, one.starts, one.history, other, cell, no_steps, now, cell, now,
-    )
   }
 }

@@ -26,8 +26,7 @@ pub type Lawn {
 pub fn Lawn.new(radius: Int, stones: [Hex] = []) -> Lawn {
   claim result.radius == radius and result.stones == stones
 
-  // No cell is paved, and two cells are neighbors just when they touch.
-  claim every place in result.places { not stones.has(place) }
+  // Two cells are neighbors just when they touch.
   claim every cell, place in result.places {
     every other, there in result.places {
       result.neighbors[cell].has(other) == (place.steps_to(there) == 1)

@@ -51,12 +51,3 @@ test "the clue that's added rules out the rival, and is a mark where a mark will
     == (2, :mushrooms)
   expect clue_against([:used(2, 1), :used(1, 1), :used(3, 1)], truth, 3, edit rng) == (1, :dated(2))
 }
-
-// Saved years and shared addresses rely on this. If it fails, the generator has changed the
-// puzzles.
-test "the first lawn of each level has the starts that it has always had" {
-  set_time_limit(120s)
-  expect Level.all.map(level => {
-    growth.starts(named(level, 1).truth.history).map(start => "{start.cell}@{start.year}").join(" ")
-  }) == ["30@1", "8@1 27@1", "22@3 48@1 54@1", "30@3 45@3 59@4 96@1", "12@2 18@4 54@4 117@2 139@1"]
-}

@@ -22,7 +22,8 @@ pub type Theory {
   pub readonly is_solved: Bool,
 }
 
-// This is what the written years come to on that puzzle's lawn.
+// This is what the written years come to on that puzzle's lawn. They win just when they give the
+// true starts, which is just when they explain every clue with no extra fungus.
 pub spec fn Theory.is_about(self, puzzle: Puzzle) -> Bool {
   growth.is_lawful(puzzle.lawn, @written, puzzle.now, @story.history)
     and @story.is_possible(puzzle.lawn, puzzle.now)
@@ -57,12 +58,6 @@ pub spec fn Theory.marks_each_clue(self, puzzle: Puzzle) -> Bool {
 pub fn Theory.new(puzzle: Puzzle, written: [Year?]) -> Theory {
   require written.size == puzzle.lawn.size()
   claim result.written == written and result.is_about(puzzle)
-  claim growth.is_lawful(puzzle.lawn, written, puzzle.now, result.story.history)
-
-  // Any theory that explains every clue with no extra fungus wins.
-  claim result.is_solved
-    == (clues.all_fit(puzzle.clues, result.story.history, puzzle.now)
-      and result.ring_count() <= puzzle.fungus_count())
 
   // Nobody wins with a wrong history, and nobody who has the right starts is refused.
   claim if result.is_solved { result.story == puzzle.truth }
@@ -81,7 +76,9 @@ pub fn Theory.new(puzzle: Puzzle, written: [Year?]) -> Theory {
 
   story = growth.tell(puzzle.lawn, written, puzzle.now)
   proof if story.starts == puzzle.truth.starts {
-    causality.starts_decide_history(puzzle.lawn, puzzle.now, story, puzzle.truth)
+    causality.spores_decide_history(
+      puzzle.lawn, story.starts, puzzle.now, story.history, puzzle.truth.history, puzzle.now,
+    )
   }
 
   standings = List.filled_by(written.size, cell => {

@@ -1,4 +1,7 @@
 // One lawn in play: what's written on it, and what the player is looking at.
+//
+// This file has the game itself, the selection, the year that's shown and the writing of years.
+// Each other topic has a part of its own.
 import json { Json }
 import extra/undo
 import ./causality
@@ -13,10 +16,7 @@ import ./puzzle { Puzzle }
 import ./species { Species }
 import ./theory { Theory }
 
-const undo_steps = 1000
-
-// A year that's being dragged. Nothing is kept until it's put down.
-data Carried { from: Cell, before: Spores }
+part game/clashes, game/drags, game/hints, game/notes, game/undo
 
 // All that the player has put on a lawn. Undo goes from one of these to another.
 pub data Sheet { years: Spores, notes: Notes }
@@ -70,16 +70,6 @@ pub type Game {
     restore,
   ] { @notes == old @notes }
 
-spec fn is_moved(before: [Year?], after: [Year?], from: Cell, to: Cell) -> Bool {
-  before.size == after.size
-    and from < before.size
-    and to < before.size
-    and before[from] is not none
-    and after[to] == before[from]
-    and (to == from or (before[to] is none and after[from] is none))
-    and every cell, year in before { cell == from or cell == to or after[cell] == year }
-}
-
 // What's saved comes from the browser's storage, so years or notes that can't be this lawn's are
 // left out.
 pub fn Game.new(puzzle: Puzzle, saved: [Year?] = [], saved_notes: Notes = Set()) -> Game {
@@ -109,17 +99,6 @@ pub fn Game.new(puzzle: Puzzle, saved: [Year?] = [], saved_notes: Notes = Set())
   game
 }
 
-// This game with notes that were made elsewhere. Undo begins afresh, or it would erase them.
-pub fn Game.with_notes(self, jotted: Notes) -> Game {
-  claim result.notes == jotted and result.year == @puzzle.now
-  claim not result.can_undo() and not result.can_redo()
-  claim identical(result.puzzle, @puzzle) and differs_only_in_notes(result, self)
-
-  var game = Game { ..self, notes: jotted, year: @puzzle.now }
-  game.edits.clear()
-  game
-}
-
 // This game with its lawn's ages hidden, or shown again. It isn't a step for Undo.
 pub fn Game.with_clues_of(self, puzzle: Puzzle) -> Game {
   require puzzle.differs_only_in_clues(@puzzle)
@@ -139,9 +118,6 @@ pub fn Game.with_clues_of(self, puzzle: Puzzle) -> Game {
 
   Game { ..self, puzzle, theory }
 }
-
-// What's written, apart from a drag that isn't over.
-pub fn Game.settled_years(self) -> Spores { @carried?.before else @theory.written }
 
 pub fn Game.sheet(self) -> Sheet { Sheet { years: @settled_years(), notes: @notes } }
 
@@ -227,133 +203,6 @@ pub fn Game.write(edit self, year: Year?) {
   @commit(written)
 }
 
-pub fn Game.shows_notes(self) -> Bool { @year == @puzzle.now and not @is_solved() }
-
-// The selected cell's notes, apart from any that its year hides.
-pub fn Game.selected_notes(self) -> List<Note> {
-  cell = @selected() else return []
-  notes.visible(@notes, cell, @theory.written[cell])
-}
-
-pub fn Game.can_note(self, note: Note) -> Bool {
-  claim result
-    == (@can_write() and match note {
-      :year(year) => year <= @puzzle.now and @selected_year() is none
-      :untouched => @selected_year() is none
-      :barren => true
-    })
-
-  @can_write() and note.is_possible_by(@puzzle.now) and not note.is_hidden_by(@selected_year())
-}
-
-// Adds a note to the selected cell, or takes it away if it's there.
-pub fn Game.toggle_note(edit self, note: Note) {
-  spec is_allowed = old @can_note(note) and not old @is_dragging()
-  claim if not is_allowed { identical(self, old self) }
-  claim if is_allowed { @year == @puzzle.now }
-  claim every cell: Cell, other: Note {
-    is_toggled = is_allowed and @selected() == cell and other == note
-    @notes.has((cell, other)) == ((old @notes).has((cell, other)) != is_toggled)
-  }
-
-  claim differs_only_in_notes(self, old self)
-
-  cell = @selected() else return
-  if not @can_note(note) or @is_dragging() { return }
-  var jotted: Notes = copy @notes
-  if not jotted.swap_remove((cell, note)) { jotted.add((cell, note)) }
-  @commit_notes(jotted)
-}
-
-// Clears the notes that show in the selected cell.
-pub fn Game.rub_out_notes(edit self) {
-  spec is_allowed = old @can_write() and not old @is_dragging()
-  claim every cell: Cell, note: Note {
-    is_rubbed_out = is_allowed and @selected() == cell and not note.is_hidden_by(@selected_year())
-    @notes.has((cell, note)) == ((old @notes).has((cell, note)) and not is_rubbed_out)
-  }
-
-  claim if @notes == old @notes { identical(self, old self) } else { @year == @puzzle.now }
-  claim differs_only_in_notes(self, old self)
-
-  cell = @selected() else return
-  if not @can_write() or @is_dragging() { return }
-  written = @selected_year()
-  @commit_notes(@notes.filter(((at, note)) => at != cell or note.is_hidden_by(written)))
-}
-
-// The rings, their colors, the clues' marks, the tallies, the advice, the hints and the win all
-// come from the fields that are left.
-spec fn differs_only_in_notes(one: Game, other: Game) -> Bool {
-  identical(one.theory, other.theory)
-    and identical(one.species, other.species)
-    and one.hint == other.hint
-    and one.cursor == other.cursor
-    and one.carried == other.carried
-}
-
-// What the player can see in each cell, in the present year.
-pub fn Game.sights(self) -> List<Sight> {
-  claim result.size == @puzzle.lawn.size()
-  claim every cell, sight in result {
-    sight.clue == @puzzle.clues[cell]
-      and sight.written == @theory.written[cell]
-      and every note: Note {
-        sight.notes.has(note)
-          == (@notes.has((Size(cell), note)) and (note is :barren or sight.written is none))
-      }
-  }
-
-  List.filled_by(@puzzle.lawn.size(), cell => {
-    written = @theory.written[cell]
-    Sight { clue: @puzzle.clues[cell], written, notes: notes.visible(@notes, cell, written) }
-  })
-}
-
-// They go only by what the player can see, and the number of fungi that the level is known to have.
-pub fn Game.clashes(self) -> List<Clash?> {
-  spec seen = Seen {
-    lawn: @puzzle.lawn,
-    now: @puzzle.now,
-    fungi: Size(@puzzle.name.level.fungi),
-    sights: @sights(),
-  }
-
-  claim result.size == @puzzle.lawn.size()
-  claim every cell, clash in result { clashes_spec.is_lowest_clash(seen, cell, clash) }
-
-  clashes.find(@puzzle.lawn, @puzzle.now, @puzzle.fungus_count(), @sights())
-}
-
-pub fn Game.take_hint(edit self) {
-  // The hint is written in the cell that it names, and that cell is selected.
-  claim not @is_dragging()
-  claim (@is_solved() and @theory.written == old @settled_years())
-    or (@hint is some(hint)
-      and @selected() == hint.cell
-      and @theory.written == (old @settled_years()).with_item_at(hint.cell, hint.year))
-
-  // It never spoils a true year, and any year that it writes is true.
-  claim every cell, was in old @settled_years() {
-    (truth, year) = (@puzzle.truth.history[cell].year(), @theory.written[cell])
-    year == was or (was != truth and (year is none or year == truth))
-  }
-
-  // So hints can't go on for ever.
-  claim (@is_solved() and @theory.written == old @settled_years())
-    or hints.most_needed(@puzzle, @theory.written)
-      < hints.most_needed(@puzzle, old @settled_years())
-
-  @cancel_drag()
-  if @is_solved() { return }
-  hint = hints.next(@puzzle, @theory) else panic("an unsolved lawn has a hint")
-  @select(@puzzle.lawn.places[hint.cell])
-  prove @selected() == hint.cell
-  prove (hint.year else 1) <= @puzzle.now
-  @write(hint.year)
-  @hint = hint
-}
-
 pub fn Game.is_blank(self) -> Bool { growth.spore_count(@theory.written) == 0 }
 
 pub fn Game.can_start_over(self) -> Bool { not @is_blank() or not @notes.is_empty() }
@@ -368,129 +217,12 @@ pub fn Game.start_over(edit self) {
   @restore(blank)
 }
 
-pub fn Game.is_dragging(self) -> Bool { @carried is not none }
-
-// Lifts the year that's written in the selected cell, unless it's later than the one that's shown.
-pub fn Game.pick_up(edit self) {
-  claim @theory.written == old @settled_years() and @settled_years() == old @settled_years()
-  claim @is_dragging() == (@can_write() and @selected_year() is some(year) and year <= @year)
-
-  @cancel_drag()
-  from = @selected() else return
-  if @can_write() and @selected_year() is some(year) and year <= @year {
-    @carried = Carried { from, before: @theory.written }
-  }
-}
-
-// The year stays where it last was if this place is paved or has a year of its own.
-pub fn Game.drag_to(edit self, place: Hex) {
-  claim @settled_years() == old @settled_years() and @carried == old @carried
-  claim if @is_dragging()
-      and @puzzle.lawn.cell_at(place) is some(to)
-      and (@settled_years()[to] is none or @carried?.from == to) {
-    @cursor == place
-  }
-
-  Carried { from, before } = copy @carried else return
-  to = @puzzle.lawn.cell_at(place) else return
-  if @cursor == place or (to != from and before[to] is not none) { return }
-  var moved: Spores = copy before
-  moved.swap(from, to)
-  @carried = none
-  @regrow(moved)
-  @cursor = place
-  @carried = Carried { from, before }
-}
-
-pub fn Game.put_down(edit self) {
-  claim not @is_dragging() and @theory.written == old @theory.written
-
-  Carried { before, .. } = @carried.take() else return
-  if before != @theory.written { @edits.record(Sheet { years: before, notes: @notes }) }
-}
-
-pub fn Game.cancel_drag(edit self) {
-  claim not @is_dragging() and @theory.written == old @settled_years()
-  claim if not old @is_dragging() { identical(self, old self) }
-
-  Carried { from, before } = @carried.take() else return
-  @cursor = @puzzle.lawn.places[from]
-  @regrow(before)
-}
-
-pub fn Game.can_undo(self) -> Bool {
-  claim result == (@sheet_if_undone() is not none)
-
-  @edits.can_undo()
-}
-
-pub fn Game.can_redo(self) -> Bool {
-  claim result == (@sheet_if_redone() is not none)
-
-  @edits.can_redo()
-}
-
-// These two are for the claims, which can't see the steps that `edits` keeps.
-fn Game.sheet_if_undone(self) -> Sheet? {
-  var edits = copy @edits, sheet = Sheet { years: [], notes: Set() }
-  if edits.undo(edit sheet) { sheet } else { none }
-}
-
-fn Game.sheet_if_redone(self) -> Sheet? {
-  var edits = copy @edits, sheet = Sheet { years: [], notes: Set() }
-  if edits.redo(edit sheet) { sheet } else { none }
-}
-
-pub fn Game.undo(edit self) {
-  claim not @is_dragging()
-  claim if old @sheet_if_undone() is some(sheet) {
-    @sheet() == sheet and @sheet_if_redone() == old @sheet() and @year == @puzzle.now
-  } else {
-    @sheet() == old @sheet() and identical(@edits, old @edits)
-  }
-
-  claim if not old @is_dragging() and @theory.written == old @theory.written {
-    differs_only_in_notes(self, old self)
-  }
-
-  @cancel_drag()
-  var sheet = @sheet()
-  if @edits.undo(edit sheet) { @restore(sheet) }
-}
-
-pub fn Game.redo(edit self) {
-  claim not @is_dragging()
-  claim if old @sheet_if_redone() is some(sheet) {
-    @sheet() == sheet and @sheet_if_undone() == old @sheet() and @year == @puzzle.now
-  } else {
-    @sheet() == old @sheet() and identical(@edits, old @edits)
-  }
-
-  claim if not old @is_dragging() and @theory.written == old @theory.written {
-    differs_only_in_notes(self, old self)
-  }
-
-  @cancel_drag()
-  var sheet = @sheet()
-  if @edits.redo(edit sheet) { @restore(sheet) }
-}
-
 // Makes a change that can be undone.
 fn Game.commit(edit self, written: [Year?]) {
   proved require @carried is none
 
   if written != @theory.written { @edits.record(@sheet()) }
   @regrow(written)
-}
-
-// Notes show only in the present, so a change to them goes back there.
-fn Game.commit_notes(edit self, take jotted: Notes) {
-  proved require @carried is none
-
-  if jotted == @notes { return }
-  @edits.record(@sheet())
-  @notes = jotted
-  @year = @puzzle.now
 }
 
 // If just the notes differ, the latest hint is still described.

@@ -10,7 +10,7 @@ import ./clashes_spec { Seen }
 import ./growth { History, Spores, Year }
 import ./hex { Heading, Hex }
 import ./hints { Hint }
-import ./lawn { Cell }
+import ./lawn { Cell, Lawn }
 import ./notes { Note, Notes }
 import ./puzzle { Puzzle }
 import ./species { Species }
@@ -39,25 +39,14 @@ pub type Game {
 }
   claim @theory.is_about(@puzzle) and 0 <= @year <= @puzzle.now
   claim @edits.max_steps == undo_steps
-  // A drag moves one year to the selected cell, which was blank, and leaves the rest alone.
-  claim if @carried is some(Carried { from, before }) {
-    @cursor is some(place) and any to, there in @puzzle.lawn.places {
-      there == place and is_moved(before, @theory.written, from, to)
-    }
-  }
+  claim if @carried is some(carried) { carried.leads_to(@puzzle.lawn, @cursor, @theory.written) }
   // The hint that's described is the one that's on the lawn.
   claim if @hint is some(hint) {
     hint.cell < @puzzle.lawn.size() and @theory.written[hint.cell] == hint.year
   }
   claim every method { identical(@puzzle, old @puzzle) }
-  // Whatever changes the years or the notes is one step for Undo, which brings back all of both as
-  // they were. Whatever doesn't leaves Undo and Redo alone.
-  claim every method except [undo, redo, regrow, restore] {
-    if @sheet() == old @sheet() {
-      identical(@edits, old @edits)
-    } else {
-      @sheet_if_undone() == old @sheet() and @sheet_if_redone() is none
-    }
+  claim every method except [undo, redo, record_step, regrow, restore] {
+    is_one_step_for_undo(old self, self)
   }
   // Writing, drags and hints leave the notes alone.
   claim every method except [
@@ -198,9 +187,11 @@ pub fn Game.write(edit self, year: Year?) {
   @cancel_drag()
   cell = @selected() else return
   if not @can_write() or (year else 1) > @puzzle.now { return }
+  before = @sheet()
   var written: Spores = copy @theory.written
   written[cell] = year
-  @commit(written)
+  @regrow(written)
+  @record_step(before)
 }
 
 pub fn Game.is_blank(self) -> Bool { growth.spore_count(@theory.written) == 0 }
@@ -212,20 +203,12 @@ pub fn Game.start_over(edit self) {
   claim @notes.is_empty()
 
   @cancel_drag()
-  blank = Sheet { years: growth.no_spores(@puzzle.lawn), notes: Set() }
-  if blank != @sheet() { @edits.record(@sheet()) }
-  @restore(blank)
+  before = @sheet()
+  @restore(Sheet { years: growth.no_spores(@puzzle.lawn), notes: Set() })
+  @record_step(before)
 }
 
-// Makes a change that can be undone.
-fn Game.commit(edit self, written: [Year?]) {
-  proved require @carried is none
-
-  if written != @theory.written { @edits.record(@sheet()) }
-  @regrow(written)
-}
-
-// If just the notes differ, the latest hint is still described.
+// Puts a whole sheet on the lawn. If just the notes differ, the latest hint is still described.
 fn Game.restore(edit self, sheet: Sheet) {
   proved require @carried is none
 

@@ -4,6 +4,12 @@ part of game
 // A year that's being dragged. Nothing is kept until it's put down.
 data Carried { from: Cell, before: Spores }
 
+// A drag moves one year to the selected cell, which was blank, and leaves the rest alone.
+spec fn Carried.leads_to(self, lawn: Lawn, cursor: Hex?, written: [Year?]) -> Bool {
+  cursor is some(place)
+    and any to, there in lawn.places { there == place and is_moved(@before, written, @from, to) }
+}
+
 spec fn is_moved(before: [Year?], after: [Year?], from: Cell, to: Cell) -> Bool {
   before.size == after.size
     and from < before.size
@@ -55,7 +61,7 @@ pub fn Game.put_down(edit self) {
   claim not @is_dragging() and @theory.written == old @theory.written
 
   Carried { before, .. } = @carried.take() else return
-  if before != @theory.written { @edits.record(Sheet { years: before, notes: @notes }) }
+  @record_step(Sheet { years: before, notes: @notes })
 }
 
 pub fn Game.cancel_drag(edit self) {

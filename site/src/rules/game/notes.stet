@@ -61,9 +61,10 @@ fn Game.commit_notes(edit self, take jotted: Notes) {
   proved require @carried is none
 
   if jotted == @notes { return }
-  @edits.record(@sheet())
+  before = @sheet()
   @notes = jotted
   @year = @puzzle.now
+  @record_step(before)
 }
 
 // This game with notes that were made elsewhere. Undo begins afresh, or it would erase them.

@@ -3,6 +3,21 @@ part of game
 
 const undo_steps = 1000
 
+// Whatever changes the years or the notes is one step for Undo, which brings back all of both as
+// they were. Whatever doesn't leaves Undo and Redo alone. Game claims this of its methods.
+spec fn is_one_step_for_undo(before: Game, after: Game) -> Bool {
+  if after.sheet() == before.sheet() {
+    identical(after.edits, before.edits)
+  } else {
+    after.sheet_if_undone() == before.sheet() and after.sheet_if_redone() is none
+  }
+}
+
+// Every change to the years or the notes ends here, with the sheet as it was before.
+fn Game.record_step(edit self, before: Sheet) {
+  if before != @sheet() { @edits.record(before) }
+}
+
 pub fn Game.can_undo(self) -> Bool {
   claim result == (@sheet_if_undone() is not none)
 

@@ -2,11 +2,12 @@
 import router
 import storage
 import worker
-import ./rules/game { Game, Sheet }
+import ./rules/game { Game }
 import ./rules/growth { Year }
 import ./rules/level { LawnName }
 import ./rules/notebook { Changes, Notebook }
 import ./rules/puzzle { Puzzle }
+import ./rules/sheet { Sheet }
 
 const year_length = 900ms
 
@@ -87,11 +88,7 @@ fn hide_ages(puzzle: Puzzle) -> Puzzle {
 fn begin(puzzle: Puzzle) {
   name = puzzle.name
   play.stop()
-  @game = Game(
-    puzzle,
-    saved: @notebook.years.get(name.slug()) else [],
-    saved_notes: @notebook.notes.get(name.slug()) else Set(),
-  )
+  @game = Game(puzzle, @notebook.sheet(name, Sheet.blank(puzzle)))
   save((edit it) => it.last_opened = name.slug())
 }
 
@@ -141,31 +138,19 @@ fn read_again() {
 fn catch_up() {
   @unsaved.give_way(@saved_at_failure, @saved.value)
   stale = @game else return
-  latest = saved_sheet(stale)
-  if latest == stale.sheet() { return }
+
+  // The game's own years or notes stand in for any that have been erased or spoiled.
+  own = stale.sheet()
+  latest = @notebook.sheet(stale.puzzle.name, own).fitted_to(stale.puzzle, own)
+  if latest == own { return }
   play.stop()
-  if latest.years == stale.settled_years() {
+  if latest.years == own.years {
     @game = stale.with_notes(latest.notes)
   } else {
-    var fresh = Game(stale.puzzle, saved: latest.years, saved_notes: latest.notes)
+    var fresh = Game(stale.puzzle, latest)
     fresh.select(stale.cursor)
     @game = fresh
   }
-}
-
-// The game's own years or notes stand in for any that have been erased or spoiled.
-fn saved_sheet(played: Game) -> Sheet {
-  slug = played.puzzle.name.slug()
-  var sheet = played.sheet()
-  if @notebook.years.get(slug) is some(years) and played.puzzle.can_hold(years) {
-    sheet.years = years
-  }
-
-  if @notebook.notes.get(slug) is some(notes) and played.puzzle.can_hold_notes(notes) {
-    sheet.notes = notes
-  }
-
-  sheet
 }
 
 // What a digit or a year's button does.

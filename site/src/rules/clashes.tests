@@ -2,6 +2,7 @@ import random
 import ./game { Game }
 import ./helpers { address_of, blank, cell_at, jot_at, write_at }
 import ./level { Level }
+import ./sheet { Sheet }
 
 // Each clash, after its row and cell.
 fn found(game: Game) -> List<(Int, Int, Clash)> {
@@ -90,7 +91,7 @@ test "Untouched counts as next year, and a written year hides it" {
 test "nothing clashes on a blank lawn, or on one where all that's put down is true" {
   set_time_limit(120s)
   puzzle = blank(each(Level.all), each(1, 17, 110)).puzzle
-  expect Game(puzzle).clashes().all(clash => clash is none)
+  expect Game(puzzle, Sheet.blank(puzzle)).clashes().all(clash => clash is none)
   var rng = random.new(1)
   for _ in 0..30 {
     var written = growth.no_spores(puzzle.lawn), jotted = Set<(Cell, Note)>()
@@ -103,7 +104,7 @@ test "nothing clashes on a blank lawn, or on one where all that's put down is tr
       if rng.chance(0.5) { jotted.add((cell, :year(Year(rng.between(1, puzzle.now))))) }
     }
 
-    game = Game(puzzle, saved: written, saved_notes: jotted)
+    game = Game(puzzle, Sheet { years: written, notes: jotted })
     expect game.notes == jotted and game.clashes().all(clash => clash is none)
   }
 }

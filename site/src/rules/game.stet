@@ -2,7 +2,6 @@
 //
 // This file has the game itself, the selection, the year that's shown and the writing of years.
 // Each other topic has a part of its own.
-import json { Json }
 import extra/undo
 import ./causality
 import ./clashes { Clash, Sight }
@@ -13,15 +12,11 @@ import ./hints { Hint }
 import ./lawn { Cell, Lawn }
 import ./notes { Note, Notes }
 import ./puzzle { Puzzle }
+import ./sheet { Sheet }
 import ./species { Species }
 import ./theory { Theory }
 
 part game/clashes, game/drags, game/hints, game/notes, game/undo
-
-// All that the player has put on a lawn. Undo goes from one of these to another.
-pub data Sheet { years: Spores, notes: Notes }
-
-Sheet is Json
 
 pub type Game {
   pub readonly puzzle: Puzzle,
@@ -61,18 +56,18 @@ pub type Game {
 
 // What's saved comes from the browser's storage, so years or notes that can't be this lawn's are
 // left out.
-pub fn Game.new(puzzle: Puzzle, saved: [Year?] = [], saved_notes: Notes = Set()) -> Game {
+pub fn Game.new(puzzle: Puzzle, saved: Sheet) -> Game {
   claim identical(result.puzzle, puzzle) and result.year == puzzle.now
   claim not result.is_dragging() and not result.can_undo() and not result.can_redo()
-  claim if saved.size == puzzle.lawn.size()
-      and every year in saved { (year else 1) <= puzzle.now } {
-    result.theory.written == saved
+  claim if saved.years.size == puzzle.lawn.size()
+      and every year in saved.years { (year else 1) <= puzzle.now } {
+    result.theory.written == saved.years
   } else {
     every year in result.theory.written { year is none }
   }
 
-  claim if puzzle.can_hold_notes(saved_notes) {
-    result.notes == saved_notes
+  claim if puzzle.can_hold_notes(saved.notes) {
+    result.notes == saved.notes
   } else {
     result.notes.is_empty()
   }
@@ -83,8 +78,7 @@ pub fn Game.new(puzzle: Puzzle, saved: [Year?] = [], saved_notes: Notes = Set())
     year: puzzle.now,
   }
 
-  if puzzle.can_hold(saved) { game.regrow(saved) }
-  if puzzle.can_hold_notes(saved_notes) { game.notes = saved_notes }
+  game.restore(saved.fitted_to(puzzle, game.sheet()))
   game
 }
 
@@ -204,7 +198,7 @@ pub fn Game.start_over(edit self) {
 
   @cancel_drag()
   before = @sheet()
-  @restore(Sheet { years: growth.no_spores(@puzzle.lawn), notes: Set() })
+  @restore(Sheet.blank(@puzzle))
   @record_step(before)
 }
 

@@ -190,11 +190,11 @@ test "the Hint button alone solves a lawn, and each press can be undone" {
 
 test "saved years are left out if one is from a year that hasn't come" {
   puzzle = courtyard().puzzle
-  var saved = growth.no_spores(puzzle.lawn)
-  (saved[0], saved[1]) = (2, 4)
-  expect Game(puzzle, saved: saved).settled_years() == saved
-  saved[1] = 5
-  expect Game(puzzle, saved: saved).is_blank()
+  var saved = Sheet.blank(puzzle)
+  (saved.years[0], saved.years[1]) = (2, 4)
+  expect Game(puzzle, saved).sheet() == saved
+  saved.years[1] = 5
+  expect Game(puzzle, saved).is_blank()
 }
 
 test "a hint leaves its cell's notes, and is still described after a note and its Undo" {
@@ -240,7 +240,7 @@ test "hiding the ages and showing them again leaves a game as it was, even durin
 
 test "the hints are the same with the ages hidden, and they still solve the lawn" {
   var game = blank(each(Level.courtyard, :garden, :orchard), 2)
-  var ageless = Game(game.puzzle.with_ages_hidden())
+  var ageless = Game(game.puzzle.with_ages_hidden(), game.sheet())
   while not game.is_solved() {
     game.take_hint()
     ageless.take_hint()

@@ -7,6 +7,7 @@ import ./lawn { Cell, Lawn }
 import ./level { LawnName, LawnNumber, Level }
 import ./notes { Note }
 import ./puzzle { Puzzle }
+import ./sheet { Sheet }
 
 // Reads rows such as ". 1 #", in which a digit is a spore's year and # is a stone.
 pub fn sketch(rows: [Str]) -> (Lawn, Spores) {
@@ -94,7 +95,10 @@ pub fn jot_at(edit game: Game, row: Int, cell: Int, jotted: [Note]) {
   for note in jotted { game.toggle_note(note) }
 }
 
-pub fn blank(level: Level, number: LawnNumber) -> Game { Game(Puzzle(LawnName { level, number })) }
+pub fn blank(level: Level, number: LawnNumber) -> Game {
+  puzzle = Puzzle(LawnName { level, number })
+  Game(puzzle, Sheet.blank(puzzle))
+}
 
 // A lawn with some years written on it in turn, each as (row, cell, year).
 pub fn played(level: Level, number: LawnNumber, years: [(Int, Int, Year)]) -> Game {

@@ -1,9 +1,9 @@
 // What the browser keeps between visits.
 import json { Json }
-import ./game { Sheet }
 import ./growth { Spores }
 import ./level { LawnName, LawnNumber, Level }
 import ./notes { Notes }
+import ./sheet { Sheet }
 
 pub data Notebook {
   // The slug of the lawn that was open last.
@@ -127,6 +127,14 @@ pub fn Notebook.after(self, changes: Changes) -> Notebook {
 
   for slug in changes.solved { notebook.solved.add(slug) }
   notebook
+}
+
+// A lawn's years and notes, with the stand-in's for either that was never saved.
+pub fn Notebook.sheet(self, name: LawnName, stand_in: Sheet) -> Sheet {
+  Sheet {
+    years: @years.get(name.slug()) else stand_in.years,
+    notes: @notes.get(name.slug()) else stand_in.notes,
+  }
 }
 
 pub fn Notebook.has_solved(self, name: LawnName) -> Bool { @solved.has(name.slug()) }

@@ -40,7 +40,7 @@ view Switches() {
       <input
         type="checkbox"
         role="switch"
-        checked={session.notebook.is_by_hand}
+        checked={session.progress.is_by_hand()}
         on.change={session.set_by_hand(checked)}
       />
       "Fill in the years by hand"

@@ -82,16 +82,16 @@ pub fn color(tab: BrowserTab, row: Int, cell: Int, right: F64, down: F64) -> Tes
 // For each thing that's painted on a cell, a point that it covers and its color there. The point is
 // from the cell's middle, in hundredths of its radius.
 pub table Paint | right: F64 | down: F64 | rgb: (Int, Int, Int) {
-  mushrooms | -16.0 | -18.0 | (229, 67, 47)
-  daisies | 6.0 | -32.0 | (245, 197, 49)
-  label | -32.0 | -20.0 | (240, 217, 164)
-  spent | 38.0 | 18.0 | (125, 92, 52)
-  tick | 46.0 | -60.0 | (200, 247, 168)
-  cross | 52.0 | -65.0 | (217, 41, 27)
-  not_yet | 52.0 | -63.0 | (220, 214, 247)
-  pencilled | 0.0 | 24.0 | (20, 40, 58)
-  noted_barren | -55.0 | 73.0 | (20, 40, 58)
-  clash | -65.0 | -37.0 | (255, 176, 32)
+  mushrooms     | -16.0      | -18.0     | (229, 67, 47)
+  daisies       | 6.0        | -32.0     | (245, 197, 49)
+  label         | -32.0      | -20.0     | (240, 217, 164)
+  spent         | 38.0       | 18.0      | (125, 92, 52)
+  tick          | 46.0       | -60.0     | (200, 247, 168)
+  cross         | 52.0       | -65.0     | (217, 41, 27)
+  not_yet       | 52.0       | -63.0     | (220, 214, 247)
+  pencilled     | 0.0        | 24.0      | (20, 40, 58)
+  noted_barren  | -55.0      | 73.0      | (20, 40, 58)
+  clash         | -65.0      | -37.0     | (255, 176, 32)
 }
 
 pub fn is_painted(tab: BrowserTab, row: Int, cell: Int, paint: Paint) -> Bool {

@@ -2,10 +2,12 @@
 import router
 import storage
 import worker
+import ./rules/changes { Changes }
 import ./rules/game { Game }
 import ./rules/growth { Year }
 import ./rules/level { LawnName }
-import ./rules/notebook { Changes, Notebook }
+import ./rules/old_notebook { OldNotebook }
+import ./rules/progress { Progress }
 import ./rules/puzzle { Puzzle }
 import ./rules/sheet { Sheet }
 
@@ -19,7 +21,7 @@ pub data Sown { labelled: Puzzle, ageless: Puzzle? = none }
 
 // Earlier versions saved here, and a tab that's still running one may yet. This one only reads it,
 // since a killed browser loses the latest of what's in plain storage.
-live plain = storage.slot("notebook", Notebook {}, on.outside_change: catch_up())
+live plain = storage.slot("notebook", OldNotebook {}, on.outside_change: catch_up())
 
 // What has changed since. This area is also copied to where a kill can't reach it.
 live saved = storage.slot("changes", Changes {}, area: :unsent, on.outside_change: catch_up())
@@ -31,10 +33,10 @@ live saver = storage.slot("changes", Changes {}, area: :unsent)
 var unsaved = Changes {}
 var saved_at_failure = Changes {}
 
-pub live notebook = @plain.value.after(@saved.value).after(@unsaved)
+pub live progress = Progress { notebook: @plain.value, changes: @saved.value.then(@unsaved) }
 
 // The lawn that the address names, or else the one that was open last.
-pub live wanted = named_lawn() else LawnName.from_slug(@notebook.last_opened) else level.first_lawn
+pub live wanted = named_lawn() else @progress.last_opened() else level.first_lawn
 
 // The last lawn stays here until the next one has been made.
 pub var game: Game? = none
@@ -47,10 +49,10 @@ pub var is_pencilling = false
 
 pub live is_sowing = @game?.puzzle.name != @wanted
 pub live is_playing = play.running
-pub live hides_ages = @notebook.hides_ages
+pub live hides_ages = @progress.hides_ages()
 
 // By hand, the player's rings are hidden until they're right.
-pub live shows_rings = not @notebook.is_by_hand or @game?.is_solved() == true
+pub live shows_rings = not @progress.is_by_hand() or @game?.is_solved() == true
 
 // A large puzzle can take a second to make, and longer to hide its ages, so both are done
 // off the page's thread.
@@ -88,7 +90,7 @@ fn hide_ages(puzzle: Puzzle) -> Puzzle {
 fn begin(puzzle: Puzzle) {
   name = puzzle.name
   play.stop()
-  @game = Game(puzzle, @notebook.sheet(name, Sheet.blank(puzzle)))
+  @game = Game(puzzle, @progress.sheet(name, Sheet.blank(puzzle)))
   save((edit it) => it.last_opened = name.slug())
 }
 
@@ -141,7 +143,7 @@ fn catch_up() {
 
   // The game's own years or notes stand in for any that have been erased or spoiled.
   own = stale.sheet()
-  latest = @notebook.sheet(stale.puzzle.name, own).fitted_to(stale.puzzle, own)
+  latest = @progress.sheet(stale.puzzle.name, own).fitted_to(stale.puzzle, own)
   if latest == own { return }
   play.stop()
   if latest.years == own.years {

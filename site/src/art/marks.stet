@@ -122,7 +122,8 @@ pub fn cross(pen: Pen) {
   stroke(pen, 7.0, paper)
 }
 
-// Three dots, for a clue that a ring reaches too late, or spent soil where another ring may meet it.
+// Three dots, for a clue that a ring reaches too late, or spent soil where another ring may meet
+// it.
 pub fn not_yet(pen: Pen) {
   dot(pen, 52.0, -48.0, 25.0, "#dcd6f7")
   for x in [39.0, 52.0, 65.0] { dot(pen, x, -48.0, 5.0, ink) }

@@ -41,7 +41,7 @@ view Switches() {
         type="checkbox"
         role="switch"
         checked={session.progress.is_by_hand()}
-        on.change={session.set_by_hand(checked)}
+        on.change={session.saver.set_by_hand(checked)}
       />
       "Fill in the years by hand"
     </label>
@@ -50,7 +50,7 @@ view Switches() {
         type="checkbox"
         role="switch"
         checked={session.hides_ages}
-        on.change={session.set_hides_ages(checked)}
+        on.change={session.saver.set_hides_ages(checked)}
       />
       "Hide the ages"
     </label>

@@ -4,7 +4,6 @@ import test_tabs { BrowserTab, css, open_blank_tab, wait }
 import ./player {
   ground_in_row, lawn, marks_at, notes_listed, open, pick, point_at, press_at, reload, write,
 }
-import ./rules/changes { Changes }
 import ./rules/helpers { saved_years }
 
 with test_tabs

@@ -40,7 +40,7 @@ view Switches() {
       <input
         type="checkbox"
         role="switch"
-        checked={session.progress.is_by_hand()}
+        checked={session.saver.progress.is_by_hand()}
         on.change={session.saver.set_by_hand(checked)}
       />
       "Fill in the years by hand"

@@ -9,11 +9,11 @@ pub view Levels() {
       name = if kind == session.wanted.level {
         session.wanted
       } else {
-        session.progress.first_unsolved(kind)
+        session.saver.progress.first_unsolved(kind)
       }
       <a href="?lawn={name.slug()}" aria-current={if kind == session.wanted.level { "page" }}>
         <span>{kind.title}</span>
-        solved = session.progress.solved_count(kind)
+        solved = session.saver.progress.solved_count(kind)
         <small>
           {kind.fungi.with_noun("ring", "rings")}
           if solved > 0 { <span class="solved">" · {solved} solved"</span> }
@@ -26,7 +26,7 @@ pub view Levels() {
 pub view Heading(name: LawnName) {
   <div class="heading">
     <h2>{name.title()}</h2>
-    if session.progress.has_solved(name) { <span class="badge success">"Solved"</span> }
+    if session.saver.progress.has_solved(name) { <span class="badge success">"Solved"</span> }
     <span class="end"></span>
     if name.plus(-1) is some(before) {
       <a
@@ -53,11 +53,11 @@ pub view Heading(name: LawnName) {
 
 // After a lawn is solved, the player can go on to a harder level or stay on this one.
 pub view Onward(name: LawnName) {
-  live another = session.progress.unsolved_from(name)
+  live another = session.saver.progress.unsolved_from(name)
 
   <div class="onward">
     if Level.all.get(Int(name.level) + 1) is some(harder) {
-      <a class="button primary" href="?lawn={session.progress.first_unsolved(harder).slug()}">
+      <a class="button primary" href="?lawn={session.saver.progress.first_unsolved(harder).slug()}">
         "On to the {harder.title}"
       </a>
     }

@@ -17,14 +17,13 @@ const pause_after_winning = 1200ms
 pub var game: Game? = none
 
 pub live saver = saving.saver(on.reread: take_up_saved_sheet())
-pub live progress = @saver.progress
-pub live hides_ages = @progress.hides_ages()
+pub live hides_ages = @saver.progress.hides_ages()
 
 // By hand, the player's rings are hidden until they're right.
-pub live shows_rings = not @progress.is_by_hand() or @game?.is_solved() == true
+pub live shows_rings = not @saver.progress.is_by_hand() or @game?.is_solved() == true
 
 // The lawn that the address names, or else the one that was open last.
-pub live wanted = named_lawn() else @progress.last_opened() else level.first_lawn
+pub live wanted = named_lawn() else @saver.progress.last_opened() else level.first_lawn
 
 // The address always names the lawn, so it can be shared, and another tab can't change this one's.
 task name_the_lawn {
@@ -78,7 +77,7 @@ fn hide_ages(puzzle: Puzzle) -> Puzzle {
 
 fn begin(puzzle: Puzzle) {
   play.stop()
-  @game = Game(puzzle, @progress.sheet(puzzle.name, Sheet.blank(puzzle)))
+  @game = Game(puzzle, @saver.progress.sheet(puzzle.name, Sheet.blank(puzzle)))
   @saver.set_last_opened(puzzle.name)
 }
 
@@ -103,7 +102,7 @@ fn take_up_saved_sheet() {
 
   // The game's own years or notes stand in for any that have been erased or spoiled.
   own = stale.sheet()
-  latest = @progress.sheet(stale.puzzle.name, own).fitted_to(stale.puzzle, own)
+  latest = @saver.progress.sheet(stale.puzzle.name, own).fitted_to(stale.puzzle, own)
   if latest == own { return }
   play.stop()
   if latest.years == own.years {

@@ -29,25 +29,20 @@ pub fn Progress.sheet(self, name: LawnName, stand_in: Sheet) -> Sheet {
 }
 
 pub fn Progress.has_solved(self, name: LawnName) -> Bool {
-  claim result == @solved().has(name.slug())
-
-  @changes.solved.has(name.slug()) or @notebook.solved.has(name.slug())
-}
-
-pub fn Progress.solved_count(self, level: Level) -> Size {
-  @solved().keys().count(slug => LawnName.from_slug(slug)?.level == level)
-}
-
-fn Progress.solved(self) -> Set<Text> {
   // A win counts, whichever version it was in, and nothing else does.
-  claim every slug: Text {
-    result.has(slug) == (@notebook.solved.has(slug) or @changes.solved.has(slug))
-  }
+  claim result == (@notebook.solved.has(name.slug()) or @changes.solved.has(name.slug()))
 
-  var both = copy @notebook.solved
-  for slug in @changes.solved { both.add(slug) }
-  both
+  slug = name.slug()
+  @changes.solved.has(slug) or @notebook.solved.has(slug)
 }
+
+// A lawn that was solved in both versions counts once.
+pub fn Progress.solved_count(self, level: Level) -> Int {
+  @notebook.solved.count(slug => is_of_level(slug, level))
+    + @changes.solved.count(slug => not @notebook.solved.has(slug) and is_of_level(slug, level))
+}
+
+fn is_of_level(slug: Str, level: Level) -> Bool { LawnName.from_slug(slug)?.level == level }
 
 // The first unsolved lawn from this one on. If they're all solved, it's the level's last.
 pub fn Progress.unsolved_from(self, first: LawnName) -> LawnName {
